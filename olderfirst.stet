@@ -7,6 +7,7 @@ import ./heap/blocks { Blocks }
 import ./heap/memory {
   Address, Memory, Shape, max_block_size, max_words, object_words, slot_address, word_size,
 }
+import ./heap/roots { Roots }
 
 const min_block_size = 512
 
@@ -44,11 +45,15 @@ Refusal is Shown {
 // ties it to one heap, so use it only with the heap that it came from.
 pub type Ref { address: Address, stamp: Int }
 
-Ref is Equal
+pub Ref is Equal
+
+// Keeps an object alive, and finds it wherever it moves, until it's released.
+pub type Root = roots.Root
 
 pub type WindowHeap {
   memory: Memory,
   blocks: Blocks,
+  roots: Roots,
   // Changes in each call that might move an object, whether or not it does. So a Ref that's kept
   // too long fails the first time, and not only when the heap happens to be full.
   stamp: Int = 0,
@@ -65,6 +70,7 @@ pub fn WindowHeap.new(options: Options) -> WindowHeap fails InvalidOptions {
   WindowHeap {
     memory: Memory.new(block_count * block_words),
     blocks: Blocks.new(block_count, block_words),
+    roots: Roots.new(block_count),
   }
 }
 
@@ -80,6 +86,15 @@ pub fn WindowHeap.allocate(edit self, slot_count: Size, byte_count: Size) -> Ref
   @memory.set_shape(address, Shape { slot_count: u32(slot_count), byte_count: u32(byte_count) })
   @ref_to(address)
 }
+
+// Keeps an object alive, with all that it refers to, until the root is released.
+pub fn WindowHeap.hold(edit self, object: Ref) -> Root { @roots.hold(@blocks, @address_of(object)) }
+
+// Returns the object that a root holds. It panics if the root has been released.
+pub fn WindowHeap.object(self, root: Root) -> Ref { @ref_to(@roots.target(root)) }
+
+// Lets go of a root. It panics if the root has been released already.
+pub fn WindowHeap.release(edit self, root: Root) { @roots.release(@blocks, root) }
 
 pub fn WindowHeap.slot_count(self, object: Ref) -> Int {
   @memory.shape(@address_of(object)).slot_count

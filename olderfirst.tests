@@ -67,3 +67,19 @@ test "a slot that the object doesn't have can't be used" {
   sim.allow_panics(1)
   expect tasks.isolated(() => linked(heap, object, slot, object)) fails tasks.StopReport { .. }
 }
+
+test "a root finds its object after an allocation, and after other roots are released" {
+  var heap = small_heap(2), held = List<Root>()
+  for n in 0..3 { held.push(heap.hold(heap.allocate(n, 0))) }
+  heap.release(held.remove(0))
+  expect held.map(root => heap.slot_count(heap.object(root))) == [1, 2]
+}
+
+test "a released root can't be used, even once its entry has been reused" {
+  var heap = small_heap(1)
+  released = heap.hold(heap.allocate(0, 0))
+  heap.release(released)
+  _ = heap.hold(heap.allocate(0, 0))
+  sim.allow_panics(1)
+  expect tasks.isolated(() => heap.object(released)) fails tasks.StopReport { .. }
+}

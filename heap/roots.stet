@@ -1,0 +1,52 @@
+// The references that the program holds from outside the heap.
+//
+// They're listed by their target's block, so a collection looks only at those into its window,
+// however many the program holds.
+
+import ./blocks { Blocks }
+import ./memory { Address }
+import ./referrers { Referrers }
+
+// Keeps an object alive, and finds it wherever it moves, until it's released. Nothing ties it to
+// one heap, so use it only with the heap that it came from.
+pub type Root { index: u32, generation: Int }
+
+pub Root is Equal
+
+// The generation counts the roots that have had this entry and been released.
+type Entry { target: u32 = 0, position: u32 = 0, generation: Int = 0 }
+
+pub type Roots { entries: List<Entry> = [], vacant: List<u32> = [], by_block: Referrers }
+
+pub fn Roots.new(block_count: Size) -> Roots { Roots { by_block: Referrers.new(block_count) } }
+
+pub fn Roots.hold(edit self, blocks: Blocks, target: Address) -> Root {
+  index = @vacant.pop() else {
+    @entries.push(Entry {})
+    u32(@entries.size - 1)
+  }
+
+  @point(blocks, index, target)
+  Root { index, generation: @entries[index].generation }
+}
+
+pub fn Roots.target(self, root: Root) -> Address {
+  entry = @entries[root.index]
+  if entry.generation != root.generation { panic("this Root has been released") }
+  entry.target
+}
+
+pub fn Roots.release(edit self, blocks: Blocks, root: Root) {
+  block = blocks.containing(@target(root))
+  position = @entries[root.index].position
+  moved = @by_block.remove(block, position)
+  @entries[moved].position = position
+  @entries[root.index].generation += 1
+  @vacant.push(root.index)
+}
+
+fn Roots.point(edit self, blocks: Blocks, index: u32, target: Address) {
+  edit entry = @entries[index]
+  entry.target = u32(target)
+  entry.position = @by_block.add(blocks.containing(target), index)
+}
