@@ -3,13 +3,15 @@
 
 pub module
 
-import ./heap/blocks { Blocks }
+import ./heap/collector { Collector }
+import ./heap/marks { chunk_words }
 import ./heap/memory {
-  Address, Memory, Shape, max_block_size, max_words, object_words, slot_address, word_size,
+  Address, Shape, max_block_size, max_words, object_words, slot_address, word_size,
 }
-import ./heap/roots { Roots }
+import ./heap/roots
+import ./heap/space { Space }
 
-const min_block_size = 512
+const min_block_size = chunk_words * word_size
 
 pub data Options {
   block_count: Int,
@@ -41,8 +43,8 @@ Refusal is Shown {
   }
 }
 
-// Refers to an object until the heap's next allocation, and panics if it's used after that. Nothing
-// ties it to one heap, so use it only with the heap that it came from.
+// Refers to an object until the heap's next allocation or collection, and panics if it's used after
+// that. Nothing ties it to one heap, so use it only with the heap that it came from.
 pub type Ref { address: Address, stamp: Int }
 
 pub Ref is Equal
@@ -50,10 +52,12 @@ pub Ref is Equal
 // Keeps an object alive, and finds it wherever it moves, until it's released.
 pub type Root = roots.Root
 
+// What one collection did.
+pub type Collection = collector.Collection
+
 pub type WindowHeap {
-  memory: Memory,
-  blocks: Blocks,
-  roots: Roots,
+  space: Space,
+  collector: Collector,
   // Changes in each call that might move an object, whether or not it does. So a Ref that's kept
   // too long fails the first time, and not only when the heap happens to be full.
   stamp: Int = 0,
@@ -68,9 +72,8 @@ pub fn WindowHeap.new(options: Options) -> WindowHeap fails InvalidOptions {
   if block_count > max_words / block_words { fail :capacity }
 
   WindowHeap {
-    memory: Memory.new(block_count * block_words),
-    blocks: Blocks.new(block_count, block_words),
-    roots: Roots.new(block_count),
+    space: Space.new(block_count, block_words),
+    collector: Collector.new(block_count, block_words),
   }
 }
 
@@ -79,39 +82,56 @@ pub fn WindowHeap.new(options: Options) -> WindowHeap fails InvalidOptions {
 pub fn WindowHeap.allocate(edit self, slot_count: Size, byte_count: Size) -> Ref fails Refusal {
   @stamp += 1
   words = object_words(slot_count, byte_count)
-  if words > @blocks.block_words() { fail :too_large }
+  if words > @space.blocks.block_words() { fail :too_large }
 
-  address = @blocks.allocate(words) else fail :out_of_memory
-  @memory.zero(address, words)
-  @memory.set_shape(address, Shape { slot_count: u32(slot_count), byte_count: u32(byte_count) })
+  address = @space.blocks.allocate(words) else fail :out_of_memory
+  @space.memory.zero(address, words)
+  @space.memory.set_shape(address, Shape {
+    slot_count: u32(slot_count),
+    byte_count: u32(byte_count),
+  })
+
   @ref_to(address)
 }
 
 // Keeps an object alive, with all that it refers to, until the root is released.
-pub fn WindowHeap.hold(edit self, object: Ref) -> Root { @roots.hold(@blocks, @address_of(object)) }
+pub fn WindowHeap.hold(edit self, object: Ref) -> Root {
+  @space.roots.hold(@space.blocks, @address_of(object))
+}
 
 // Returns the object that a root holds. It panics if the root has been released.
-pub fn WindowHeap.object(self, root: Root) -> Ref { @ref_to(@roots.target(root)) }
+pub fn WindowHeap.object(self, root: Root) -> Ref { @ref_to(@space.roots.target(root)) }
 
 // Lets go of a root. It panics if the root has been released already.
-pub fn WindowHeap.release(edit self, root: Root) { @roots.release(@blocks, root) }
+pub fn WindowHeap.release(edit self, root: Root) { @space.roots.release(@space.blocks, root) }
 
 pub fn WindowHeap.slot_count(self, object: Ref) -> Int {
-  @memory.shape(@address_of(object)).slot_count
+  @space.memory.shape(@address_of(object)).slot_count
 }
 
 // Returns the object that a slot refers to, or none if the slot is empty.
 pub fn WindowHeap.get(self, object: Ref, slot: Int) -> Ref? {
-  @ref_to(try @memory.target(@slot_of(object, slot)))
+  @ref_to(try @space.memory.target(@slot_of(object, slot)))
 }
 
 // Makes a slot refer to an object, or empties it.
 pub fn WindowHeap.set(edit self, object: Ref, slot: Int, target: Ref?) {
-  @memory.set_target(@slot_of(object, slot), target.map(found => @address_of(found)))
+  @space.memory.set_target(@slot_of(object, slot), target.map(found => @address_of(found)))
 }
 
 // Lends an object's own bytes, which can be changed in place unless the heap is read-only.
-pub fn WindowHeap.bytes(self, object: Ref) -> edit [u8] { @memory.payload(@address_of(object)) }
+pub fn WindowHeap.bytes(self, object: Ref) -> edit [u8] {
+  @space.memory.payload(@address_of(object))
+}
+
+// Collects the whole heap, which leaves just what can be reached from a root.
+pub fn WindowHeap.collect_all(edit self) -> ignorable Collection {
+  @stamp += 1
+  window = @space.blocks.take_all()
+  collection = @collector.collect(edit @space, window)
+  @space.blocks.start_over()
+  collection
+}
 
 // Where an object is now, in bytes from the start of the simulated memory.
 pub fn WindowHeap.address(self, object: Ref) -> Int { @address_of(object) * word_size }
@@ -119,11 +139,11 @@ pub fn WindowHeap.address(self, object: Ref) -> Int { @address_of(object) * word
 // Lists all the objects, oldest first, including dead ones that haven't been collected yet.
 pub fn WindowHeap.objects(self) -> List<Ref> {
   var objects = List<Ref>()
-  for block in @blocks.oldest_first() {
-    var address: Int = @blocks.start(block)
-    while address < @blocks.top(block) {
+  for block in @space.blocks.oldest_first() {
+    var address: Int = @space.blocks.start(block)
+    while address < @space.blocks.top(block) {
       objects.push(@ref_to(address))
-      address += @memory.shape(address).words()
+      address += @space.memory.shape(address).words()
     }
   }
 
@@ -133,7 +153,10 @@ pub fn WindowHeap.objects(self) -> List<Ref> {
 fn WindowHeap.ref_to(self, address: Address) -> Ref { Ref { address, stamp: @stamp } }
 
 fn WindowHeap.address_of(self, object: Ref) -> Address {
-  if object.stamp != @stamp { panic("this Ref is from before an allocation") }
+  if object.stamp != @stamp {
+    panic("this Ref is from before an allocation or a collection")
+  }
+
   object.address
 }
 

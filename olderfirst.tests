@@ -83,3 +83,59 @@ test "a released root can't be used, even once its entry has been reused" {
   sim.allow_panics(1)
   expect tasks.isolated(() => heap.object(released)) fails tasks.StopReport { .. }
 }
+
+// Allocates an object with one slot and a name in its first byte, and holds it.
+fn WindowHeap.add(edit self, name: u8, size: Int = 24) -> Root {
+  object = @allocate(1, size - 16)
+  @bytes(object)[0] = name
+  @hold(object)
+}
+
+fn WindowHeap.link(edit self, source: Root, target: Root) {
+  @set(@object(source), 0, @object(target))
+}
+
+fn WindowHeap.names(self) -> Text {
+  @objects().map(object => @bytes(object)[0]).into_text_lossy()
+}
+
+test "a full collection keeps what can be reached, in age order and not the order that it's found" {
+  var heap = small_heap(3)
+  [a, b, c, d, e] = "abcde".bytes.map(name => heap.add(name, 256)) else panic("there are five")
+  heap.link(e, d)
+  heap.link(d, b)
+  for root in [a, b, c, d] { heap.release(root) }
+
+  collection = heap.collect_all()
+  expect heap.names() == "bde"
+  expect heap.get(try heap.get(heap.object(e), 0), 0) == heap.objects()[0]
+
+  // e is at the start of its block already.
+  expect collection
+    == Collection { block_count: 3, bytes_survived: 768, bytes_copied: 512, bytes_freed: 512 }
+}
+
+test "memory that's used again is zeroed" {
+  var heap = small_heap(1)
+  dead = heap.allocate(1, 496)
+  heap.set(dead, 0, dead)
+  heap.bytes(dead).fill(255)
+  heap.collect_all()
+
+  object = heap.allocate(2, 488)
+  expect heap.get(object, 0) is none and heap.get(object, 1) is none
+  expect heap.bytes(object).all(byte => byte == 0)
+}
+
+test "an empty heap can be collected" {
+  var heap = small_heap(1)
+  expect heap.collect_all().block_count == 0
+}
+
+test "a Ref can't be used after a collection" {
+  var heap = small_heap(1)
+  stale = heap.allocate(1, 0)
+  heap.collect_all()
+  sim.allow_panics(1)
+  expect tasks.isolated(() => heap.get(stale, 0)) fails tasks.StopReport { .. }
+}

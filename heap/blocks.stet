@@ -11,7 +11,9 @@ pub type Blocks {
   shift: Int where 0 <= it < 32,
   // The words that hold objects in each block. They start at its first word, oldest first.
   used: List<u32>,
-  // Oldest first. New objects go in the last one.
+  // The blocks that the window has passed, oldest first. They're older than all that are ahead.
+  pub readonly behind: List<BlockId> = [],
+  // The blocks that it has yet to reach, oldest first. New objects go in the last one.
   pub readonly ahead: Deque<BlockId>,
   pub readonly free: List<BlockId>,
 }
@@ -32,6 +34,8 @@ pub fn Blocks.block_words(self) -> Int { 1 << @shift }
 pub fn Blocks.containing(self, address: Address) -> BlockId { u32(address >> @shift) }
 
 pub fn Blocks.start(self, block: BlockId) -> Address { Int(block) << @shift }
+
+pub fn Blocks.end(self, block: BlockId) -> Int { @start(block) + @block_words() }
 
 pub fn Blocks.used_words(self, block: BlockId) -> Int { @used[block] }
 
@@ -58,4 +62,25 @@ pub fn Blocks.allocate(edit self, words: Int) -> Address? {
   @extend(block, words)
 }
 
-pub fn Blocks.oldest_first(self) -> List<BlockId> { @ahead.map(block => block) }
+pub fn Blocks.oldest_first(self) -> List<BlockId> { @behind + @ahead.map(block => block) }
+
+// Takes all the blocks out of the age order, to be collected.
+pub fn Blocks.take_all(edit self) -> List<BlockId> {
+  all = @oldest_first()
+  @behind.clear()
+  @ahead.clear()
+  all
+}
+
+// Puts a block behind the window with this many words of survivors, or frees it if it has none.
+pub fn Blocks.put_back(edit self, block: BlockId, words: Int) {
+  @used[block] = u32(words)
+  if words == 0 { @free.push(block) } else { @behind.push(block) }
+}
+
+// Moves the window from the young end back to the old end.
+pub fn Blocks.start_over(edit self) {
+  require @ahead.is_empty()
+
+  @ahead = Deque.of(@behind.take())
+}

@@ -60,3 +60,8 @@ pub fn Memory.payload(self, object: Address) -> edit [u8] {
 pub fn Memory.zero(edit self, start: Int, words: Int) {
   @bytes[start * word_size..(start + words) * word_size].fill(0)
 }
+
+// The two places may overlap.
+pub fn Memory.move(edit self, from: Address, to: Address, words: Int) {
+  @bytes.copy_items(from * word_size, to * word_size, words * word_size)
+}

@@ -47,3 +47,8 @@ pub fn Referrers.remove(edit self, block: BlockId, position: u32) -> u32 {
 
   last
 }
+
+// Empties a block's list, and returns what it had.
+pub fn Referrers.take_all(edit self, block: BlockId) -> List<u32> {
+  replace(edit @lists[block], BlockList {}).entries
+}

@@ -3,7 +3,7 @@
 // They're listed by their target's block, so a collection looks only at those into its window,
 // however many the program holds.
 
-import ./blocks { Blocks }
+import ./blocks { BlockId, Blocks }
 import ./memory { Address }
 import ./referrers { Referrers }
 
@@ -43,6 +43,23 @@ pub fn Roots.release(edit self, blocks: Blocks, root: Root) {
   @entries[moved].position = position
   @entries[root.index].generation += 1
   @vacant.push(root.index)
+}
+
+pub fn Roots.each_target(self, block: BlockId, visit: fn(Address)) {
+  for index in @by_block.into(block) { visit(@entries[index].target) }
+}
+
+// Points the roots into a block at their objects' new addresses. A window's older blocks have to go
+// first, since these roots may join their lists, and mustn't be forwarded twice.
+pub fn Roots.forward(
+  edit self,
+  blocks: Blocks,
+  block: BlockId,
+  destination: fn(Address) -> Address,
+) {
+  for index in @by_block.take_all(block) {
+    @point(blocks, index, destination(@entries[index].target))
+  }
 }
 
 fn Roots.point(edit self, blocks: Blocks, index: u32, target: Address) {

@@ -1,0 +1,158 @@
+// Collects a window of blocks: it marks the survivors, plans where they go, and slides them there.
+//
+// A copying collector would leave survivors in the order that it found them, and need spare blocks.
+// Sliding keeps their age order, and works in a heap that's completely full.
+
+import ./blocks { BlockId, Blocks }
+import ./marks { Marks }
+import ./memory { Address, Memory, slot_address, word_size }
+import ./space { Space }
+
+// What one collection did.
+pub data Collection {
+  block_count: Int,
+  bytes_survived: Int,
+  // The survivors that had to move.
+  bytes_copied: Int,
+  bytes_freed: Int,
+}
+
+// Where a block's survivors go. The first `spilled` words of them fill up the previous block of
+// survivors, from `spill_start`, and the rest slide to the start of their own block.
+data Plan { spill_start: u32 = 0, spilled: u32 = 0 }
+
+// Scratch space, which is kept from one collection to the next. Between them, nothing is marked,
+// in the window or waiting to be scanned.
+pub type Collector {
+  marks: Marks,
+  is_in_window: List<Bool>,
+  plans: List<Plan>,
+  unscanned: List<u32> = [],
+}
+
+pub fn Collector.new(block_count: Size, block_words: Size) -> Collector {
+  Collector {
+    marks: Marks.new(block_count * block_words),
+    is_in_window: List.filled(block_count, false),
+    plans: List.filled(block_count, Plan {}),
+  }
+}
+
+// Collects blocks that have been taken out of the age order, oldest first, and puts back those that
+// it fills with survivors.
+pub fn Collector.collect(edit self, edit space: Space, window: [BlockId]) -> Collection {
+  used = window.sum(block => space.blocks.used_words(block))
+  for block in window { @is_in_window[block] = true }
+  for block in window { @mark_from_outside(space, block) }
+
+  var survived = 0, copied = 0
+  for block in window { survived += @plan(space.memory, edit space.blocks, block) }
+  for block in window {
+    space.roots.forward(space.blocks, block, target => @destination(space.blocks, target))
+    copied += @slide(edit space, block)
+  }
+
+  for block in window {
+    @marks.clear(space.blocks.start(block), space.blocks.end(block))
+    @is_in_window[block] = false
+  }
+
+  Collection {
+    block_count: window.size,
+    bytes_survived: survived * word_size,
+    bytes_copied: copied * word_size,
+    bytes_freed: (used - survived) * word_size,
+  }
+}
+
+// Marks what's referred to in this block from outside the window, and all that it leads to in the
+// window.
+fn Collector.mark_from_outside(edit self, space: Space, block: BlockId) {
+  space.roots.each_target(block, target => @reach(target))
+
+  while @unscanned.pop() is some(object) {
+    shape = space.memory.shape(object)
+    @marks.mark_through(object, object + shape.words() - 1)
+    for index in 0..shape.slot_count {
+      target = space.memory.target(slot_address(object, index)) else continue
+      if @is_in_window[space.blocks.containing(target)] { @reach(target) }
+    }
+  }
+}
+
+fn Collector.reach(edit self, object: Address) {
+  if @marks.mark(object) { @unscanned.push(u32(object)) }
+}
+
+// Decides where a block's survivors go, and keeps the block or frees it. Returns their words.
+fn Collector.plan(edit self, memory: Memory, edit blocks: Blocks, block: BlockId) -> Int {
+  live = @marks.tally(blocks.start(block), blocks.end(block))
+  var plan = Plan {}
+
+  // The previous block may be outside the window. Adding to it moves nothing that's there, and
+  // otherwise each window with a few survivors would leave a block that's nearly empty.
+  if blocks.behind.last() is some(previous) {
+    room = blocks.room(previous)
+    spilled = if live <= room { live } else { @oldest_that_fit(memory, blocks, block, room) }
+    if spilled > 0 {
+      plan = Plan { spill_start: u32(blocks.extend(previous, spilled)), spilled: u32(spilled) }
+    }
+  }
+
+  @plans[block] = plan
+  blocks.put_back(block, live - plan.spilled)
+  live
+}
+
+// The words of as many of a block's oldest survivors as fit in `room`.
+fn Collector.oldest_that_fit(
+  self,
+  memory: Memory,
+  blocks: Blocks,
+  block: BlockId,
+  room: Int,
+) -> Int {
+  var from: Int = blocks.start(block), total = 0
+  while @marks.next(from, blocks.end(block)) is some(object) {
+    words = memory.shape(object).words()
+    if total + words > room { break }
+    total += words
+    from = object + words
+  }
+
+  total
+}
+
+// Where a survivor goes. It reads no object, so it's right both before and after that one moves.
+fn Collector.destination(self, blocks: Blocks, object: Address) -> Address {
+  block = blocks.containing(object)
+  Plan { spill_start, spilled } = @plans[block]
+  before = @marks.count_before(object)
+  if before < spilled { spill_start + before } else { blocks.start(block) + before - spilled }
+}
+
+// Moves a block's survivors, and corrects their slots. Returns the words that it copied. Older
+// blocks have to go first, since these survivors may land where theirs were.
+fn Collector.slide(self, edit space: Space, block: BlockId) -> Int {
+  var from: Int = space.blocks.start(block), copied = 0
+  while @marks.next(from, space.blocks.end(block)) is some(object) {
+    shape = space.memory.shape(object)
+    moved = @destination(space.blocks, object)
+    if moved != object {
+      space.memory.move(object, moved, shape.words())
+      copied += shape.words()
+    }
+
+    for index in 0..shape.slot_count { @correct(edit space, slot_address(moved, index)) }
+    from = object + shape.words()
+  }
+
+  copied
+}
+
+fn Collector.correct(self, edit space: Space, slot: Address) {
+  target = space.memory.target(slot) else return
+  if @is_in_window[space.blocks.containing(target)] {
+    space.memory.set_target(slot, @destination(space.blocks, target))
+  }
+}

@@ -1,0 +1,15 @@
+// All that a collection reads and changes.
+
+import ./blocks { Blocks }
+import ./memory { Memory }
+import ./roots { Roots }
+
+pub data Space { memory: Memory, blocks: Blocks, roots: Roots }
+
+pub fn Space.new(block_count: Size, block_words: Size) -> Space {
+  Space {
+    memory: Memory.new(block_count * block_words),
+    blocks: Blocks.new(block_count, block_words),
+    roots: Roots.new(block_count),
+  }
+}
