@@ -17,9 +17,11 @@ pub data Options {
   block_count: Int,
   // In bytes. It's a power of two from 512 to 4 GiB, and no object can be larger.
   block_size: Int = 32 * 1024,
+  // The blocks in a window.
+  window_width: Int = 1,
 }
 
-pub type InvalidOptions = block_size | block_count | capacity
+pub type InvalidOptions = block_size | block_count | capacity | window_width
 
 InvalidOptions is Shown {
   fn text(self) -> Text {
@@ -27,6 +29,7 @@ InvalidOptions is Shown {
       :block_size => "block_size has to be a power of two from {min_block_size} bytes to 4 GiB"
       :block_count => "block_count has to be at least 1"
       :capacity => "block_count times block_size has to be less than 32 GiB"
+      :window_width => "window_width has to be from 1 to block_count"
     }
   }
 }
@@ -58,22 +61,25 @@ pub type Collection = collector.Collection
 pub type WindowHeap {
   space: Space,
   collector: Collector,
+  window_width: Int,
   // Changes in each call that might move an object, whether or not it does. So a Ref that's kept
   // too long fails the first time, and not only when the heap happens to be full.
   stamp: Int = 0,
 }
 
 pub fn WindowHeap.new(options: Options) -> WindowHeap fails InvalidOptions {
-  Options { block_count, block_size } = options
+  Options { block_count, block_size, window_width } = options
   if not min_block_size <= block_size <= max_block_size { fail :block_size }
   if not block_size.is_power_of_two() { fail :block_size }
   if block_count < 1 { fail :block_count }
   block_words = block_size / word_size
   if block_count > max_words / block_words { fail :capacity }
+  if not 1 <= window_width <= block_count { fail :window_width }
 
   WindowHeap {
     space: Space.new(block_count, block_words),
     collector: Collector.new(block_count, block_words),
+    window_width,
   }
 }
 
@@ -116,7 +122,9 @@ pub fn WindowHeap.get(self, object: Ref, slot: Int) -> Ref? {
 
 // Makes a slot refer to an object, or empties it.
 pub fn WindowHeap.set(edit self, object: Ref, slot: Int, target: Ref?) {
-  @space.memory.set_target(@slot_of(object, slot), target.map(found => @address_of(found)))
+  address = @slot_of(object, slot)
+  target_address = target.map(found => @address_of(found))
+  @space.remembered.write(edit @space.memory, @space.blocks, address, target_address)
 }
 
 // Lends an object's own bytes, which can be changed in place unless the heap is read-only.
@@ -124,17 +132,28 @@ pub fn WindowHeap.bytes(self, object: Ref) -> edit [u8] {
   @space.memory.payload(@address_of(object))
 }
 
-// Collects the whole heap, which leaves just what can be reached from a root.
+// Collects the next window, and moves it on toward the young end.
+pub fn WindowHeap.collect_window(edit self) -> ignorable Collection {
+  @stamp += 1
+  window = @space.blocks.take_window(@window_width)
+  @collector.collect(edit @space, window)
+}
+
+// Collects the whole heap, which leaves just what can be reached from a root. The next window
+// starts at the old end.
 pub fn WindowHeap.collect_all(edit self) -> ignorable Collection {
   @stamp += 1
   window = @space.blocks.take_all()
-  collection = @collector.collect(edit @space, window)
-  @space.blocks.start_over()
-  collection
+  @collector.collect(edit @space, window)
 }
 
 // Where an object is now, in bytes from the start of the simulated memory.
 pub fn WindowHeap.address(self, object: Ref) -> Int { @address_of(object) * word_size }
+
+// Counts the slots that are remembered, because their targets will be collected before they are.
+pub fn WindowHeap.remembered_count(self) -> Int {
+  @space.blocks.oldest_first().sum(block => @space.remembered.into(block).size)
+}
 
 // Lists all the objects, oldest first, including dead ones that haven't been collected yet.
 pub fn WindowHeap.objects(self) -> List<Ref> {

@@ -1,8 +1,8 @@
 import sim
 import tasks
 
-fn small_heap(block_count: Int) -> WindowHeap {
-  WindowHeap.new(Options { block_count, block_size: 512 })
+fn small_heap(block_count: Int, window_width: Int = 1) -> WindowHeap {
+  WindowHeap.new(Options { block_count, block_size: 512, window_width })
 }
 
 test "options that no heap could have are refused" {
@@ -10,6 +10,7 @@ test "options that no heap could have are refused" {
   expect WindowHeap.new(Options { block_count: 1, block_size }) fails :block_size
   expect WindowHeap.new(Options { block_count: each(-1, 0) }) fails :block_count
   expect WindowHeap.new(Options { block_count: each(1 << 20, Int.max_value()) }) fails :capacity
+  expect WindowHeap.new(Options { block_count: 2, window_width: each(0, 3) }) fails :window_width
 }
 
 test "a new object has empty slots and zeroed bytes" {
@@ -111,8 +112,13 @@ test "a full collection keeps what can be reached, in age order and not the orde
   expect heap.get(try heap.get(heap.object(e), 0), 0) == heap.objects()[0]
 
   // e is at the start of its block already.
-  expect collection
-    == Collection { block_count: 3, bytes_survived: 768, bytes_copied: 512, bytes_freed: 512 }
+  expect collection == Collection {
+    block_count: 3,
+    is_end_of_lap: true,
+    bytes_survived: 768,
+    bytes_copied: 512,
+    bytes_freed: 512,
+  }
 }
 
 test "memory that's used again is zeroed" {
@@ -129,13 +135,80 @@ test "memory that's used again is zeroed" {
 
 test "an empty heap can be collected" {
   var heap = small_heap(1)
-  expect heap.collect_all().block_count == 0
+  expect heap.collect_all().block_count == 0 and heap.collect_window().block_count == 0
 }
 
 test "a Ref can't be used after a collection" {
   var heap = small_heap(1)
   stale = heap.allocate(1, 0)
-  heap.collect_all()
+  _ = if each(true, false) { heap.collect_all() } else { heap.collect_window() }
   sim.allow_panics(1)
   expect tasks.isolated(() => heap.get(stale, 0)) fails tasks.StopReport { .. }
+}
+
+// Gives each name an object that fills a block.
+fn WindowHeap.add_blocks(edit self, names: Str) -> List<Root> {
+  names.bytes.map(name => @add(name, 512))
+}
+
+test "the window moves toward the young end, and then starts over" {
+  var heap = small_heap(5, 2)
+  held = heap.add_blocks("abcde")
+  for at in [1, 2, 4] { heap.release(held[at]) }
+  expect not heap.collect_window().is_end_of_lap and heap.names() == "acde"
+
+  // The window has passed a, so it has to wait for the next lap.
+  heap.release(held[0])
+  expect not heap.collect_window().is_end_of_lap and heap.names() == "ade"
+  expect heap.collect_window().is_end_of_lap and heap.names() == "ad"
+  expect heap.collect_window().is_end_of_lap and heap.names() == "d"
+}
+
+test "a reference is remembered only while its target will be collected first" {
+  var heap = small_heap(4)
+  held = heap.add_blocks("abc")
+  heap.link(held[0], held[1])
+  heap.link(held[1], held[1])
+  expect heap.remembered_count() == 0
+
+  // Once the window has passed a, all the rest will be collected before it, even a new object.
+  heap.collect_window()
+  expect heap.remembered_count() == 1
+  heap.link(held[0], heap.add('d', 512))
+  heap.link(held[2], held[0])
+  expect heap.remembered_count() == 1
+
+  heap.set(heap.object(held[0]), 0, none)
+  expect heap.remembered_count() == 0
+}
+
+test "a slot that's written again and again is remembered once" {
+  var heap = small_heap(3)
+  held = heap.add_blocks("abc")
+  for round in 0..100 { heap.link(held[2], held[round % 2]) }
+  expect heap.remembered_count() == 1
+}
+
+test "an object that only a younger one refers to survives, and is found where it has moved" {
+  var heap = small_heap(2)
+  dead = heap.add('a', 256)
+  target = heap.add('b', 256)
+  source = heap.add('c', 256)
+  heap.link(source, target)
+  for root in [dead, target] { heap.release(root) }
+
+  heap.collect_window()
+  found = try heap.get(heap.object(source), 0)
+  expect heap.names() == "bc" and heap.bytes(found)[0] == 'b' and heap.address(found) == 0
+}
+
+test "the few survivors of many windows share a block" {
+  var heap = small_heap(4)
+  for name in "abcd".bytes {
+    _ = heap.add(name)
+    _ = heap.allocate(0, 480)
+  }
+
+  for _ in 0..4 { heap.collect_window() }
+  expect heap.objects().map(object => heap.address(object)) == [0, 24, 48, 72]
 }

@@ -11,6 +11,8 @@ import ./space { Space }
 // What one collection did.
 pub data Collection {
   block_count: Int,
+  // Whether it reached the young end, so that the next window starts over at the old end.
+  is_end_of_lap: Bool,
   bytes_survived: Int,
   // The survivors that had to move.
   bytes_copied: Int,
@@ -48,7 +50,7 @@ pub fn Collector.collect(edit self, edit space: Space, window: [BlockId]) -> Col
   var survived = 0, copied = 0
   for block in window { survived += @plan(space.memory, edit space.blocks, block) }
   for block in window {
-    space.roots.forward(space.blocks, block, target => @destination(space.blocks, target))
+    @correct_from_outside(edit space, block)
     copied += @slide(edit space, block)
   }
 
@@ -57,8 +59,12 @@ pub fn Collector.collect(edit self, edit space: Space, window: [BlockId]) -> Col
     @is_in_window[block] = false
   }
 
+  is_end_of_lap = space.blocks.ahead.is_empty()
+  if is_end_of_lap { space.blocks.start_over() }
+
   Collection {
     block_count: window.size,
+    is_end_of_lap,
     bytes_survived: survived * word_size,
     bytes_copied: copied * word_size,
     bytes_freed: (used - survived) * word_size,
@@ -69,6 +75,11 @@ pub fn Collector.collect(edit self, edit space: Space, window: [BlockId]) -> Col
 // window.
 fn Collector.mark_from_outside(edit self, space: Space, block: BlockId) {
   space.roots.each_target(block, target => @reach(target))
+  for slot in space.remembered.into(block) {
+    if not @is_in_window[space.blocks.containing(slot)] {
+      @reach(remembered_target(space.memory, slot))
+    }
+  }
 
   while @unscanned.pop() is some(object) {
     shape = space.memory.shape(object)
@@ -78,6 +89,10 @@ fn Collector.mark_from_outside(edit self, space: Space, block: BlockId) {
       if @is_in_window[space.blocks.containing(target)] { @reach(target) }
     }
   }
+}
+
+fn remembered_target(memory: Memory, slot: Address) -> Address {
+  memory.target(slot) else panic("a slot is forgotten when it's emptied")
 }
 
 fn Collector.reach(edit self, object: Address) {
@@ -131,6 +146,18 @@ fn Collector.destination(self, blocks: Blocks, object: Address) -> Address {
   if before < spilled { spill_start + before } else { blocks.start(block) + before - spilled }
 }
 
+// Corrects the references into a block from outside the window. None of those slots is remembered
+// again, since the survivors are now the last to be collected.
+fn Collector.correct_from_outside(self, edit space: Space, block: BlockId) {
+  space.roots.forward(space.blocks, block, target => @destination(space.blocks, target))
+  for slot in space.remembered.take_all(block) {
+    if not @is_in_window[space.blocks.containing(slot)] {
+      target = remembered_target(space.memory, slot)
+      space.memory.set_target(slot, @destination(space.blocks, target))
+    }
+  }
+}
+
 // Moves a block's survivors, and corrects their slots. Returns the words that it copied. Older
 // blocks have to go first, since these survivors may land where theirs were.
 fn Collector.slide(self, edit space: Space, block: BlockId) -> Int {
@@ -150,9 +177,13 @@ fn Collector.slide(self, edit space: Space, block: BlockId) -> Int {
   copied
 }
 
+// Corrects a survivor's slot. It's now behind the window, so it may have to be remembered.
 fn Collector.correct(self, edit space: Space, slot: Address) {
-  target = space.memory.target(slot) else return
+  var target = space.memory.target(slot) else return
   if @is_in_window[space.blocks.containing(target)] {
-    space.memory.set_target(slot, @destination(space.blocks, target))
+    target = @destination(space.blocks, target)
+    space.memory.set_target(slot, target)
   }
+
+  space.remembered.consider(edit space.memory, space.blocks, slot, target)
 }

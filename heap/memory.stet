@@ -50,6 +50,13 @@ pub fn Memory.set_target(edit self, slot: Address, target: Address?) {
   @bytes.store_le32(slot * word_size, if target is some(object) { u32(object + 1) } else { 0 })
 }
 
+// The other half of a slot's word is its position in its list of remembered slots, if it's in one.
+pub fn Memory.position(self, slot: Address) -> u32 { @bytes.load_le32(slot * word_size + 4) }
+
+pub fn Memory.set_position(edit self, slot: Address, position: u32) {
+  @bytes.store_le32(slot * word_size + 4, position)
+}
+
 // The bytes that follow an object's slots.
 pub fn Memory.payload(self, object: Address) -> edit [u8] {
   shape = @shape(object)

@@ -2,14 +2,16 @@
 
 import ./blocks { Blocks }
 import ./memory { Memory }
+import ./remembered { Remembered }
 import ./roots { Roots }
 
-pub data Space { memory: Memory, blocks: Blocks, roots: Roots }
+pub data Space { memory: Memory, blocks: Blocks, roots: Roots, remembered: Remembered }
 
 pub fn Space.new(block_count: Size, block_words: Size) -> Space {
   Space {
     memory: Memory.new(block_count * block_words),
     blocks: Blocks.new(block_count, block_words),
     roots: Roots.new(block_count),
+    remembered: Remembered.new(block_count),
   }
 }
