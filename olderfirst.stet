@@ -34,14 +34,15 @@ InvalidOptions is Shown {
   }
 }
 
-// Why an allocation was refused.
+// Why an allocation was refused. All that could be reached is still there, and the heap can go on
+// being used.
 pub type Refusal = too_large | out_of_memory
 
 Refusal is Shown {
   fn text(self) -> Text {
     match self {
       :too_large => "the object is larger than the heap's block_size"
-      :out_of_memory => "the heap has no room for the object"
+      :out_of_memory => "the heap has no room for the object, even after a full collection"
     }
   }
 }
@@ -85,12 +86,16 @@ pub fn WindowHeap.new(options: Options) -> WindowHeap fails InvalidOptions {
 
 // Makes the heap's youngest object, with empty slots and zeroed bytes. It takes 8 bytes, and 8 for
 // each slot, and its own bytes rounded up to a multiple of 8.
+//
+// If there's no room, it collects. So hold any object that you still need before you call it.
 pub fn WindowHeap.allocate(edit self, slot_count: Size, byte_count: Size) -> Ref fails Refusal {
+  claim if fails :out_of_memory { WindowHeap.collect_all called }
+
   @stamp += 1
   words = object_words(slot_count, byte_count)
   if words > @space.blocks.block_words() { fail :too_large }
 
-  address = @space.blocks.allocate(words) else fail :out_of_memory
+  address = @space.blocks.allocate(words) else @make_room(words)
   @space.memory.zero(address, words)
   @space.memory.set_shape(address, Shape {
     slot_count: u32(slot_count),
@@ -98,6 +103,20 @@ pub fn WindowHeap.allocate(edit self, slot_count: Size, byte_count: Size) -> Ref
   })
 
   @ref_to(address)
+}
+
+// Collects until there's room for an object, and sets that room aside.
+fn WindowHeap.make_room(edit self, words: Int) -> Address fails Refusal {
+  var unvisited = @space.blocks.count_in_use()
+  while unvisited > 0 {
+    unvisited -= @collect_window().block_count
+    if @space.blocks.allocate(words) is some(address) { return address }
+  }
+
+  // A window takes all that's outside it to be alive, so it can't free a cycle that it holds only
+  // part of.
+  @collect_all()
+  @space.blocks.allocate(words) else fail :out_of_memory
 }
 
 // Keeps an object alive, with all that it refers to, until the root is released.

@@ -212,3 +212,32 @@ test "the few survivors of many windows share a block" {
   for _ in 0..4 { heap.collect_window() }
   expect heap.objects().map(object => heap.address(object)) == [0, 24, 48, 72]
 }
+
+test "an allocation collects only as far as it has to" {
+  var heap = small_heap(4)
+  held = heap.add_blocks("abcd")
+  for root in held[1..] { heap.release(root) }
+  _ = heap.add('e', 512)
+  expect heap.names() == "acde"
+}
+
+test "a dead cycle that spans windows outlasts them, but is cleared before an allocation is refused" {
+  var heap = small_heap(4, each(1, 2, 3))
+  held = heap.add_blocks("abcd")
+  for at, root in held { heap.link(root, held[(at + 1) % 4]) }
+  for root in held { heap.release(root) }
+  for _ in 0..12 { heap.collect_window() }
+  expect heap.names() == "abcd"
+
+  _ = heap.add('e', 512)
+  expect heap.names() == "e"
+}
+
+test "a heap that's full of live objects refuses, and recovers once one is released" {
+  var heap = small_heap(3)
+  held = heap.add_blocks("abc")
+  expect heap.allocate(0, 0) fails :out_of_memory
+  heap.release(held[1])
+  _ = heap.add('d', 512)
+  expect heap.names() == "acd"
+}

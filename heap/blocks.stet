@@ -39,6 +39,8 @@ pub fn Blocks.new(count: Size, block_words: Int) -> Blocks {
 
 pub fn Blocks.block_words(self) -> Int { 1 << @shift }
 
+pub fn Blocks.count_in_use(self) -> Int { @behind.size + @ahead.size }
+
 pub fn Blocks.containing(self, address: Address) -> BlockId { u32(address >> @shift) }
 
 pub fn Blocks.start(self, block: BlockId) -> Address { Int(block) << @shift }

@@ -98,6 +98,7 @@ test "each collection does just what the plain collector does" (seed: u32) {
       9..=45 => {
         object = random_object(edit rng)
 
+        // An allocation with no room would collect by itself, which allocation.tests covers.
         if plain.blocks.size < block_count or fits_in_last(graph, plain.blocks, object.size()) {
           made = heap.allocate(object.slots.size, object.bytes.size)
           id = graph.adopt(edit heap, made, object)

@@ -1,0 +1,64 @@
+// Lets allocations collect by themselves, and looks only for what would hurt the program: an object
+// that's lost, changed or out of order, or a refusal while there's room.
+
+import olderfirst { Options, Ref, WindowHeap }
+import random
+import ./graph { Graph, block_size, random_object }
+
+// Follows the same references in the graph and in the heap, from the roots.
+fn reachable(graph: Graph, heap: WindowHeap) -> Map<Int, Ref> {
+  var refs = Map<Int, Ref>(), pending = graph.roots.map(((root, id)) => (id, heap.object(root)))
+  while pending.pop() is some((id, object)) {
+    if refs.has(id) { continue }
+    refs[id] = object
+    for slot, target in graph.objects[id].slots {
+      if target is some(to) {
+        pending.push((to, heap.get(object, slot) else panic("it was emptied")))
+      }
+    }
+  }
+
+  refs
+}
+
+// The fewest blocks that can hold objects of these sizes, in this order.
+fn blocks_needed(sizes: [Int]) -> Int {
+  var count = 0, room = 0
+  for size in sizes {
+    if size > room { (count, room) = (count + 1, block_size) }
+    room -= size
+  }
+
+  count
+}
+
+test "nothing is lost or reordered, and an allocation is refused only if it can't fit" (seed: u32) {
+  var rng = random.new(seed)
+  block_count = rng.between(1, 12)
+  window_width = rng.between(1, min(block_count, 3))
+  var heap = WindowHeap.new(Options { block_count, block_size, window_width }), graph = Graph {}
+
+  // Some runs are short of room most of the time, and some never are.
+  allocation_share = 0.3 + 0.25 * rng.float()
+  for _ in 0..600 {
+    refs = reachable(graph, heap)
+    graph.expect_intact(heap, refs)
+    ids = refs.keys().sorted()
+    oldest_first = ids.map(id => refs[id])
+    expect heap.objects().filter(object => oldest_first.has(object)) == oldest_first
+
+    if not rng.chance(allocation_share) {
+      graph.change(edit heap, refs, edit rng)
+      continue
+    }
+
+    object = random_object(edit rng)
+    if blocks_needed(ids.map(id => graph.objects[id].size()) + [object.size()]) <= block_count {
+      made = heap.allocate(object.slots.size, object.bytes.size)
+      _ = graph.adopt(edit heap, made, object)
+    } else {
+      expect heap.allocate(object.slots.size, object.bytes.size) fails :out_of_memory
+      expect heap.objects().size == ids.size
+    }
+  }
+}
