@@ -3,6 +3,7 @@
 
 pub module
 
+import ./heap/blocks { BlockId }
 import ./heap/collector { Collector }
 import ./heap/marks { chunk_words }
 import ./heap/memory {
@@ -10,6 +11,7 @@ import ./heap/memory {
 }
 import ./heap/roots
 import ./heap/space { Space }
+import ./heap/stats as totals
 
 const min_block_size = chunk_words * word_size
 
@@ -59,10 +61,14 @@ pub type Root = roots.Root
 // What one collection did.
 pub type Collection = collector.Collection
 
+// Running totals, and the bytes copied per byte freed.
+pub type Stats = totals.Stats
+
 pub type WindowHeap {
   space: Space,
   collector: Collector,
   window_width: Int,
+  pub readonly stats: Stats = Stats {},
   // Changes in each call that might move an object, whether or not it does. So a Ref that's kept
   // too long fails the first time, and not only when the heap happens to be full.
   stamp: Int = 0,
@@ -102,6 +108,7 @@ pub fn WindowHeap.allocate(edit self, slot_count: Size, byte_count: Size) -> Ref
     byte_count: u32(byte_count),
   })
 
+  @stats.bytes_allocated += words * word_size
   @ref_to(address)
 }
 
@@ -153,17 +160,22 @@ pub fn WindowHeap.bytes(self, object: Ref) -> edit [u8] {
 
 // Collects the next window, and moves it on toward the young end.
 pub fn WindowHeap.collect_window(edit self) -> ignorable Collection {
-  @stamp += 1
-  window = @space.blocks.take_window(@window_width)
-  @collector.collect(edit @space, window)
+  @stats.window_collections += 1
+  @collect(@space.blocks.take_window(@window_width))
 }
 
 // Collects the whole heap, which leaves just what can be reached from a root. The next window
 // starts at the old end.
 pub fn WindowHeap.collect_all(edit self) -> ignorable Collection {
+  @stats.full_collections += 1
+  @collect(@space.blocks.take_all())
+}
+
+fn WindowHeap.collect(edit self, window: [BlockId]) -> Collection {
   @stamp += 1
-  window = @space.blocks.take_all()
-  @collector.collect(edit @space, window)
+  collection = @collector.collect(edit @space, window)
+  totals.add_collection(edit @stats, collection)
+  collection
 }
 
 // Where an object is now, in bytes from the start of the simulated memory.

@@ -219,6 +219,7 @@ test "an allocation collects only as far as it has to" {
   for root in held[1..] { heap.release(root) }
   _ = heap.add('e', 512)
   expect heap.names() == "acde"
+  expect heap.stats.window_collections == 2 and heap.stats.full_collections == 0
 }
 
 test "a dead cycle that spans windows outlasts them, but is cleared before an allocation is refused" {
@@ -230,7 +231,7 @@ test "a dead cycle that spans windows outlasts them, but is cleared before an al
   expect heap.names() == "abcd"
 
   _ = heap.add('e', 512)
-  expect heap.names() == "e"
+  expect heap.names() == "e" and heap.stats.full_collections == 1
 }
 
 test "a heap that's full of live objects refuses, and recovers once one is released" {
@@ -240,4 +241,28 @@ test "a heap that's full of live objects refuses, and recovers once one is relea
   heap.release(held[1])
   _ = heap.add('d', 512)
   expect heap.names() == "acd"
+}
+
+test "the totals cover both kinds of collection, and give the bytes copied per byte freed" {
+  var heap = small_heap(2)
+  dead = heap.add('a', 256)
+  short_lived = heap.add('b', 128)
+  _ = heap.add('c', 64)
+  heap.collect_window()
+  expect heap.stats.copied_per_freed() is none
+
+  heap.release(dead)
+  heap.collect_window()
+  expect heap.stats.copied_per_freed() == 0.75
+
+  heap.release(short_lived)
+  heap.collect_all()
+  expect heap.stats == Stats {
+    window_collections: 2,
+    full_collections: 1,
+    bytes_allocated: 448,
+    bytes_survived: 448 + 192 + 64,
+    bytes_copied: 192 + 64,
+    bytes_freed: 256 + 128,
+  }
 }

@@ -1,5 +1,5 @@
 // Lets allocations collect by themselves, and looks only for what would hurt the program: an object
-// that's lost, changed or out of order, or a refusal while there's room.
+// that's lost, changed or out of order, a refusal while there's room, or totals that are wrong.
 
 import olderfirst { Options, Ref, WindowHeap }
 import random
@@ -46,6 +46,9 @@ test "nothing is lost or reordered, and an allocation is refused only if it can'
     ids = refs.keys().sorted()
     oldest_first = ids.map(id => refs[id])
     expect heap.objects().filter(object => oldest_first.has(object)) == oldest_first
+    expect heap.stats.bytes_allocated - heap.stats.bytes_freed == heap.objects().sum(object => {
+      8 + 8 * heap.slot_count(object) + heap.bytes(object).size.round_up(8)
+    })
 
     if not rng.chance(allocation_share) {
       graph.change(edit heap, refs, edit rng)
