@@ -12,6 +12,7 @@ import ./heap/memory {
 import ./heap/roots
 import ./heap/space { Space }
 import ./heap/stats as totals
+import ./heap/tuning { Tuner }
 
 const min_block_size = chunk_words * word_size
 
@@ -19,8 +20,8 @@ pub data Options {
   block_count: Int,
   // In bytes. It's a power of two from 512 to 4 GiB, and no object can be larger.
   block_size: Int = 32 * 1024,
-  // The blocks in a window.
-  window_width: Int = 1,
+  // Fixes the number of blocks in a window. Otherwise it's tuned from survival.
+  window_width: Int? = none,
 }
 
 pub type InvalidOptions = block_size | block_count | capacity | window_width
@@ -64,10 +65,12 @@ pub type Collection = collector.Collection
 // Running totals, and the bytes copied per byte freed.
 pub type Stats = totals.Stats
 
+type Width = fixed(Int) | tuned(Tuner)
+
 pub type WindowHeap {
   space: Space,
   collector: Collector,
-  window_width: Int,
+  width: Width,
   pub readonly stats: Stats = Stats {},
   // Changes in each call that might move an object, whether or not it does. So a Ref that's kept
   // too long fails the first time, and not only when the heap happens to be full.
@@ -81,12 +84,12 @@ pub fn WindowHeap.new(options: Options) -> WindowHeap fails InvalidOptions {
   if block_count < 1 { fail :block_count }
   block_words = block_size / word_size
   if block_count > max_words / block_words { fail :capacity }
-  if not 1 <= window_width <= block_count { fail :window_width }
+  if window_width is some(width) and not 1 <= width <= block_count { fail :window_width }
 
   WindowHeap {
     space: Space.new(block_count, block_words),
     collector: Collector.new(block_count, block_words),
-    window_width,
+    width: if window_width is some(width) { :fixed(width) } else { :tuned(Tuner.new(block_count)) },
   }
 }
 
@@ -161,7 +164,9 @@ pub fn WindowHeap.bytes(self, object: Ref) -> edit [u8] {
 // Collects the next window, and moves it on toward the young end.
 pub fn WindowHeap.collect_window(edit self) -> ignorable Collection {
   @stats.window_collections += 1
-  @collect(@space.blocks.take_window(@window_width))
+  collection = @collect(@space.blocks.take_window(@window_width()))
+  if edit @width is :tuned(tuner) { tuner.observe(collection) }
+  collection
 }
 
 // Collects the whole heap, which leaves just what can be reached from a root. The next window
@@ -176,6 +181,14 @@ fn WindowHeap.collect(edit self, window: [BlockId]) -> Collection {
   collection = @collector.collect(edit @space, window)
   totals.add_collection(edit @stats, collection)
   collection
+}
+
+// The number of blocks in the next window, unless it reaches the young end first.
+pub fn WindowHeap.window_width(self) -> Int {
+  match @width {
+    :fixed(width) => width
+    :tuned(tuner) => tuner.width
+  }
 }
 
 // Where an object is now, in bytes from the start of the simulated memory.

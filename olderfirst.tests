@@ -118,6 +118,8 @@ test "a full collection keeps what can be reached, in age order and not the orde
     bytes_survived: 768,
     bytes_copied: 512,
     bytes_freed: 512,
+    survival_percent: 60,
+    young_end_survival_percent: 100,
   }
 }
 
@@ -265,4 +267,19 @@ test "the totals cover both kinds of collection, and give the bytes copied per b
     bytes_copied: 192 + 64,
     bytes_freed: 256 + 128,
   }
+}
+
+test "a tuned window finds the edge of the live data, and then copies nothing" {
+  var heap = WindowHeap.new(Options { block_count: 100, block_size: 512 })
+  var queue = Deque<Root>(), widest = 0, copied_at_half_time = 0
+  for arrival in 0..8000 {
+    queue.push_back(heap.add('p', 128))
+    if queue.size > 340 { heap.release(try queue.pop_front()) }
+    widest = max(widest, heap.window_width())
+    if arrival == 4000 { copied_at_half_time = heap.stats.bytes_copied }
+  }
+
+  // The live data takes 85 blocks, so the sixteenth block of a window is the first that's alive.
+  expect widest == 16 and heap.window_width() == 8
+  expect heap.stats.bytes_copied == copied_at_half_time and heap.stats.bytes_survived == 512
 }

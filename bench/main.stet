@@ -29,8 +29,8 @@ fn main() -> u8 {
   }
 
   block_count = mebibytes * 1024 * 1024 / block_size
-  widths = [1, block_count / 32, block_count / 4, block_count]
-  print_row("copied per freed", ["1 block", "1/32 of heap", "1/4 of heap", "whole heap"])
+  widths: List<Int?> = [none, 1, block_count / 32, block_count / 4, block_count]
+  print_row("copied per freed", ["tuned", "1 block", "1/32 of heap", "1/4 of heap", "whole heap"])
   for workload in workloads {
     print_row(workload.name, widths.map(window_width => {
       measure(workload, Options { block_count, block_size, window_width })

@@ -17,6 +17,9 @@ pub data Collection {
   // The survivors that had to move.
   bytes_copied: Int,
   bytes_freed: Int,
+  // The share of bytes that survived, in the whole window and in its youngest block.
+  survival_percent: Int,
+  young_end_survival_percent: Int,
 }
 
 // Where a block's survivors go. The first `spilled` words of them fill up the previous block of
@@ -47,8 +50,15 @@ pub fn Collector.collect(edit self, edit space: Space, window: [BlockId]) -> Col
   for block in window { @is_in_window[block] = true }
   for block in window { @mark_from_outside(space, block) }
 
-  var survived = 0, copied = 0
-  for block in window { survived += @plan(space.memory, edit space.blocks, block) }
+  var survived = 0, young_end_survival_percent = 0
+  for block in window {
+    held = space.blocks.used_words(block)
+    live = @plan(space.memory, edit space.blocks, block)
+    survived += live
+    young_end_survival_percent = live * 100 / held
+  }
+
+  var copied = 0
   for block in window {
     @correct_from_outside(edit space, block)
     copied += @slide(edit space, block)
@@ -68,6 +78,8 @@ pub fn Collector.collect(edit self, edit space: Space, window: [BlockId]) -> Col
     bytes_survived: survived * word_size,
     bytes_copied: copied * word_size,
     bytes_freed: (used - survived) * word_size,
+    survival_percent: if window.is_empty() { 0 } else { survived * 100 / used },
+    young_end_survival_percent,
   }
 }
 

@@ -35,7 +35,7 @@ fn blocks_needed(sizes: [Int]) -> Int {
 test "nothing is lost or reordered, and an allocation is refused only if it can't fit" (seed: u32) {
   var rng = random.new(seed)
   block_count = rng.between(1, 12)
-  window_width = rng.between(1, min(block_count, 3))
+  window_width: Int? = if each(true, false) { rng.between(1, min(block_count, 3)) } else { none }
   var heap = WindowHeap.new(Options { block_count, block_size, window_width }), graph = Graph {}
 
   // Some runs are short of room most of the time, and some never are.

@@ -66,12 +66,18 @@ fn PlainHeap.addresses(self, heap: WindowHeap) -> Map<Int, Int> {
   Map.of_pairs(@refs(heap).map((id, object) => (id, heap.address(object))))
 }
 
+fn survival_percent(graph: Graph, ids: [Int], survivors: Map<Int, Int>) -> Int {
+  if ids.is_empty() { return 0 }
+  100 * size_of(graph, ids.filter(id => survivors.has(id))) / size_of(graph, ids)
+}
+
 // Makes the same collection in both heaps, and checks what moved and what was reported.
 fn collect_both(edit heap: WindowHeap, edit plain: PlainHeap, graph: Graph, width: Int?) {
   before = plain.addresses(heap)
   start = if width is none { 0 } else { plain.cursor }
   end = min(start + (width else plain.blocks.size), plain.blocks.size)
   is_end_of_lap = end == plain.blocks.size
+  youngest: List<Int> = if end == 0 { [] } else { plain.blocks[end - 1] }
   window = plain.collect(graph, start, end)
   collection = if width is none { heap.collect_all() } else { heap.collect_window() }
 
@@ -81,20 +87,22 @@ fn collect_both(edit heap: WindowHeap, edit plain: PlainHeap, graph: Graph, widt
   expect collection.block_count == end - start and collection.is_end_of_lap == is_end_of_lap
   expect collection.bytes_copied == size_of(graph, moved)
   expect collection.bytes_survived == size_of(graph, window.filter(id => after.has(id)))
+  expect collection.survival_percent == survival_percent(graph, window, after)
+  expect collection.young_end_survival_percent == survival_percent(graph, youngest, after)
   expect collection.bytes_freed == size_of(graph, window.filter(id => not after.has(id)))
 }
 
 test "each collection does just what the plain collector does" (seed: u32) {
   var rng = random.new(seed)
-  block_count = rng.between(1, 8)
-  width = rng.between(1, min(block_count, 3))
-  var heap = WindowHeap.new(Options { block_count, block_size, window_width: width })
+  block_count = rng.between(1, 12)
+  window_width: Int? = if each(true, false) { rng.between(1, min(block_count, 3)) } else { none }
+  var heap = WindowHeap.new(Options { block_count, block_size, window_width })
   var plain = PlainHeap {}, graph = Graph {}
 
   for _ in 0..300 {
     match rng.below(100) {
       0 => collect_both(edit heap, edit plain, graph, none)
-      1..=8 => collect_both(edit heap, edit plain, graph, width)
+      1..=8 => collect_both(edit heap, edit plain, graph, heap.window_width())
       9..=45 => {
         object = random_object(edit rng)
 
