@@ -5,6 +5,7 @@ pub module
 
 import ./heap/blocks { BlockId }
 import ./heap/collector { Collector }
+import ./heap/lap { Lap }
 import ./heap/marks { chunk_words }
 import ./heap/memory {
   Address, Shape, max_block_size, max_words, object_words, slot_address, word_size,
@@ -71,6 +72,9 @@ pub type WindowHeap {
   space: Space,
   collector: Collector,
   width: Width,
+  // Counts only the windows that allocations have needed, since one that the program asks for may
+  // come before anything has died.
+  lap: Lap = Lap {},
   pub readonly stats: Stats = Stats {},
   // Changes in each call that might move an object, whether or not it does. So a Ref that's kept
   // too long fails the first time, and not only when the heap happens to be full.
@@ -119,7 +123,9 @@ pub fn WindowHeap.allocate(edit self, slot_count: Size, byte_count: Size) -> Ref
 fn WindowHeap.make_room(edit self, words: Int) -> Address fails Refusal {
   var unvisited = @space.blocks.count_in_use()
   while unvisited > 0 {
-    unvisited -= @collect_window().block_count
+    window = @collect_window()
+    unvisited -= window.block_count
+    if @lap.ends_poorly(window) { break }
     if @space.blocks.allocate(words) is some(address) { return address }
   }
 
@@ -173,6 +179,7 @@ pub fn WindowHeap.collect_window(edit self) -> ignorable Collection {
 // starts at the old end.
 pub fn WindowHeap.collect_all(edit self) -> ignorable Collection {
   @stats.full_collections += 1
+  @lap = Lap {}
   @collect(@space.blocks.take_all())
 }
 

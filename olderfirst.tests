@@ -283,3 +283,23 @@ test "a tuned window finds the edge of the live data, and then copies nothing" {
   expect widest == 16 and heap.window_width() == 8
   expect heap.stats.bytes_copied == copied_at_half_time and heap.stats.bytes_survived == 512
 }
+
+test "a large dead cycle is cleared without waiting for the heap to run out" {
+  var heap = small_heap(8)
+  held = heap.add_blocks("abcdefg")
+  for at, root in held { heap.link(root, held[(at + 1) % 7]) }
+  for root in held { heap.release(root) }
+
+  // Windows alone could go on for ever, going over seven blocks to free the eighth.
+  for _ in 0..2 { heap.release(heap.add('x', 512)) }
+  expect heap.names() == "x" and heap.stats.full_collections == 1
+}
+
+test "laps that free plenty need no full collection" {
+  var heap = small_heap(8, 6)
+  _ = heap.add_blocks("ab")
+  for _ in 0..100 { heap.release(heap.add('x', 512)) }
+
+  // Each of the ten laps frees ten blocks, and keeps a and b.
+  expect heap.stats.bytes_survived == 10 * 1024 and heap.stats.full_collections == 0
+}
