@@ -1,0 +1,56 @@
+// Runs the package at a real size: streams of parcels, and the largest structures that one heap of
+// that size can hold.
+
+import olderfirst { Options, WindowHeap }
+import ../bench/workload { workloads }
+
+const block_size = 32 * 1024
+const block_count = 1024
+const capacity = block_count * block_size
+
+fn check(is_true: Bool, what: Str) {
+  if not is_true {
+    Log.line("failed: {what}")
+    panic("a check failed")
+  }
+}
+
+fn run_workloads() {
+  for workload in workloads {
+    var heap = WindowHeap.new(Options { block_count, block_size })
+    workload.run(edit heap, capacity, 12)
+    cost = heap.stats.copied_per_freed() else panic("the heap has filled many times")
+    limit = if workload.cyclic == 0.0 and workload.spread < 0.5 { 0.05 } else { 0.5 }
+    check(cost < limit, "{workload.name} copied {cost} bytes per byte freed")
+  }
+}
+
+// One cycle of two million objects, which fills the heap.
+fn fill_with_a_cycle() {
+  var heap = WindowHeap.new(Options { block_count, block_size })
+  first = heap.hold(heap.allocate(1, 0))
+  var count = 1
+  loop {
+    link = heap.allocate(1, 0) catch :out_of_memory { break }
+    heap.set(link, 0, heap.get(heap.object(first), 0) else heap.object(first))
+    heap.set(heap.object(first), 0, link)
+    count += 1
+  }
+
+  check(count == capacity / 16, "every byte of the heap can be used")
+
+  var at = heap.object(first)
+  for step in 1..=count {
+    at = heap.get(at, 0) else panic("the cycle is broken")
+    check((at == heap.object(first)) == (step == count), "the cycle has all its objects")
+  }
+
+  heap.release(first)
+  _ = heap.allocate(0, 0)
+  check(heap.objects().size == 1, "the dead cycle is cleared")
+}
+
+fn main() {
+  run_workloads()
+  fill_with_a_cycle()
+}
