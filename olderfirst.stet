@@ -180,6 +180,7 @@ pub fn WindowHeap.collect_window(edit self) -> ignorable Collection {
 pub fn WindowHeap.collect_all(edit self) -> ignorable Collection {
   @stats.full_collections += 1
   @lap = Lap {}
+  if edit @width is :tuned(tuner) { tuner.start_over() }
   @collect(@space.blocks.take_all())
 }
 

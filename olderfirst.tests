@@ -282,6 +282,12 @@ test "a tuned window finds the edge of the live data, and then copies nothing" {
   // The live data takes 85 blocks, so the sixteenth block of a window is the first that's alive.
   expect widest == 16 and heap.window_width() == 8
   expect heap.stats.bytes_copied == copied_at_half_time and heap.stats.bytes_survived == 512
+
+  // A full collection starts a new lap, in which the window may widen again.
+  heap.collect_all()
+  for root in queue { heap.release(root) }
+  heap.collect_window()
+  expect heap.window_width() == 9
 }
 
 test "a large dead cycle is cleared without waiting for the heap to run out" {

@@ -57,5 +57,7 @@ pub fn Tuner.observe(edit self, collection: Collection) {
     }
   }
 
-  if collection.is_end_of_lap { @ceiling = @widest }
+  if collection.is_end_of_lap { @start_over() }
 }
+
+pub fn Tuner.start_over(edit self) { @ceiling = @widest }
