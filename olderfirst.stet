@@ -102,7 +102,11 @@ pub fn WindowHeap.new(options: Options) -> WindowHeap fails InvalidOptions {
 //
 // If there's no room, it collects. So hold any object that you still need before you call it.
 pub fn WindowHeap.allocate(edit self, slot_count: Size, byte_count: Size) -> Ref fails Refusal {
+  spec size = 8 + 8 * slot_count + 8 * ((byte_count + 7) / 8)
+
+  claim (fails :too_large) == (size > 8 * (old self).space.blocks.block_words())
   claim if fails :out_of_memory { WindowHeap.collect_all called }
+  claim @stats.bytes_allocated == old @stats.bytes_allocated + if succeeds { size } else { 0 }
 
   @stamp += 1
   words = object_words(slot_count, byte_count)
