@@ -15,3 +15,23 @@
 5. My allocation is never refused for lack of room until a full collection has cleared all that's
    dead, including cycles that span several windows.
 6. The bytes that are reported as copied and as freed are the bytes that were.
+
+## Other rules that a user would notice
+- An object takes 8 bytes, 8 more for each slot, and its own bytes rounded up to a multiple of 8.
+  All reported sizes include that overhead.
+- An object never straddles two blocks, and a younger one never fills a gap before an older one. So
+  an allocation can be refused while the ends of blocks are unused.
+- A window's first survivors fill up the block just behind it. Nothing already in that block moves.
+- "Collected before" is decided by block, so a reference within one block is never remembered, and
+  one between two blocks of the same window may be.
+- A window stops at the young end, and doesn't wrap around. After that, or after a full collection,
+  the next one starts at the old end.
+- An allocation with no room collects windows until it has some. It runs a full collection if they
+  have covered as many blocks as the heap had in use, or if they end a lap in which the windows that
+  allocations needed kept more than twice what they freed.
+- A tuned window starts at one block. It widens by a block when at most 5% survives, and halves when
+  more than 25% does. It also halves when its youngest block's survival is more than 12 points above
+  its own, and then doesn't widen again until it starts over. Percentages are rounded down.
+- An allocation that's refused still ends the life of every `Ref`.
+- `objects()` also lists dead objects that haven't been collected. They're safe to read, and holding
+  one brings it back to life.
