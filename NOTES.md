@@ -1,10 +1,7 @@
 # Notes
 
 ## Open questions about the spec
-- **May an object be larger than a block?** The spec doesn't say. For now it may not: the caller
-  chooses the block size, and a larger object is refused with a message that names that option.
-- **Does a survivor that stays where it is count as copied?** For now it doesn't, since no byte of
-  it moves. The bytes that survived are reported too, for anyone who wants the stricter measure.
+None.
 
 ## Rules that must always hold
 1. An object that I can reach is never lost, and its bytes and references stay as I left them.
@@ -19,6 +16,9 @@
 ## Other rules that a user would notice
 - An object takes 8 bytes, 8 more for each slot, and its own bytes rounded up to a multiple of 8.
   All reported sizes include that overhead.
+- An object can't be larger than a block. The caller chooses the block size, and a larger object is
+  refused with a message that names that option.
+- A survivor that stays where it is doesn't count as copied. It does count in the bytes survived.
 - An object never straddles two blocks, and a younger one never fills a gap before an older one. So
   an allocation can be refused while the ends of blocks are unused.
 - A window's first survivors fill up the block just behind it. Nothing already in that block moves.
@@ -29,9 +29,12 @@
 - An allocation with no room collects windows until it has some. It runs a full collection if they
   have covered as many blocks as the heap had in use, or if they end a lap in which the windows that
   allocations needed kept more than twice what they freed.
-- A tuned window starts at one block. It widens by a block when at most 5% survives, and halves when
-  more than 25% does. It also halves when its youngest block's survival is more than 12 points above
-  its own, and then doesn't widen again until it starts over. Percentages are rounded down.
+- A tuned window starts at one block. It widens by a block when at most 5% survives, up to a quarter
+  of the heap, and halves when more than 25% does. Percentages are rounded down.
+- It also halves, however little survives, when its youngest block's survival is more than 12 points
+  above its own. Until it starts over, it then doesn't widen beyond that halved width, though it may
+  narrow further and widen back to it.
+- A window that the young end cuts short leaves the width alone, whatever survives in it.
 - An allocation that's refused still ends the life of every `Ref`.
 - `objects()` also lists dead objects that haven't been collected. They're safe to read, and holding
   one brings it back to life.

@@ -30,16 +30,33 @@ pub type Tuner {
 // Starts with one block, and never goes beyond a quarter of the heap.
 pub fn Tuner.new(block_count: Size) -> Tuner {
   claim result.widest == max(1, block_count / 4)
+  claim result.width == 1 and result.ceiling == result.widest
 
   widest = max(1, block_count / 4)
   Tuner { width: 1, ceiling: widest, widest }
 }
 
 pub fn Tuner.observe(edit self, collection: Collection) {
+  spec survival = collection.survival_percent
+  spec is_whole = collection.block_count == old @width
+  spec has_overshot = is_whole and collection.young_end_survival_percent > survival + 12
+
   claim @widest == old @widest
-  claim if collection.survival_percent > 5 { @width <= old @width }
-  claim if collection.survival_percent > 25 and collection.block_count == old @width {
+  claim if survival > 5 { @width <= old @width }
+  claim if not is_whole {
+    @width == old @width
+  } else if has_overshot or survival > 25 {
     @width == max(1, old @width / 2)
+  } else if survival <= 5 {
+    @width == min(old @width + 1, old @ceiling)
+  } else {
+    @width == old @width
+  }
+
+  claim if collection.is_end_of_lap {
+    @ceiling == @widest
+  } else {
+    @ceiling == if has_overshot { @width } else { old @ceiling }
   }
 
   // A window that was cut short by the young end says little about its width.

@@ -1,12 +1,14 @@
-// Shows the tuner a window of its own width, with these percentages of survival.
+// Shows the tuner a window with these percentages of survival. Unless it's short, it has the
+// tuner's own width.
 fn Tuner.see(
   edit self,
   survival: Int,
   young_end: Int,
   is_end_of_lap: Bool = false,
+  blocks_short: Int = 0,
 ) -> ignorable Int {
   @observe(Collection {
-    block_count: @width,
+    block_count: @width - blocks_short,
     is_end_of_lap,
     bytes_survived: 0,
     bytes_copied: 0,
@@ -40,4 +42,22 @@ test "a window that ran into live data stays narrow until the next lap" {
   var tuner = tuner_at_width_8()
   expect tuner.see(2, 15) == 4 and tuner.see(0, 0) == 4
   expect tuner.see(0, 0, is_end_of_lap: true) == 4 and tuner.see(0, 0) == 5
+}
+
+test "a window has overshot only if its youngest block is more than 12 points above it" {
+  (survival, young_end, width) = each((2, 14, 9), (2, 15, 4), (20, 32, 8), (20, 33, 4))
+  var tuner = tuner_at_width_8()
+  expect tuner.see(survival, young_end) == width
+}
+
+test "after an overshoot, a window that narrows further may widen back, but no more" {
+  var tuner = tuner_at_width_8()
+  expect tuner.see(2, 15) == 4 and tuner.see(100, 100) == 2
+  expect List.filled_by(3, _ => tuner.see(0, 0)) == [3, 4, 4]
+}
+
+test "a window that the young end cuts short leaves the width alone" {
+  (survival, young_end) = each((0, 0), (100, 100), (2, 100))
+  var tuner = tuner_at_width_8()
+  expect tuner.see(survival, young_end, is_end_of_lap: true, blocks_short: each(1, 7, 8)) == 8
 }
