@@ -1,7 +1,10 @@
 # Notes
 
 ## Open questions about the spec
-None.
+- **Should a heap be impossible to copy?** A `Ref` or a `Root` that goes to another heap panics, but
+  a copy of a heap can't be told from its original, so mixing those two up can still break rule 1.
+  Making `WindowHeap` a `unique type` would close that, and would break any program that keeps a
+  copy as a snapshot. For now it can be copied.
 
 ## Rules that must always hold
 1. An object that I can reach is never lost, and its bytes and references stay as I left them.

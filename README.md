@@ -14,7 +14,8 @@ span windows are cleared by a full collection before any allocation is refused.
 
 ## Using it
 
-Add this folder to your program with `stet add DIR local/olderfirst`.
+Add this folder to your program with `stet add DIR local/olderfirst`, and put `may use Random` below
+its entry in package.stet. Each heap draws one random number, to tell its references from another's.
 
 ```stet
 import local/olderfirst { Options, WindowHeap }
@@ -42,8 +43,9 @@ fn main() {
 
 Objects move, so there are two ways to refer to one. A `Ref` is free, but lasts only until the next
 allocation or collection. A `Root` lasts until you release it. Using either too late panics, and so
-does using a slot that an object doesn't have. Neither may be used with another heap, and that isn't
-checked.
+does using either with another heap, or using a slot that an object doesn't have. A copy of a heap
+accepts the references that were made before it was copied. Don't mix up those that are made later,
+since a heap can't tell its own from its copy's.
 
 | Call | What it does |
 |-|-|

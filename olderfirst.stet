@@ -3,6 +3,7 @@
 
 pub module
 
+import clock { random_id }
 import ./heap/blocks { BlockId }
 import ./heap/collector { Collector }
 import ./heap/lap { Lap }
@@ -16,6 +17,10 @@ import ./heap/stats as totals
 import ./heap/tuning { Tuner }
 
 const min_block_size = chunk_words * word_size
+
+// Each heap counts its stamps, and its roots' generations, from a random number below this. So a
+// Ref or a Root from another heap is caught by the test that catches a stale one, at no extra cost.
+const origin_limit = 1 << 62
 
 pub data Options {
   block_count: Int,
@@ -52,12 +57,13 @@ Refusal is Shown {
 }
 
 // Refers to an object until the heap's next allocation or collection, and panics if it's used after
-// that. Nothing ties it to one heap, so use it only with the heap that it came from.
+// that, or with another heap.
 pub type Ref { address: Address, stamp: Int }
 
 pub Ref is Equal
 
-// Keeps an object alive, and finds it wherever it moves, until it's released.
+// Keeps an object alive, and finds it wherever it moves, until it's released. It panics if it's
+// used after that, or with another heap.
 pub type Root = roots.Root
 
 // What one collection did.
@@ -78,10 +84,10 @@ pub type WindowHeap {
   pub readonly stats: Stats = Stats {},
   // Changes in each call that might move an object, whether or not it does. So a Ref that's kept
   // too long fails the first time, and not only when the heap happens to be full.
-  stamp: Int = 0,
+  stamp: Int,
 }
 
-pub fn WindowHeap.new(options: Options) -> WindowHeap fails InvalidOptions {
+pub fn WindowHeap.new(options: Options) -> WindowHeap fails InvalidOptions uses Random {
   Options { block_count, block_size, window_width } = options
   if not min_block_size <= block_size <= max_block_size { fail :block_size }
   if not block_size.is_power_of_two() { fail :block_size }
@@ -90,10 +96,12 @@ pub fn WindowHeap.new(options: Options) -> WindowHeap fails InvalidOptions {
   if block_count > max_words / block_words { fail :capacity }
   if window_width is some(width) and not 1 <= width <= block_count { fail :window_width }
 
+  origin = random_id(origin_limit)
   WindowHeap {
-    space: Space.new(block_count, block_words),
+    space: Space.new(block_count, block_words, origin),
     collector: Collector.new(block_count, block_words),
     width: if window_width is some(width) { :fixed(width) } else { :tuned(Tuner.new(block_count)) },
+    stamp: origin,
   }
 }
 
@@ -229,7 +237,7 @@ fn WindowHeap.ref_to(self, address: Address) -> Ref { Ref { address, stamp: @sta
 
 fn WindowHeap.address_of(self, object: Ref) -> Address {
   if object.stamp != @stamp {
-    panic("this Ref is from before an allocation or a collection")
+    panic("this Ref is from another heap, or from before an allocation or a collection")
   }
 
   object.address

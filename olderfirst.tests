@@ -85,6 +85,41 @@ test "a released root can't be used, even once its entry has been reused" {
   expect tasks.isolated(() => heap.object(released)) fails tasks.StopReport { .. }
 }
 
+// Each of these uses a Ref or a Root that may not be the heap's own.
+type Use = object | release | hold | slot_count | get | set | set_target | bytes | address
+
+fn after_use(take heap: WindowHeap, use: Use, own: Ref, object: Ref, root: Root) -> WindowHeap {
+  match use {
+    :object => _ = heap.object(root)
+    :release => heap.release(root)
+    :hold => _ = heap.hold(object)
+    :slot_count => _ = heap.slot_count(object)
+    :get => _ = heap.get(object, 0)
+    :set => heap.set(object, 0, own)
+    :set_target => heap.set(own, 0, object)
+    :bytes => _ = heap.bytes(object)
+    :address => _ = heap.address(object)
+  }
+
+  heap
+}
+
+test "a Ref or a Root can't be used with another heap, even one that has had the same calls" {
+  var first = small_heap(1), second = small_heap(1)
+  foreign = first.allocate(1, 0)
+  foreign_root = first.hold(foreign)
+  own = second.allocate(1, 0)
+  own_root = second.hold(own)
+  expect foreign != own and foreign_root != own_root
+
+  use = each(Use.all)
+  expect tasks.isolated(() => after_use(second, use, own, own, own_root)) succeeds
+  sim.allow_panics(1)
+  expect tasks.isolated(
+    () => after_use(second, use, own, foreign, foreign_root)
+  ) fails tasks.StopReport { .. }
+}
+
 // Allocates an object with one slot and a name in its first byte, and holds it.
 fn WindowHeap.add(edit self, name: u8, size: Int = 24) -> Root {
   object = @allocate(1, size - 16)

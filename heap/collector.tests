@@ -10,7 +10,7 @@ fn add_object(edit space: Space) -> Address {
 }
 
 test "a collection reads nothing outside its window but the remembered slots" {
-  var space = Space.new(5, block_words), collector = Collector.new(5, block_words)
+  var space = Space.new(5, block_words, 0), collector = Collector.new(5, block_words)
   objects = List.filled_by(5, _ => add_object(edit space))
   [behind, dead, kept, source, ahead] = objects else panic("there are five")
   for object in [behind, source, ahead] { _ = space.roots.hold(space.blocks, object) }

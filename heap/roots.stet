@@ -7,22 +7,29 @@ import ./blocks { BlockId, Blocks }
 import ./memory { Address }
 import ./referrers { Referrers }
 
-// Keeps an object alive, and finds it wherever it moves, until it's released. Nothing ties it to
-// one heap, so use it only with the heap that it came from.
+// Keeps an object alive, and finds it wherever it moves, until it's released.
 pub type Root { index: u32, generation: Int }
 
 pub Root is Equal
 
-// The generation counts the roots that have had this entry and been released.
-type Entry { target: u32 = 0, position: u32 = 0, generation: Int = 0 }
+// The generation goes up whenever a root that has this entry is released.
+type Entry { target: u32 = 0, position: u32 = 0, generation: Int }
 
-pub type Roots { entries: List<Entry> = [], vacant: List<u32> = [], by_block: Referrers }
+pub type Roots {
+  entries: List<Entry> = [],
+  vacant: List<u32> = [],
+  by_block: Referrers,
+  // Each heap has its own, far from any other's.
+  first_generation: Int,
+}
 
-pub fn Roots.new(block_count: Size) -> Roots { Roots { by_block: Referrers.new(block_count) } }
+pub fn Roots.new(block_count: Size, first_generation: Int) -> Roots {
+  Roots { by_block: Referrers.new(block_count), first_generation }
+}
 
 pub fn Roots.hold(edit self, blocks: Blocks, target: Address) -> Root {
   index = @vacant.pop() else {
-    @entries.push(Entry {})
+    @entries.push(Entry { generation: @first_generation })
     u32(@entries.size - 1)
   }
 
@@ -31,8 +38,10 @@ pub fn Roots.hold(edit self, blocks: Blocks, target: Address) -> Root {
 }
 
 pub fn Roots.target(self, root: Root) -> Address {
-  entry = @entries[root.index]
-  if entry.generation != root.generation { panic("this Root has been released") }
+  if @entries.get(root.index) is not some(entry) or entry.generation != root.generation {
+    panic("this Root is from another heap, or has been released")
+  }
+
   entry.target
 }
 
