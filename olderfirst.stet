@@ -135,7 +135,7 @@ pub fn WindowHeap.allocate(edit self, slot_count: Size, byte_count: Size) -> Ref
 fn WindowHeap.make_room(edit self, words: Int) -> Address fails Refusal {
   var unvisited = @space.blocks.count_in_use()
   while unvisited > 0 {
-    window = @collect_window()
+    window = @collect_next_window()
     unvisited -= window.block_count
     if @lap.ends_poorly(window) { break }
     if @space.blocks.allocate(words) is some(address) { return address }
@@ -181,6 +181,12 @@ pub fn WindowHeap.bytes(self, object: Ref) -> edit [u8] {
 
 // Collects the next window, and moves it on toward the young end.
 pub fn WindowHeap.collect_window(edit self) -> ignorable Collection {
+  collection = @collect_next_window()
+  if collection.is_end_of_lap { @lap = Lap {} }
+  collection
+}
+
+fn WindowHeap.collect_next_window(edit self) -> Collection {
   @stats.window_collections += 1
   collection = @collect(@space.blocks.take_window(@window_width()))
   if edit @width is :tuned(tuner) { tuner.observe(collection) }

@@ -344,3 +344,35 @@ test "laps that free plenty need no full collection" {
   // Each of the ten laps frees ten blocks, and keeps a and b.
   expect heap.stats.bytes_survived == 10 * 1024 and heap.stats.full_collections == 0
 }
+
+test "a lap is poor only if it keeps more than twice what it frees" {
+  var heap = small_heap(3)
+  (freed, full_collections) = each((512, 0), (504, 1))
+  _ = heap.add_blocks("ab")
+
+  // The lap keeps 1024 bytes, and frees just this object.
+  heap.release(heap.add('c', freed))
+  _ = heap.add('d', 512)
+  expect heap.names() == "abd" and heap.stats.full_collections == full_collections
+}
+
+test "what a lap kept isn't held against the next, however it ended" {
+  var heap = small_heap(7)
+  held = heap.add_blocks("abcdefg")
+  heap.release(held[5])
+
+  // This allocation's windows keep five blocks and free one, and the program then ends the lap.
+  last = heap.add('h', 512)
+  if each(true, false) {
+    heap.collect_all()
+  } else {
+    while not heap.collect_window().is_end_of_lap {}
+  }
+
+  // The next lap's only needed window is its last, which keeps nothing.
+  for _ in 0..6 { heap.collect_window() }
+  heap.release(last)
+  full_collections = heap.stats.full_collections
+  _ = heap.add('i', 512)
+  expect heap.names() == "abcdegi" and heap.stats.full_collections == full_collections
+}

@@ -12,6 +12,13 @@ pub data Lap { bytes_survived: Int = 0, bytes_freed: Int = 0 }
 // full collection costs about as much as such a lap, so little is lost if there were no cycles
 // after all.
 pub fn Lap.ends_poorly(edit self, window: Collection) -> Bool {
+  spec survived = old @bytes_survived + window.bytes_survived
+  spec freed = old @bytes_freed + window.bytes_freed
+
+  claim result == (window.is_end_of_lap and survived > 2 * freed)
+  claim @bytes_survived == if window.is_end_of_lap { 0 } else { survived }
+  claim @bytes_freed == if window.is_end_of_lap { 0 } else { freed }
+
   @bytes_survived += window.bytes_survived
   @bytes_freed += window.bytes_freed
   if not window.is_end_of_lap { return false }
