@@ -1,9 +1,9 @@
 // Lets allocations collect by themselves, and looks only for what would hurt the program: an object
 // that's lost, changed or out of order, a refusal while there's room, or totals that are wrong.
 
-import olderfirst { Options, Ref, WindowHeap }
+import olderfirst { Ref, WindowHeap }
 import random
-import ./graph { Graph, block_size, random_object }
+import ./graph { Graph, random_object, random_options }
 
 // Follows the same references in the graph and in the heap, from the roots.
 fn reachable(graph: Graph, heap: WindowHeap) -> Map<Int, Ref> {
@@ -22,7 +22,7 @@ fn reachable(graph: Graph, heap: WindowHeap) -> Map<Int, Ref> {
 }
 
 // The fewest blocks that can hold objects of these sizes, in this order.
-fn blocks_needed(sizes: [Int]) -> Int {
+fn blocks_needed(sizes: [Int], block_size: Int) -> Int {
   var count = 0, room = 0
   for size in sizes {
     if size > room { (count, room) = (count + 1, block_size) }
@@ -34,9 +34,8 @@ fn blocks_needed(sizes: [Int]) -> Int {
 
 test "nothing is lost or reordered, and an allocation is refused only if it can't fit" (seed: u32) {
   var rng = random.new(seed)
-  block_count = rng.between(1, 12)
-  window_width: Int? = if each(true, false) { rng.between(1, min(block_count, 3)) } else { none }
-  var heap = WindowHeap.new(Options { block_count, block_size, window_width }), graph = Graph {}
+  options = random_options(edit rng, each(true, false))
+  var heap = WindowHeap.new(options), graph = Graph {}
 
   // Some runs are short of room most of the time, and some never are.
   allocation_share = 0.3 + 0.25 * rng.float()
@@ -55,8 +54,9 @@ test "nothing is lost or reordered, and an allocation is refused only if it can'
       continue
     }
 
-    object = random_object(edit rng)
-    if blocks_needed(ids.map(id => graph.objects[id].size()) + [object.size()]) <= block_count {
+    object = random_object(edit rng, options.block_size)
+    sizes = ids.map(id => graph.objects[id].size()) + [object.size()]
+    if blocks_needed(sizes, options.block_size) <= options.block_count {
       made = heap.allocate(object.slots.size, object.bytes.size)
       _ = graph.adopt(edit heap, made, object)
     } else {

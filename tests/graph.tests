@@ -1,20 +1,34 @@
 // What a program believes about its objects, with no collector at all. It makes random changes both
 // to itself and to a real heap. An object's id is its place in the order of allocation.
 
-import olderfirst { Ref, Root, WindowHeap }
+import olderfirst { Options, Ref, Root, WindowHeap }
 import random { Rng }
 
-pub const block_size = 512
+// Half of the heaps have a few of the smallest blocks, and so are soon full. The others have many
+// blocks, or larger ones.
+pub fn random_options(edit rng: Rng, is_tuned: Bool) -> Options {
+  larger = [(48, 512), (20, 1024), (6, 8192)]
+  (most_blocks, block_size) = if rng.chance(0.5) { (12, 512) } else { larger[rng.below(3)] }
+  block_count = rng.between(1, most_blocks)
+  widest = if rng.chance(0.75) { min(block_count, 3) } else { block_count }
+  Options {
+    block_count,
+    block_size,
+    window_width: if is_tuned { none } else { rng.between(1, widest) },
+  }
+}
 
 pub data Object { slots: List<Int?>, bytes: List<u8> }
 
 pub fn Object.size(self) -> Int { 8 + 8 * @slots.size + @bytes.size.round_up(8) }
 
-// Most are small, and a few are empty or nearly fill a block.
-pub fn random_object(edit rng: Rng) -> Object {
-  limit = [1, 20, 100, 100, 481][rng.below(5)]
-  byte_count = rng.below(limit)
-  Object { slots: List.filled(rng.below(4), none), bytes: rng.bytes(byte_count) }
+// Most are small, and a few are empty, or nearly fill a block with bytes or with slots.
+pub fn random_object(edit rng: Rng, block_size: Int) -> Object {
+  slot_count = rng.below(if rng.chance(0.1) { block_size / 8 } else { 4 })
+  room = block_size - 8 - 8 * slot_count
+  limit = [0, 19, block_size / 5, block_size / 5, room][rng.below(5)]
+  byte_count = rng.between(0, min(limit, room))
+  Object { slots: List.filled(slot_count, none), bytes: rng.bytes(byte_count) }
 }
 
 pub data Graph { objects: List<Object> = [], roots: List<(Root, Int)> = [] }

@@ -3,20 +3,24 @@
 
 import olderfirst { Options, Ref, WindowHeap }
 import random
-import ./graph { Graph, block_size, random_object }
+import ./graph { Graph, random_object, random_options }
 
 // The ids in each block, oldest first. The window starts at the block whose position is `cursor`.
-data PlainHeap { blocks: List<List<Int>> = [], cursor: Int = 0 }
+data PlainHeap { options: Options, blocks: List<List<Int>> = [], cursor: Int = 0 }
 
 fn size_of(graph: Graph, ids: [Int]) -> Int { ids.sum(id => graph.objects[id].size()) }
 
-fn fits_in_last(graph: Graph, blocks: [List<Int>], size: Int) -> Bool {
-  blocks.last() is some(last) and size_of(graph, last) + size <= block_size
+fn PlainHeap.fits_in_last(self, graph: Graph, size: Int) -> Bool {
+  @blocks.last() is some(last) and size_of(graph, last) + size <= @options.block_size
 }
 
-fn pack(graph: Graph, edit blocks: List<List<Int>>, id: Int) {
-  if not fits_in_last(graph, blocks, graph.objects[id].size()) { blocks.push([]) }
-  blocks[blocks.size - 1].push(id)
+fn PlainHeap.has_room(self, graph: Graph, size: Int) -> Bool {
+  @blocks.size < @options.block_count or @fits_in_last(graph, size)
+}
+
+fn PlainHeap.pack(edit self, graph: Graph, id: Int) {
+  if not @fits_in_last(graph, graph.objects[id].size()) { @blocks.push([]) }
+  @blocks[@blocks.size - 1].push(id)
 }
 
 // Collects the blocks from `start` up to `end`, and returns the ids that were in them.
@@ -33,7 +37,7 @@ fn PlainHeap.collect(edit self, graph: Graph, start: Int, end: Int) -> List<Int>
 
   younger = @blocks.split_off(end)
   @blocks.truncate(start)
-  for id in window.filter(id => kept.has(id)) { pack(graph, edit @blocks, id) }
+  for id in window.filter(id => kept.has(id)) { @pack(graph, id) }
   @cursor = if younger.is_empty() { 0 } else { @blocks.size }
   @blocks.append(younger)
   window
@@ -54,8 +58,8 @@ fn PlainHeap.references_to_remember(self, graph: Graph) -> Int {
 // Pairs the plain heap's objects with the real one's, by their places in the age order.
 fn PlainHeap.refs(self, heap: WindowHeap) -> Map<Int, Ref> {
   objects = heap.objects()
-  expect objects.chunks_by(object => heap.address(object) / block_size).map(block => block.size)
-    == @blocks.map(block => block.size)
+  by_block = objects.chunks_by(object => heap.address(object) / @options.block_size)
+  expect by_block.map(block => block.size) == @blocks.map(block => block.size)
 
   var refs = Map<Int, Ref>()
   for place, id in @blocks.flatten() { refs[id] = objects[place] }
@@ -94,23 +98,22 @@ fn collect_both(edit heap: WindowHeap, edit plain: PlainHeap, graph: Graph, widt
 
 test "each collection does just what the plain collector does" (seed: u32) {
   var rng = random.new(seed)
-  block_count = rng.between(1, 12)
-  window_width: Int? = if each(true, false) { rng.between(1, min(block_count, 3)) } else { none }
-  var heap = WindowHeap.new(Options { block_count, block_size, window_width })
-  var plain = PlainHeap {}, graph = Graph {}
+  options = random_options(edit rng, each(true, false))
+  var heap = WindowHeap.new(options)
+  var plain = PlainHeap { options }, graph = Graph {}
 
   for _ in 0..300 {
     match rng.below(100) {
       0 => collect_both(edit heap, edit plain, graph, none)
       1..=8 => collect_both(edit heap, edit plain, graph, heap.window_width())
       9..=45 => {
-        object = random_object(edit rng)
+        object = random_object(edit rng, options.block_size)
 
         // An allocation with no room would collect by itself, which allocation.tests covers.
-        if plain.blocks.size < block_count or fits_in_last(graph, plain.blocks, object.size()) {
+        if plain.has_room(graph, object.size()) {
           made = heap.allocate(object.slots.size, object.bytes.size)
           id = graph.adopt(edit heap, made, object)
-          pack(graph, edit plain.blocks, id)
+          plain.pack(graph, id)
         }
       }
       else => graph.change(edit heap, plain.refs(heap), edit rng)
