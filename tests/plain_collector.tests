@@ -1,12 +1,22 @@
 // Compares each collection with a plain collector, which remembers nothing and scans the whole
 // heap.
 
-import olderfirst { Options, Ref, WindowHeap }
+import olderfirst { Collection, Options, Ref, Stats, WindowHeap }
 import random
-import ./graph { Graph, random_object, random_options }
+import ./graph { Graph, Object, random_object, random_options }
+import ./plain_policy { PlainPolicy }
 
 // The ids in each block, oldest first. The window starts at the block whose position is `cursor`.
-data PlainHeap { options: Options, blocks: List<List<Int>> = [], cursor: Int = 0 }
+// It has no addresses, so it leaves the bytes copied at 0.
+data PlainHeap {
+  options: Options,
+  policy: PlainPolicy,
+  blocks: List<List<Int>> = [],
+  cursor: Int = 0,
+  stats: Stats = Stats {},
+  // The ids in all the windows since this was last emptied.
+  visited: List<Int> = [],
+}
 
 fn size_of(graph: Graph, ids: [Int]) -> Int { ids.sum(id => graph.objects[id].size()) }
 
@@ -23,9 +33,10 @@ fn PlainHeap.pack(edit self, graph: Graph, id: Int) {
   @blocks[@blocks.size - 1].push(id)
 }
 
-// Collects the blocks from `start` up to `end`, and returns the ids that were in them.
-fn PlainHeap.collect(edit self, graph: Graph, start: Int, end: Int) -> List<Int> {
+// Collects the blocks from `start` up to `end`.
+fn PlainHeap.collect(edit self, graph: Graph, start: Int, end: Int) -> Collection {
   window = @blocks[start..end].flatten()
+  youngest: List<Int> = if end == 0 { [] } else { @blocks[end - 1] }
   var pending =
     graph.roots.map(((_, id)) => id) + @blocks.flatten().filter(id => not window.has(id))
   var kept = Set<Int>()
@@ -39,8 +50,53 @@ fn PlainHeap.collect(edit self, graph: Graph, start: Int, end: Int) -> List<Int>
   @blocks.truncate(start)
   for id in window.filter(id => kept.has(id)) { @pack(graph, id) }
   @cursor = if younger.is_empty() { 0 } else { @blocks.size }
+  collection = Collection {
+    block_count: end - start,
+    is_end_of_lap: younger.is_empty(),
+    bytes_survived: size_of(graph, window.filter(id => kept.has(id))),
+    bytes_copied: 0,
+    bytes_freed: size_of(graph, window.filter(id => not kept.has(id))),
+    survival_percent: survival_percent(graph, window, kept),
+    young_end_survival_percent: survival_percent(graph, youngest, kept),
+  }
+
   @blocks.append(younger)
+  @visited.extend(window)
+  @stats.bytes_survived += collection.bytes_survived
+  @stats.bytes_freed += collection.bytes_freed
+  collection
+}
+
+fn PlainHeap.collect_all(edit self, graph: Graph) -> ignorable Collection {
+  @stats.full_collections += 1
+  @policy.start_over()
+  @collect(graph, 0, @blocks.size)
+}
+
+// It's left to the caller to have the policy start over.
+fn PlainHeap.collect_window(edit self, graph: Graph) -> Collection {
+  @stats.window_collections += 1
+  window = @collect(graph, @cursor, min(@cursor + @policy.width, @blocks.size))
+  @policy.see(@options, window)
   window
+}
+
+// Collects as an allocation does, and returns whether there's room.
+fn PlainHeap.make_room(edit self, graph: Graph, size: Int) -> Bool {
+  in_use = @blocks.size
+  var covered = 0, is_lap_poor = false
+  while not @has_room(graph, size) and covered < in_use and not is_lap_poor {
+    window = @collect_window(graph)
+    covered += window.block_count
+    @policy.needed.push(window)
+    if window.is_end_of_lap {
+      is_lap_poor = @policy.is_lap_poor()
+      @policy.start_over()
+    }
+  }
+
+  if is_lap_poor or not @has_room(graph, size) { @collect_all(graph) }
+  @has_room(graph, size)
 }
 
 // Counts the references whose targets will be collected before their sources.
@@ -70,56 +126,71 @@ fn PlainHeap.addresses(self, heap: WindowHeap) -> Map<Int, Int> {
   Map.of_pairs(@refs(heap).map((id, object) => (id, heap.address(object))))
 }
 
-fn survival_percent(graph: Graph, ids: [Int], survivors: Map<Int, Int>) -> Int {
+fn survival_percent(graph: Graph, ids: [Int], kept: Set<Int>) -> Int {
   if ids.is_empty() { return 0 }
-  100 * size_of(graph, ids.filter(id => survivors.has(id))) / size_of(graph, ids)
+  100 * size_of(graph, ids.filter(id => kept.has(id))) / size_of(graph, ids)
+}
+
+// Checks that only what was in a window has moved, and returns the bytes that have.
+fn PlainHeap.expect_moves(edit self, graph: Graph, heap: WindowHeap, before: Map<Int, Int>) -> Int {
+  after = @addresses(heap)
+  moved = before.keys().filter(id => after.has(id) and after[id] != before[id])
+  visited = @visited.take()
+  expect moved.all(id => visited.has(id))
+  size_of(graph, moved)
 }
 
 // Makes the same collection in both heaps, and checks what moved and what was reported.
-fn collect_both(edit heap: WindowHeap, edit plain: PlainHeap, graph: Graph, width: Int?) {
+fn collect_both(edit heap: WindowHeap, edit plain: PlainHeap, graph: Graph, is_full: Bool) {
   before = plain.addresses(heap)
-  start = if width is none { 0 } else { plain.cursor }
-  end = min(start + (width else plain.blocks.size), plain.blocks.size)
-  is_end_of_lap = end == plain.blocks.size
-  youngest: List<Int> = if end == 0 { [] } else { plain.blocks[end - 1] }
-  window = plain.collect(graph, start, end)
-  collection = if width is none { heap.collect_all() } else { heap.collect_window() }
+  copied_before = heap.stats.bytes_copied
+  expected = if is_full { plain.collect_all(graph) } else { plain.collect_window(graph) }
+  if expected.is_end_of_lap { plain.policy.start_over() }
+  collection = if is_full { heap.collect_all() } else { heap.collect_window() }
 
-  after = plain.addresses(heap)
-  moved = after.keys().filter(id => after[id] != before[id])
-  expect moved.all(id => window.has(id))
-  expect collection.block_count == end - start and collection.is_end_of_lap == is_end_of_lap
-  expect collection.bytes_copied == size_of(graph, moved)
-  expect collection.bytes_survived == size_of(graph, window.filter(id => after.has(id)))
-  expect collection.survival_percent == survival_percent(graph, window, after)
-  expect collection.young_end_survival_percent == survival_percent(graph, youngest, after)
-  expect collection.bytes_freed == size_of(graph, window.filter(id => not after.has(id)))
+  bytes_copied = plain.expect_moves(graph, heap, before)
+  expect collection == Collection { ..expected, bytes_copied }
+  expect heap.stats.bytes_copied == copied_before + bytes_copied
 }
 
-test "each collection does just what the plain collector does" (seed: u32) {
+fn allocate_both(edit heap: WindowHeap, edit plain: PlainHeap, edit graph: Graph, object: Object) {
+  before = plain.addresses(heap)
+  copied_before = heap.stats.bytes_copied
+  if plain.make_room(graph, object.size()) {
+    made = heap.allocate(object.slots.size, object.bytes.size)
+    plain.stats.bytes_allocated += object.size()
+    id = graph.adopt(edit heap, made, object)
+    plain.pack(graph, id)
+  } else {
+    expect heap.allocate(object.slots.size, object.bytes.size) fails :out_of_memory
+  }
+
+  // One allocation's collections may move an object more than once.
+  expect plain.expect_moves(graph, heap, before) <= heap.stats.bytes_copied - copied_before
+}
+
+test "collections come when the plain collector's do, and do just the same" (seed: u32) {
   var rng = random.new(seed)
   options = random_options(edit rng, each(true, false))
-  var heap = WindowHeap.new(options)
-  var plain = PlainHeap { options }, graph = Graph {}
+  var heap = WindowHeap.new(options), graph = Graph {}
+  var plain = PlainHeap { options, policy: PlainPolicy { width: options.window_width else 1 } }
 
-  for _ in 0..300 {
+  // In some runs the program asks for most of the windows, and in others the allocations need them.
+  window_share = [0, 2, 8][rng.below(3)]
+  for _ in 0..400 {
     match rng.below(100) {
-      0 => collect_both(edit heap, edit plain, graph, none)
-      1..=8 => collect_both(edit heap, edit plain, graph, heap.window_width())
+      0 => collect_both(edit heap, edit plain, graph, true)
+      roll if roll <= window_share => collect_both(edit heap, edit plain, graph, false)
       9..=45 => {
         object = random_object(edit rng, options.block_size)
-
-        // An allocation with no room would collect by itself, which allocation.tests covers.
-        if plain.has_room(graph, object.size()) {
-          made = heap.allocate(object.slots.size, object.bytes.size)
-          id = graph.adopt(edit heap, made, object)
-          plain.pack(graph, id)
-        }
+        allocate_both(edit heap, edit plain, edit graph, object)
       }
       else => graph.change(edit heap, plain.refs(heap), edit rng)
     }
 
     graph.expect_intact(heap, plain.refs(heap))
     expect heap.remembered_count() == plain.references_to_remember(graph)
+    expect heap.window_width() == plain.policy.width
+    expect Stats { ..heap.stats, bytes_copied: 0 } == plain.stats
   }
 }
