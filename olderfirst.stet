@@ -88,6 +88,13 @@ pub type WindowHeap {
 }
 
 pub fn WindowHeap.new(options: Options) -> WindowHeap fails InvalidOptions uses Random {
+  claim succeeds
+    == (512 <= options.block_size <= 1 << 32
+      and options.block_size.is_power_of_two()
+      and options.block_count >= 1
+      and options.block_count * options.block_size < 1 << 35
+      and 1 <= (options.window_width else 1) <= options.block_count)
+
   Options { block_count, block_size, window_width } = options
   if not min_block_size <= block_size <= max_block_size { fail :block_size }
   if not block_size.is_power_of_two() { fail :block_size }
