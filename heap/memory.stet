@@ -25,16 +25,55 @@ pub fn object_words(slot_count: Size, byte_count: Size) -> Int {
 
 pub fn Shape.words(self) -> Int { object_words(@slot_count, @byte_count) }
 
-pub type Memory { bytes: List<u8> }
+pub type Memory {
+  bytes: List<u8>,
+  // How far each word is from its object's header. Only proofs need to know.
+  offsets: ProofOnly<List<Int>>,
+}
 
-pub fn Memory.new(words: Size) -> Memory { Memory { bytes: List.filled(words * word_size, u8(0)) } }
+// A word as proofs see it: its two halves, and its place in its object.
+pub spec data Word { low: Int, high: Int, offset: Int }
+
+spec fn byte_at(bytes: [u8], at: Int) -> Int { bytes.get(at) else 0 }
+
+spec fn half_at(bytes: [u8], at: Int) -> Int {
+  byte_at(bytes, at)
+    + 0x100 * byte_at(bytes, at + 1)
+    + 0x1_0000 * byte_at(bytes, at + 2)
+    + 0x100_0000 * byte_at(bytes, at + 3)
+}
+
+spec fn Memory.offset(self, at: Int) -> Int { @offsets.get(at) else 0 }
+
+pub spec fn Memory.word(self, at: Int) -> Word {
+  opaque
+
+  claim 0 <= result.low < 1 << 32 and 0 <= result.high < 1 << 32
+
+  Word { low: half_at(@bytes, 8 * at), high: half_at(@bytes, 8 * at + 4), offset: @offset(at) }
+}
+
+// Whether only the words from `start` up to `end` may differ.
+pub spec fn Memory.is_same_outside(self, other: Memory, start: Int, end: Int) -> Bool {
+  every at: Address { start <= at < end or @word(at) == other.word(at) }
+}
+
+pub fn Memory.new(words: Size) -> Memory {
+  Memory { bytes: List.filled(words * word_size, u8(0)), offsets: proof_only([]) }
+}
 
 pub fn Memory.shape(self, object: Address) -> Shape {
+  claim result.slot_count == @word(object).low and result.byte_count == @word(object).high
+
   header = @bytes.load_le64(object * word_size)
   Shape { slot_count: u32.wrap(header), byte_count: u32(header >> 32) }
 }
 
 pub fn Memory.set_shape(edit self, object: Address, shape: Shape) {
+  claim @word(object)
+    == Word { ..(old self).word(object), low: shape.slot_count, high: shape.byte_count }
+  claim @is_same_outside(old self, object, object + 1)
+
   @bytes.store_le64(object * word_size, u64(shape.slot_count) | (u64(shape.byte_count) << 32))
 }
 
@@ -42,18 +81,30 @@ pub fn slot_address(object: Address, index: Int) -> Address { object + 1 + index
 
 // A slot holds its target's address plus one, so that zeroed memory is full of empty slots.
 pub fn Memory.target(self, slot: Address) -> Address? {
+  claim (result else -1) == @word(slot).low - 1
+
   stored = Int(@bytes.load_le32(slot * word_size))
   if stored == 0 { none } else { stored - 1 }
 }
 
 pub fn Memory.set_target(edit self, slot: Address, target: Address?) {
+  claim @word(slot) == Word { ..(old self).word(slot), low: (target else -1) + 1 }
+  claim @is_same_outside(old self, slot, slot + 1)
+
   @bytes.store_le32(slot * word_size, if target is some(object) { u32(object + 1) } else { 0 })
 }
 
 // The other half of a slot's word is its position in its list of remembered slots, if it's in one.
-pub fn Memory.position(self, slot: Address) -> u32 { @bytes.load_le32(slot * word_size + 4) }
+pub fn Memory.position(self, slot: Address) -> u32 {
+  claim result == @word(slot).high
+
+  @bytes.load_le32(slot * word_size + 4)
+}
 
 pub fn Memory.set_position(edit self, slot: Address, position: u32) {
+  claim @word(slot) == Word { ..(old self).word(slot), high: position }
+  claim @is_same_outside(old self, slot, slot + 1)
+
   @bytes.store_le32(slot * word_size + 4, position)
 }
 
@@ -64,11 +115,34 @@ pub fn Memory.payload(self, object: Address) -> edit [u8] {
   @bytes[start..start + shape.byte_count]
 }
 
+// Clears the words of a new object.
 pub fn Memory.zero(edit self, start: Int, words: Int) {
+  claim every at: Address {
+    if start <= at < start + words { @word(at) == Word { low: 0, high: 0, offset: at - start } }
+  }
+
+  claim @is_same_outside(old self, start, start + words)
+
   @bytes[start * word_size..(start + words) * word_size].fill(0)
+  @offsets = proof_only(
+    range_list(0, max_words).map(at => {
+      if start <= at < start + words { at - start } else { @offset(at) }
+    })
+  )
 }
 
 // The two places may overlap.
 pub fn Memory.move(edit self, from: Address, to: Address, words: Int) {
+  claim every at: Address {
+    if to <= at < to + words { @word(at) == (old self).word(at - to + from) }
+  }
+
+  claim @is_same_outside(old self, to, to + words)
+
   @bytes.copy_items(from * word_size, to * word_size, words * word_size)
+  @offsets = proof_only(
+    range_list(0, max_words).map(at => {
+      @offset(if to <= at < to + words { at - to + from } else { at })
+    })
+  )
 }
