@@ -3,7 +3,9 @@
 // A block's place in that order has nothing to do with its address, so a block that's freed in the
 // middle of the heap can be used again at the young end.
 
-import ./memory { Address }
+part proofs/blocks
+
+import ./memory { Address, max_words }
 
 pub type BlockId = u32
 
@@ -17,7 +19,7 @@ pub type Blocks {
   used: List<u32>,
   // Blocks that are in use will be collected in the order of these numbers.
   turns: List<Int>,
-  next_turn: Int = 0,
+  next_turn: Int where 0 <= it < next_lap = 0,
   // The blocks that the window has passed, oldest first. They're older than all that are ahead.
   pub readonly behind: List<BlockId> = [],
   // The blocks that it has yet to reach, oldest first. New objects go in the last one.
@@ -27,23 +29,40 @@ pub type Blocks {
 
 pub fn Blocks.new(count: Size, block_words: Int) -> Blocks {
   require block_words.is_power_of_two()
+  claim result.width() == block_words and result.words_in_use() == 0
+  claim every block: BlockId { result.used_in(block) == 0 }
+  claim if block_words >= 64 and count * block_words <= max_words { result.is_sound() }
 
-  Blocks {
+  blocks = Blocks {
     shift: block_words.trailing_zeros(),
     used: List.filled(count, u32(0)),
     turns: List.filled(count, 0),
     ahead: Deque(),
     free: List.filled_by(count, i => u32(count - 1 - i)),
   }
+
+  prove every block in 0..count {
+    blocks.free[count - 1 - block] == block and not blocks.is_taken(block)
+  }
+
+  blocks
 }
 
 pub fn Blocks.block_words(self) -> Int { 1 << @shift }
 
 pub fn Blocks.count_in_use(self) -> Int { @behind.size + @ahead.size }
 
-pub fn Blocks.containing(self, address: Address) -> BlockId { u32(address >> @shift) }
+pub fn Blocks.containing(self, address: Address) -> BlockId {
+  claim result == @block_of(address)
 
-pub fn Blocks.start(self, block: BlockId) -> Address { Int(block) << @shift }
+  u32(address >> @shift)
+}
+
+pub fn Blocks.start(self, block: BlockId) -> Address {
+  claim result == @start_of(block)
+
+  Int(block) << @shift
+}
 
 pub fn Blocks.end(self, block: BlockId) -> Int { @start(block) + @block_words() }
 
@@ -67,6 +86,17 @@ fn Blocks.new_turn(edit self) -> Int {
 
 // Sets words aside after a block's objects, and returns where they start.
 pub fn Blocks.extend(edit self, block: BlockId, words: Int) -> Address {
+  claim result == (old self).top_of(block) and @used_in(block) == (old self).used_in(block) + words
+  claim @words_in_use() == (old self).words_in_use() + words
+  claim @is_same_but_for(old self, block) and @turn(block) == (old self).turn(block)
+  claim @is_taken(block) == (old self).is_taken(block)
+  claim if (old self).is_ordered()
+      and (old self).is_listed(block)
+      and words >= 0
+      and @used_in(block) <= @width() {
+    @is_ordered()
+  }
+
   start = @top(block)
   @used[block] = u32(@used[block] + words)
   start
@@ -74,6 +104,16 @@ pub fn Blocks.extend(edit self, block: BlockId, words: Int) -> Address {
 
 // Finds room for a new object at the young end, if there's any.
 pub fn Blocks.allocate(edit self, words: Int) -> Address? {
+  spec was = old self
+  spec is_valid = was.is_sound() and 0 < words <= was.width()
+
+  claim @width() == was.width()
+  claim @words_in_use() == was.words_in_use() + if result is none { 0 } else { words }
+  claim if result is none { identical(self, was) }
+  claim (result is none) == not was.has_room(words)
+  claim if is_valid { @is_sound() }
+  claim if is_valid and result is some(start) { @has_grown_from(was, start, start + words) }
+
   if @ahead.last() is some(youngest) and words <= @room(youngest) {
     return @extend(youngest, words)
   }
@@ -84,25 +124,59 @@ pub fn Blocks.allocate(edit self, words: Int) -> Address? {
   @extend(block, words)
 }
 
-pub fn Blocks.oldest_first(self) -> List<BlockId> { @behind + @ahead.map(block => block) }
+pub fn Blocks.oldest_first(self) -> List<BlockId> {
+  claim result == @behind + @ahead.items()
+  claim if @is_sound() {
+    (every block: BlockId { result.has(block) == (@used_in(block) > 0) })
+      and every j in 0..result.size {
+        every i in 0..j { @place(result[i]) < @place(result[j]) }
+      }
+  }
+
+  @behind + @ahead.map(block => block)
+}
 
 // Takes the next blocks out of the age order, to be collected. It stops at the young end.
 pub fn Blocks.take_window(edit self, width: Int) -> List<BlockId> {
+  claim @has_same_objects(old self) and @behind == old @behind
+  claim result + @ahead.items() == (old @ahead).items()
+  claim result.size == min(max(width, 0), old @ahead.size)
+  claim if (old self).is_sound() { @is_window(result) }
+
   var window = List<BlockId>()
-  while window.size < width and @ahead.pop_front() is some(block) { window.push(block) }
+  while window.size < width and @ahead.pop_front() is some(block) {
+    invariant window + @ahead.items() == (old @ahead).items()
+
+    window.push(block)
+  }
+
+  proof if (old self).is_sound() { window_is_taken(old self, self, window) }
   window
 }
 
 // Takes all the blocks out of the age order, to be collected.
 pub fn Blocks.take_all(edit self) -> List<BlockId> {
+  claim @has_same_objects(old self)
+  claim if (old self).is_sound() { @is_window(result) }
+  claim every block: BlockId { not @is_listed(block) or not (old self).is_sound() }
+
   all = @oldest_first()
   @behind.clear()
   @ahead.clear()
+  proof if (old self).is_sound() { all_are_taken(old self, self, all) }
   all
 }
 
 // Puts a block behind the window with this many words of survivors, or frees it if it has none.
 pub fn Blocks.put_back(edit self, block: BlockId, words: Int) {
+  spec was = old self
+
+  claim @used_in(block) == words and @is_same_but_for(was, block) and not @is_taken(block)
+  claim @words_in_use() == was.words_in_use() - was.used_in(block) + words
+  claim if was.is_ordered() and was.is_taken(block) and words <= was.width() {
+    @is_ordered() and (words == 0 or @is_last_behind(block))
+  }
+
   @used[block] = u32(words)
   if words == 0 {
     @free.push(block)
@@ -115,7 +189,19 @@ pub fn Blocks.put_back(edit self, block: BlockId, words: Int) {
 // Moves the window from the young end back to the old end.
 pub fn Blocks.start_over(edit self) {
   require @ahead.is_empty()
+  claim @width() == (old self).width() and @words_in_use() == (old self).words_in_use()
+  claim every block: BlockId { @used_in(block) == (old self).used_in(block) }
+  claim if (old self).is_sound() { @is_sound() and @has_same_orders(old self) }
 
-  for block in @behind { @turns[block] -= next_lap }
+  for done, block in @behind {
+    invariant if (old self).is_sound() {
+      @turns.size == old @turns.size and every at, other in @behind {
+        @turn(other) == (old self).turn(other) - if at < done { next_lap } else { 0 }
+      }
+    }
+
+    @turns[block] -= next_lap
+  }
+
   @ahead = Deque.of(@behind.take())
 }
