@@ -86,7 +86,7 @@ pub fn Collector.collect(edit self, edit space: Space, window: [BlockId]) -> Col
 // Marks what's referred to in this block from outside the window, and all that it leads to in the
 // window.
 fn Collector.mark_from_outside(edit self, space: Space, block: BlockId) {
-  space.roots.each_target(block, target => @reach(target))
+  for index in space.roots.into(block) { @reach(space.roots.target_at(index)) }
   for slot in space.remembered.into(block) {
     if not @is_in_window[space.blocks.containing(slot)] {
       @reach(remembered_target(space.memory, slot))

@@ -13,7 +13,17 @@ type BlockList { entries: List<u32> = [], peak: Size = 0 }
 
 pub type Referrers { lists: List<BlockList> }
 
+pub spec fn Referrers.list(self, block: Int) -> [u32] {
+  if @lists.get(block) is some(list) { list.entries } else { [] }
+}
+
+pub spec fn Referrers.is_same_but_for(self, was: Referrers, block: Int) -> Bool {
+  every other: BlockId { other == block or @list(other) == was.list(other) }
+}
+
 pub fn Referrers.new(block_count: Size) -> Referrers {
+  claim every block: BlockId { result.list(block).size == 0 }
+
   Referrers { lists: List.filled(block_count, BlockList {}) }
 }
 
@@ -23,6 +33,7 @@ pub fn Referrers.into(self, block: BlockId) -> [u32] { @lists[block].entries }
 pub fn Referrers.add(edit self, block: BlockId, referrer: u32) -> u32 {
   claim @into(block) == (old self).into(block) + [referrer]
   claim @into(block)[result] == referrer
+  claim result == (old self).list(block).size and @is_same_but_for(old self, block)
 
   edit list = @lists[block]
   position = u32(list.entries.size)
@@ -34,6 +45,14 @@ pub fn Referrers.add(edit self, block: BlockId, referrer: u32) -> u32 {
 // Fills the gap with the last referrer and returns it, so that its position can be corrected. If
 // the one that left was the last, that's the one that's returned.
 pub fn Referrers.remove(edit self, block: BlockId, position: u32) -> u32 {
+  spec was = (old self).list(block)
+
+  claim position < was.size and result == was[was.size - 1]
+  claim @list(block).size == was.size - 1 and @is_same_but_for(old self, block)
+  claim every at, referrer in @list(block) {
+    referrer == if at == position { result } else { was[at] }
+  }
+
   edit list = @lists[block]
   last = list.entries[list.entries.size - 1]
   list.entries.swap_remove(position)
@@ -50,5 +69,8 @@ pub fn Referrers.remove(edit self, block: BlockId, position: u32) -> u32 {
 
 // Empties a block's list, and returns what it had.
 pub fn Referrers.take_all(edit self, block: BlockId) -> List<u32> {
+  claim result == (old self).list(block)
+  claim @list(block).size == 0 and @is_same_but_for(old self, block)
+
   replace(edit @lists[block], BlockList {}).entries
 }

@@ -3,12 +3,12 @@
 // They're listed by their target's block, so a collection looks only at those into its window,
 // however many the program holds.
 
-import ./blocks { BlockId, Blocks }
+import ./blocks { BlockId, Blocks, block_at }
 import ./memory { Address }
 import ./referrers { Referrers }
 
 // Keeps an object alive, and finds it wherever it moves, until it's released.
-pub type Root { index: u32, generation: Int }
+pub type Root { pub readonly index: u32, generation: Int }
 
 pub Root is Equal
 
@@ -23,11 +23,77 @@ pub type Roots {
   first_generation: Int,
 }
 
+// Whether an entry is in use.
+pub spec fn Roots.is_held(self, index: u32) -> Bool {
+  index < @entries.size and not @vacant.has(index)
+}
+
+pub spec fn Roots.target_of(self, index: u32) -> Int { @entries.get(index)?.target else 0 }
+
+// The object that a root holds, or none if it holds nothing here.
+pub spec fn Roots.find(self, root: Root) -> Int? {
+  is_current = @entries.get(root.index)?.generation == root.generation
+  if @is_held(root.index) and is_current { @target_of(root.index) } else { none }
+}
+
+spec fn Roots.is_listed(self, width: Int, index: u32) -> Bool {
+  @entries.get(index) is some(entry)
+    and @by_block.list(block_at(width, entry.target)).get(entry.position) == index
+}
+
+// Whether each entry that's in a list is in use, and knows where it is.
+spec fn Roots.has_true_lists(self, width: Int) -> Bool {
+  every block: BlockId {
+    every position, index in @by_block.list(block) {
+      @is_held(index)
+        and @entries[index].position == position
+        and block_at(width, @entries[index].target) == block
+    }
+  }
+}
+
+// Whether each block lists just the roots into it, with blocks of this width.
+pub spec fn Roots.is_sound(self, width: Int) -> Bool {
+  opaque
+
+  @has_true_lists(width)
+    and (every index: u32 {
+      if @is_held(index) { @is_listed(width, index) }
+    })
+    and (every index in @vacant { index < @entries.size })
+    and every j in 0..@vacant.size {
+      every i in 0..j { @vacant[i] != @vacant[j] }
+    }
+}
+
+// Whether the same roots are held, wherever they point.
+pub spec fn Roots.has_same_roots(self, was: Roots) -> Bool {
+  @vacant == was.vacant
+    and @entries.size == was.entries.size
+    and every index, entry in @entries { entry.generation == was.entries[index].generation }
+}
+
 pub fn Roots.new(block_count: Size, first_generation: Int) -> Roots {
+  claim every width: Int { result.is_sound(width) }
+  claim every index: u32 { not result.is_held(index) }
+
   Roots { by_block: Referrers.new(block_count), first_generation }
 }
 
 pub fn Roots.hold(edit self, blocks: Blocks, target: Address) -> Root {
+  spec was = old self
+
+  claim if was.is_sound(blocks.width()) {
+    @is_sound(blocks.width())
+      and @find(result) == target
+      and not was.is_held(result.index)
+      and (every index: u32 {
+        index == result.index
+          or (@is_held(index) == was.is_held(index) and @target_of(index) == was.target_of(index))
+      })
+      and every other: Root { other == result or @find(other) == was.find(other) }
+  }
+
   index = @vacant.pop() else {
     @entries.push(Entry { generation: @first_generation })
     u32(@entries.size - 1)
@@ -38,6 +104,8 @@ pub fn Roots.hold(edit self, blocks: Blocks, target: Address) -> Root {
 }
 
 pub fn Roots.target(self, root: Root) -> Address {
+  claim if @find(root) is some(object) { result == object }
+
   if @entries.get(root.index) is not some(entry) or entry.generation != root.generation {
     panic("this Root is from another heap, or has been released")
   }
@@ -46,6 +114,18 @@ pub fn Roots.target(self, root: Root) -> Address {
 }
 
 pub fn Roots.release(edit self, blocks: Blocks, root: Root) {
+  spec was = old self
+
+  claim if was.is_sound(blocks.width()) and was.find(root) is not none {
+    @is_sound(blocks.width())
+      and @find(root) is none
+      and (every index: u32 {
+        @is_held(index) == (was.is_held(index) and index != root.index)
+          and @target_of(index) == was.target_of(index)
+      })
+      and every other: Root { other == root or @find(other) == was.find(other) }
+  }
+
   block = blocks.containing(@target(root))
   position = @entries[root.index].position
   moved = @by_block.remove(block, position)
@@ -54,9 +134,20 @@ pub fn Roots.release(edit self, blocks: Blocks, root: Root) {
   @vacant.push(root.index)
 }
 
-pub fn Roots.each_target(self, block: BlockId, visit: fn(Address)) {
-  for index in @by_block.into(block) { visit(@entries[index].target) }
+// The entries of the roots into a block.
+pub fn Roots.into(self, block: BlockId) -> [u32] {
+  claim every width: Int {
+    if @is_sound(width) {
+      every index: u32 {
+        result.has(index) == (@is_held(index) and block_at(width, @target_of(index)) == block)
+      }
+    }
+  }
+
+  @by_block.into(block)
 }
+
+pub fn Roots.target_at(self, index: u32) -> Address { @entries[index].target }
 
 // Points the roots into a block at their objects' new addresses. A window's older blocks have to go
 // first, since these roots may join their lists, and mustn't be forwarded twice.
@@ -66,7 +157,42 @@ pub fn Roots.forward(
   block: BlockId,
   destination: fn(Address) -> Address,
 ) {
-  for index in @by_block.take_all(block) {
+  spec was = old self
+  spec width = blocks.width()
+
+  claim @has_same_roots(was)
+  claim if was.is_sound(width) {
+    @is_sound(width) and every index: u32 {
+      if was.is_held(index) {
+        target = was.target_of(index)
+        if blocks.block_of(target) == block {
+          target < (1 << 32) - 1 and @target_of(index) == destination(target)
+        } else {
+          @target_of(index) == target
+        }
+      }
+    }
+  }
+
+  for done, index in @by_block.take_all(block) {
+    invariant @has_same_roots(was)
+    invariant if was.is_sound(width) {
+      @has_true_lists(width) and every other: u32 {
+        if was.is_held(other) {
+          target = was.target_of(other)
+          if blocks.block_of(target) != block {
+            @is_listed(width, other) and @target_of(other) == target
+          } else if was.entries[other].position < done {
+            @is_listed(width, other)
+              and target < (1 << 32) - 1
+              and @target_of(other) == destination(target)
+          } else {
+            not @is_listed(width, other) and @target_of(other) == target
+          }
+        }
+      }
+    }
+
     @point(blocks, index, destination(@entries[index].target))
   }
 }
