@@ -127,31 +127,26 @@ pub fn WindowHeap.allocate(edit self, slot_count: Size, byte_count: Size) -> Ref
   words = object_words(slot_count, byte_count)
   if words > @space.blocks.block_words() { fail :too_large }
 
-  address = @space.blocks.allocate(words) else @make_room(words)
-  @space.memory.zero(address, words)
-  @space.memory.set_shape(address, Shape {
-    slot_count: u32(slot_count),
-    byte_count: u32(byte_count),
-  })
-
+  shape = Shape { slot_count: u32(slot_count), byte_count: u32(byte_count) }
+  address = @space.allocate(shape) else @collect_and_allocate(shape)
   @stats.bytes_allocated += words * word_size
   @ref_to(address)
 }
 
-// Collects until there's room for an object, and sets that room aside.
-fn WindowHeap.make_room(edit self, words: Int) -> Address fails Refusal {
+// Collects until there's room for an object, and makes it.
+fn WindowHeap.collect_and_allocate(edit self, shape: Shape) -> Address fails Refusal {
   var unvisited = @space.blocks.count_in_use()
   while unvisited > 0 {
     window = @collect_next_window()
     unvisited -= window.block_count
     if @lap.ends_poorly(window) { break }
-    if @space.blocks.allocate(words) is some(address) { return address }
+    if @space.allocate(shape) is some(address) { return address }
   }
 
   // A window takes all that's outside it to be alive, so it can't free a cycle that it holds only
   // part of.
   @collect_all()
-  @space.blocks.allocate(words) else fail :out_of_memory
+  @space.allocate(shape) else fail :out_of_memory
 }
 
 // Keeps an object alive, with all that it refers to, until the root is released.
@@ -178,7 +173,7 @@ pub fn WindowHeap.get(self, object: Ref, slot: Int) -> Ref? {
 pub fn WindowHeap.set(edit self, object: Ref, slot: Int, target: Ref?) {
   address = @slot_of(object, slot)
   target_address = target.map(found => @address_of(found))
-  @space.remembered.write(edit @space.memory, @space.blocks, address, target_address)
+  @space.write(address, target_address)
 }
 
 // Lends an object's own bytes, which can be changed in place unless the heap is read-only.

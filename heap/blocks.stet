@@ -48,7 +48,11 @@ pub fn Blocks.new(count: Size, block_words: Int) -> Blocks {
   blocks
 }
 
-pub fn Blocks.block_words(self) -> Int { 1 << @shift }
+pub fn Blocks.block_words(self) -> Int {
+  claim result == @width()
+
+  1 << @shift
+}
 
 pub fn Blocks.count_in_use(self) -> Int { @behind.size + @ahead.size }
 

@@ -34,6 +34,9 @@ pub type Memory {
 // A word as proofs see it: its two halves, and its place in its object.
 pub spec data Word { low: Int, high: Int, offset: Int }
 
+// What a slot refers to, or -1 if it's empty.
+pub spec fn Word.target(self) -> Int { @low - 1 }
+
 spec fn byte_at(bytes: [u8], at: Int) -> Int { bytes.get(at) else 0 }
 
 spec fn half_at(bytes: [u8], at: Int) -> Int {

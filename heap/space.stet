@@ -1,17 +1,58 @@
 // All that a collection reads and changes.
 
-import ./blocks { Blocks }
-import ./memory { Memory }
-import ./remembered { Remembered }
+part proofs/space
+
+import ./blocks { BlockId, Blocks }
+import ./memory { Address, Memory, Shape, Word, max_words }
+import ./remembered { Remembered, must_remember }
 import ./roots { Roots }
 
 pub data Space { memory: Memory, blocks: Blocks, roots: Roots, remembered: Remembered }
 
 pub fn Space.new(block_count: Size, block_words: Size, first_generation: Int) -> Space {
+  claim result.blocks.width() == block_words and result.blocks.words_in_use() == 0
+  claim if block_words >= 64 and block_count * block_words <= max_words { result.is_sound() }
+
   Space {
     memory: Memory.new(block_count * block_words),
     blocks: Blocks.new(block_count, block_words),
     roots: Roots.new(block_count, first_generation),
     remembered: Remembered.new(block_count),
   }
+}
+
+// Makes the youngest object, with empty slots and zeroed bytes, if there's room for it.
+pub fn Space.allocate(edit self, shape: Shape) -> Address? {
+  spec was = old self
+  spec size = 1 + shape.slot_count + (shape.byte_count + 7) / 8
+  spec is_valid = was.is_sound() and size <= was.blocks.width()
+
+  claim (result is none) == not was.blocks.has_room(size)
+  claim if result is none { identical(self, was) }
+  claim identical(@roots, was.roots) and @blocks.width() == was.blocks.width()
+  claim @blocks.words_in_use() == was.blocks.words_in_use() + if result is none { 0 } else { size }
+  claim if is_valid and result is some(object) {
+    @is_sound() and @is_blank(object, shape) and @has_grown_from(was, object)
+  }
+
+  words = shape.words()
+  object = try @blocks.allocate(words)
+  @memory.zero(object, words)
+  @memory.set_shape(object, shape)
+  proof if is_valid { new_object_is_sound(was, self, object, shape) }
+  object
+}
+
+// Makes a slot refer to an object, or empties it.
+pub fn Space.write(edit self, slot: Address, target: Address?) {
+  spec was = old self
+  spec is_valid =
+    was.is_sound() and was.is_slot(slot) and (target is not some(object) or was.is_object(object))
+
+  claim identical(@roots, was.roots) and identical(@blocks, was.blocks)
+  claim @word(slot).target() == (target else -1)
+  claim if is_valid { @is_sound() and @is_same_but_for(was, slot) }
+
+  @remembered.write(edit @memory, @blocks, slot, target)
+  proof if is_valid { a_write_keeps_objects(was, self, slot) }
 }

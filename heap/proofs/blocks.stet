@@ -42,7 +42,15 @@ pub proof fn blocks_are_aligned(width: Int, block: Int) {
 }
 
 // The words in each block.
-pub spec fn Blocks.width(self) -> Int { 1 << @shift }
+pub spec fn Blocks.width(self) -> Int { width_of(@shift) }
+
+spec fn width_of(shift: Int) -> Int {
+  opaque
+
+  claim 0 < result <= 1 << 31
+
+  if 0 <= shift < 32 { 1 << shift } else { 1 }
+}
 
 pub spec fn Blocks.block_of(self, at: Int) -> Int { block_at(@width(), at) }
 

@@ -1,0 +1,140 @@
+// What it means for a space to be sound.
+
+part of space
+
+pub spec fn Space.word(self, at: Int) -> Word { @memory.word(at) }
+
+// Whether an object starts here. It may be dead, but it hasn't been collected.
+pub spec fn Space.is_object(self, at: Int) -> Bool { @blocks.is_used(at) and @word(at).offset == 0 }
+
+// The object that a word is part of.
+pub spec fn Space.owner(self, at: Int) -> Int { at - @word(at).offset }
+
+// An object's size in words.
+pub spec fn Space.size_of(self, object: Int) -> Int {
+  1 + @word(object).low + (@word(object).high + 7) / 8
+}
+
+pub spec fn Space.is_slot(self, at: Int) -> Bool {
+  @blocks.is_used(at) and 1 <= @word(at).offset <= @word(@owner(at)).low
+}
+
+// Each word that's in use belongs to one object, all of which is in the same block.
+pub spec fn Space.has_whole_objects(self) -> Bool {
+  opaque
+
+  (every at: Address {
+    if @blocks.is_used(at) {
+      @is_object(@owner(at))
+        and 0 <= @word(at).offset < @size_of(@owner(at))
+        and @blocks.block_of(@owner(at)) == @blocks.block_of(at)
+    }
+  })
+    and (every object: Address {
+      if @is_object(object) {
+        object + @size_of(object) <= @blocks.top_of(@blocks.block_of(object))
+      }
+    })
+    and every object: Address {
+      every at: Address {
+        if @is_object(object) and object <= at < object + @size_of(object) { @owner(at) == object }
+      }
+    }
+}
+
+// Each root, and each slot that isn't empty, refers to an object.
+pub spec fn Space.has_no_dangling_references(self) -> Bool {
+  (every index: u32 {
+    if @roots.is_held(index) { @is_object(@roots.target_of(index)) }
+  })
+    and every at: Address {
+      if @is_slot(at) and @word(at).target() >= 0 { @is_object(@word(at).target()) }
+    }
+}
+
+// Rule 4: a word is remembered exactly when it's a slot whose target will be collected before it.
+pub spec fn Space.remembers_exactly(self) -> Bool {
+  opaque
+
+  @remembered.is_true(@memory, @blocks.width()) and every at: Address {
+    @remembered.has(@blocks.width(), at, @word(at))
+      == (@is_slot(at) and must_remember(@blocks, at, @word(at)))
+  }
+}
+
+// What holds even while a window has been taken out of the age order.
+pub spec fn Space.has_sound_contents(self) -> Bool {
+  @roots.is_sound(@blocks.width())
+    and @has_whole_objects()
+    and @has_no_dangling_references()
+    and @remembers_exactly()
+}
+
+pub spec fn Space.is_sound(self) -> Bool { @blocks.is_sound() and @has_sound_contents() }
+
+// Whether an object has this shape, and nothing but zeros after its header.
+pub spec fn Space.is_blank(self, object: Int, shape: Shape) -> Bool {
+  @is_object(object)
+    and @word(object) == Word { low: shape.slot_count, high: shape.byte_count, offset: 0 }
+    and every at in object + 1..object + @size_of(object) {
+      @word(at) == Word { low: 0, high: 0, offset: at - object }
+    }
+}
+
+// Whether one object has been added at the young end, and the rest are as they were.
+pub spec fn Space.has_grown_from(self, was: Space, object: Int) -> Bool {
+  @blocks.has_grown_from(was.blocks, object, object + @size_of(object)) and every at: Address {
+    if was.blocks.is_used(at) { @word(at) == was.word(at) }
+  }
+}
+
+// Whether nothing that a program could read has changed, except in one word.
+pub spec fn Space.is_same_but_for(self, was: Space, changed: Int) -> Bool {
+  every at: Address {
+    @word(at).offset == was.word(at).offset
+      and (at == changed
+        or (@word(at).low == was.word(at).low
+          and (was.is_slot(at) or @word(at).high == was.word(at).high)))
+  }
+}
+
+proof fn new_object_is_sound(was: Space, now: Space, object: Address, shape: Shape) {
+  require was.is_sound(), now.blocks.is_sound(), now.blocks.width() == was.blocks.width()
+  require identical(now.roots, was.roots), identical(now.remembered, was.remembered)
+  require now.is_blank(object, shape), now.has_grown_from(was, object)
+  claim now.is_sound()
+
+  end = object + now.size_of(object)
+  prove now.blocks.is_used(end - 1) and now.blocks.block_of(end - 1) == now.blocks.block_of(object)
+  prove every at: Address {
+    last = at + was.size_of(at) - 1
+    if was.is_object(at) {
+      was.blocks.block_of(last) == was.blocks.block_of(at)
+        and was.blocks.is_used(last)
+        and now.blocks.is_used(last)
+    }
+  }
+
+  prove now.has_whole_objects()
+  prove every at: Address {
+    if was.blocks.is_used(at) { now.is_slot(at) == was.is_slot(at) }
+  }
+
+  prove now.has_no_dangling_references()
+  prove every block: BlockId {
+    every slot in was.remembered.list(block) { was.is_slot(slot) }
+  }
+
+  prove now.remembers_exactly()
+}
+
+proof fn a_write_keeps_objects(was: Space, now: Space, slot: Address) {
+  require was.has_whole_objects(), was.is_slot(slot), identical(now.blocks, was.blocks)
+  require now.is_same_but_for(was, slot)
+  claim now.has_whole_objects()
+  claim every at: Address { now.is_slot(at) == was.is_slot(at) }
+
+  prove every at: Address {
+    if was.is_object(at) { now.word(at) == was.word(at) }
+  }
+}
