@@ -3,10 +3,12 @@
 // A copying collector would leave survivors in the order that it found them, and need spare blocks.
 // Sliding keeps their age order, and works in a heap that's completely full.
 
+part proofs/marking
+
 import ./blocks { BlockId, Blocks }
-import ./marks { Marks }
-import ./memory { Address, Memory, slot_address, word_size }
-import ./space { Space }
+import ./marks { Marks, is_marked }
+import ./memory { Address, Memory, max_words, slot_address, word_size }
+import ./space { Space, a_root_reaches, a_slot_reaches, window_references_are_remembered }
 
 // What one collection did.
 pub data Collection {
@@ -36,6 +38,8 @@ pub type Collector {
 }
 
 pub fn Collector.new(block_count: Size, block_words: Size) -> Collector {
+  claim result.is_idle()
+
   Collector {
     marks: Marks.new(block_count * block_words),
     is_in_window: List.filled(block_count, false),
@@ -47,8 +51,7 @@ pub fn Collector.new(block_count: Size, block_words: Size) -> Collector {
 // it fills with survivors.
 pub fn Collector.collect(edit self, edit space: Space, window: [BlockId]) -> Collection {
   used = window.sum(block => space.blocks.used_words(block))
-  for block in window { @is_in_window[block] = true }
-  for block in window { @mark_from_outside(space, block) }
+  @mark(space, window)
 
   var survived = 0, young_end_survival_percent = 0
   for block in window {
@@ -83,23 +86,127 @@ pub fn Collector.collect(edit self, edit space: Space, window: [BlockId]) -> Col
   }
 }
 
+// Marks every word of the window's survivors.
+fn Collector.mark(edit self, space: Space, window: [BlockId]) {
+  spec is_valid =
+    (old self).is_idle() and space.blocks.is_window(window) and space.has_sound_contents()
+
+  claim if is_valid {
+    @knows_window(space) and @unscanned.is_empty() and marks_survivors(@marks.chunks, space)
+  }
+
+  for done, block in window {
+    invariant if is_valid {
+      every other: BlockId {
+        (@is_in_window.get(other) else false) == window[..done].has(other)
+      }
+    }
+
+    @is_in_window[block] = true
+  }
+
+  for done, block in window {
+    invariant if is_valid {
+      @is_marking(space, -1)
+        and @unscanned.is_empty()
+        and every other in window[..done] { @has_reached_from_outside(space, other) }
+    }
+
+    @mark_from_outside(space, block)
+  }
+
+  proof if is_valid { marking_is_done(self, space, window) }
+}
+
 // Marks what's referred to in this block from outside the window, and all that it leads to in the
 // window.
 fn Collector.mark_from_outside(edit self, space: Space, block: BlockId) {
-  for index in space.roots.into(block) { @reach(space.roots.target_at(index)) }
-  for slot in space.remembered.into(block) {
+  spec was = old self
+  spec is_valid = was.is_marking(space, -1) and space.blocks.is_taken(block)
+
+  claim @is_in_window == was.is_in_window and @unscanned.is_empty()
+  claim if is_valid {
+    @is_marking(space, -1) and @has_marks_of(was) and @has_reached_from_outside(space, block)
+  }
+
+  @reach_roots(space, block)
+  @reach_remembered(space, block)
+  while @unscanned.pop() is some(object) {
+    invariant @is_in_window == was.is_in_window
+    invariant if is_valid {
+      @is_marking(space, -1) and @has_marks_of(was) and @has_reached_from_outside(space, block)
+    }
+
+    @scan(space, object)
+  }
+}
+
+fn Collector.reach_roots(edit self, space: Space, block: BlockId) {
+  spec was = old self
+  spec is_valid = was.is_marking(space, -1) and space.blocks.is_taken(block)
+
+  claim @is_in_window == was.is_in_window and @has_marks_of(was)
+  claim if is_valid { @is_marking(space, -1) and @has_reached_roots(space, block) }
+
+  indexes = space.roots.into(block)
+  for done, index in indexes {
+    invariant @is_in_window == was.is_in_window and @has_marks_of(was)
+    invariant if is_valid { @is_marking(space, -1) }
+    invariant every other in indexes[..done] { @has_mark(space.roots.target_of(other)) }
+
+    proof if is_valid { a_root_reaches(space, index) }
+    @reach(space.roots.target_at(index))
+  }
+}
+
+fn Collector.reach_remembered(edit self, space: Space, block: BlockId) {
+  spec was = old self
+  spec is_valid = was.is_marking(space, -1) and space.blocks.is_taken(block)
+
+  claim @is_in_window == was.is_in_window and @has_marks_of(was)
+  claim if is_valid {
+    @is_marking(space, -1)
+      and @has_reached_remembered(space, block, space.remembered.list(block).size)
+  }
+
+  for done, slot in space.remembered.into(block) {
+    invariant @is_in_window == was.is_in_window and @has_marks_of(was)
+    invariant if is_valid {
+      @is_marking(space, -1) and @has_reached_remembered(space, block, done)
+    }
+
     if not @is_in_window[space.blocks.containing(slot)] {
       @reach(remembered_target(space.memory, slot))
     }
   }
+}
 
-  while @unscanned.pop() is some(object) {
-    shape = space.memory.shape(object)
-    @marks.mark_through(object, object + shape.words() - 1)
-    for index in 0..shape.slot_count {
-      target = space.memory.target(slot_address(object, index)) else continue
-      if @is_in_window[space.blocks.containing(target)] { @reach(target) }
+// Marks all of an object's words, and reaches what it refers to in the window.
+fn Collector.scan(edit self, space: Space, object: Address) {
+  spec was = old self
+  spec is_valid = was.is_marking(space, object) and space.is_object(object) and was.has_mark(object)
+
+  claim @is_in_window == was.is_in_window
+  claim if is_valid { @is_marking(space, -1) and @has_marks_of(was) }
+
+  shape = space.memory.shape(object)
+  @marks.mark_through(object, object + shape.words() - 1)
+  for index in 0..shape.slot_count {
+    invariant @is_in_window == was.is_in_window
+    invariant if is_valid {
+      @is_marking(space, object)
+        and @has_marks_of(was)
+        and (every at: Address {
+          if object <= at < object + space.size_of(object) { @has_mark(at) }
+        })
+        and every at: Address {
+          if object <= at <= object + index { @has_followed(space, at) }
+        }
     }
+
+    target = space.memory.target(slot_address(object, index)) else continue
+    proof if is_valid and space.is_reachable(object) { a_slot_reaches(space, object, index) }
+    if @is_in_window[space.blocks.containing(target)] { @reach(target) }
   }
 }
 
@@ -108,6 +215,15 @@ fn remembered_target(memory: Memory, slot: Address) -> Address {
 }
 
 fn Collector.reach(edit self, object: Address) {
+  claim @is_in_window == old @is_in_window and @has_marks_of(old self) and @has_mark(object)
+  claim every space: Space {
+    every scanning: Int {
+      if (old self).is_marking(space, scanning) and may_mark(space, object) {
+        @is_marking(space, scanning)
+      }
+    }
+  }
+
   if @marks.mark(object) { @unscanned.push(u32(object)) }
 }
 

@@ -72,6 +72,30 @@ pub spec fn Space.has_sound_contents(self) -> Bool {
 
 pub spec fn Space.is_sound(self) -> Bool { @blocks.is_sound() and @has_sound_contents() }
 
+// A way for a program to get to an object: from a root, and then through slots.
+pub spec type Route = root(u32) | slot(Route, Int)
+
+// The object at the end of a route, or -1 if there's none.
+pub spec fn Space.follow(self, route: Route) -> Int {
+  match route {
+    :root(index) => if @roots.is_held(index) { @roots.target_of(index) } else { -1 }
+    :slot(start, index) => {
+      object = @follow(start)
+      if object >= 0 and 0 <= index < @word(object).low {
+        @word(object + 1 + index).target()
+      } else {
+        -1
+      }
+    }
+  }
+}
+
+pub spec fn Space.is_reachable(self, object: Int) -> Bool {
+  opaque
+
+  object >= 0 and any route: Route { @follow(route) == object }
+}
+
 // Whether an object has this shape, and nothing but zeros after its header.
 pub spec fn Space.is_blank(self, object: Int, shape: Shape) -> Bool {
   @is_object(object)
@@ -136,5 +160,39 @@ proof fn a_write_keeps_objects(was: Space, now: Space, slot: Address) {
 
   prove every at: Address {
     if was.is_object(at) { now.word(at) == was.word(at) }
+  }
+}
+
+pub proof fn a_root_reaches(space: Space, index: u32) {
+  require space.roots.is_held(index)
+  claim space.is_reachable(space.roots.target_of(index))
+
+  prove space.follow(:root(index)) == space.roots.target_of(index)
+}
+
+pub proof fn a_slot_reaches(space: Space, object: Int, index: Int) {
+  require space.is_reachable(object),
+    0 <= index < space.word(object).low,
+    space.word(object + 1 + index).target() >= 0
+  claim space.is_reachable(space.word(object + 1 + index).target())
+
+  prove every route: Route {
+    if space.follow(route) == object { space.is_reachable(space.word(object + 1 + index).target()) }
+  } by {
+    prove space.follow(:slot(route, index)) == space.word(object + 1 + index).target()
+  }
+}
+
+// Rule 4: each slot outside the window that refers into it is in the list of its target's block.
+pub proof fn window_references_are_remembered(space: Space, window: [BlockId]) {
+  require space.blocks.is_window(window), space.has_sound_contents()
+  claim every at: Address {
+    word = space.word(at)
+    if space.is_slot(at)
+        and word.target() >= 0
+        and not space.blocks.is_taken(space.blocks.block_of(at))
+        and space.blocks.is_taken(space.blocks.block_of(word.target())) {
+      space.remembered.has(space.blocks.width(), at, word)
+    }
   }
 }
