@@ -3,11 +3,14 @@
 // A copying collector would leave survivors in the order that it found them, and need spare blocks.
 // Sliding keeps their age order, and works in a heap that's completely full.
 
-part proofs/marking
+part proofs/marking, proofs/planning
 
-import ./blocks { BlockId, Blocks }
-import ./marks { Marks, is_marked }
+import ./blocks { BlockId, Blocks, last_behind_is_youngest }
+import ./marks {
+  Marks, all_marked, is_marked, marks_add_up, marks_between, marks_grow, none_marked, nth_mark,
+}
 import ./memory { Address, Memory, max_words, slot_address, word_size }
+import ./moves { Moves, is_settled }
 import ./space { Space, a_root_reaches, a_slot_reaches, window_references_are_remembered }
 
 // What one collection did.
@@ -53,13 +56,9 @@ pub fn Collector.collect(edit self, edit space: Space, window: [BlockId]) -> Col
   used = window.sum(block => space.blocks.used_words(block))
   @mark(space, window)
 
-  var survived = 0, young_end_survival_percent = 0
-  for block in window {
-    held = space.blocks.used_words(block)
-    live = @plan(space.memory, edit space.blocks, block)
-    survived += live
-    young_end_survival_percent = live * 100 / held
-  }
+  var moves: ProofOnly<Moves> = proof_only(first_moves(space))
+  (survived, young_end_survival_percent) =
+    @plan_all(space.memory, edit space.blocks, window, edit moves)
 
   var copied = 0
   for block in window {
@@ -227,8 +226,101 @@ fn Collector.reach(edit self, object: Address) {
   if @marks.mark(object) { @unscanned.push(u32(object)) }
 }
 
+// Plans each block. Returns the words that survive, and their share of the youngest block.
+fn Collector.plan_all(
+  edit self,
+  memory: Memory,
+  edit blocks: Blocks,
+  window: [BlockId],
+  edit moves: ProofOnly<Moves>,
+) -> (Int, Int) {
+  spec space = old moves.was
+  spec chunks = old @marks.chunks
+  spec is_valid = is_marked_for(space, chunks, window)
+    and old moves == first_moves(space)
+    and identical(memory, space.memory)
+    and identical(old blocks, space.blocks)
+
+  claim @marks.chunks == chunks
+    and identical(moves.was, space)
+    and blocks.width() == (old blocks).width()
+  claim if is_valid {
+    blocks.is_sound()
+      and is_planned(moves, chunks, blocks)
+      and @has_plans_for(moves, blocks)
+      and blocks.words_in_use()
+        == space.blocks.words_in_use() - window.sum(block => space.blocks.used_in(block)) + result.0
+  }
+
+  proof if is_valid { planning_starts(space, chunks, window) }
+  var survived = 0, young_end_survival_percent = 0
+  for done, block in window {
+    invariant @marks.chunks == chunks
+      and identical(moves.was, space)
+      and blocks.width() == (old blocks).width()
+    invariant if is_valid {
+      is_planned(moves, chunks, blocks)
+        and @has_plans_for(moves, blocks)
+        and (every other: BlockId { blocks.is_taken(other) == window[done..].has(other) })
+        and blocks.words_in_use()
+          == space.blocks.words_in_use()
+            - window[..done].sum(other => space.blocks.used_in(other))
+            + survived
+    }
+
+    held = blocks.used_words(block)
+    prove if is_valid {
+      is_next(space.blocks, blocks, block) and blocks.used_in(block) == space.blocks.used_in(block)
+    }
+
+    live = @plan(memory, edit blocks, block, edit moves)
+    survived += live
+    young_end_survival_percent = live * 100 / held
+  }
+
+  (survived, young_end_survival_percent)
+}
+
 // Decides where a block's survivors go, and keeps the block or frees it. Returns their words.
-fn Collector.plan(edit self, memory: Memory, edit blocks: Blocks, block: BlockId) -> Int {
+fn Collector.plan(
+  edit self,
+  memory: Memory,
+  edit blocks: Blocks,
+  block: BlockId,
+  edit moves: ProofOnly<Moves>,
+) -> Int {
+  spec space = old moves.was
+  spec chunks = old @marks.chunks
+  spec is_valid = space.blocks.is_ordered()
+    and space.has_whole_objects()
+    and marks_survivors(chunks, space)
+    and identical(memory, space.memory)
+    and is_planned(old moves, chunks, old blocks)
+    and (old self).has_plans_for(old moves, old blocks)
+    and is_next(space.blocks, old blocks, block)
+
+  claim @marks.chunks == chunks
+    and identical(moves.was, space)
+    and blocks.width() == (old blocks).width()
+  claim if is_valid {
+    blocks.words_in_use() == (old blocks).words_in_use() - (old blocks).used_in(block) + result
+  }
+
+  claim if is_valid {
+    every other: BlockId {
+      blocks.is_taken(other) == (other != block and (old blocks).is_taken(other))
+    }
+  }
+
+  claim if is_valid { is_planned(moves, chunks, blocks) }
+  claim if is_valid { @has_plans_for(moves, blocks) }
+
+  prove if is_valid { keeps_other_blocks(space.blocks, blocks) }
+  proof if is_valid {
+    ranks_rise(chunks, space, block)
+    last_behind_is_youngest(blocks)
+  }
+
   live = @marks.tally(blocks.start(block), blocks.end(block))
   var plan = Plan {}
 
@@ -236,7 +328,12 @@ fn Collector.plan(edit self, memory: Memory, edit blocks: Blocks, block: BlockId
   // otherwise each window with a few survivors would leave a block that's nearly empty.
   if blocks.behind.last() is some(previous) {
     room = blocks.room(previous)
-    spilled = if live <= room { live } else { @oldest_that_fit(memory, blocks, block, room) }
+    spilled = if live <= room {
+      live
+    } else {
+      @oldest_that_fit(memory, blocks, block, room, proof_only(space))
+    }
+
     if spilled > 0 {
       plan = Plan { spill_start: u32(blocks.extend(previous, spilled)), spilled: u32(spilled) }
     }
@@ -244,6 +341,11 @@ fn Collector.plan(edit self, memory: Memory, edit blocks: Blocks, block: BlockId
 
   @plans[block] = plan
   blocks.put_back(block, live - plan.spilled)
+  proof if is_valid {
+    one_more_plan(moves, chunks, old blocks, blocks, block, (old blocks).behind.last() else 0, plan)
+  }
+
+  moves = proof_only(with_plan(moves, chunks, block, plan))
   live
 }
 
@@ -254,23 +356,52 @@ fn Collector.oldest_that_fit(
   blocks: Blocks,
   block: BlockId,
   room: Int,
+  space: ProofOnly<Space>,
 ) -> Int {
+  spec chunks = @marks.chunks
+  spec is_valid = space.blocks.is_ordered()
+    and space.has_whole_objects()
+    and marks_survivors(chunks, space)
+    and identical(memory, space.memory)
+    and blocks.width() == space.blocks.width()
+
+  claim 0 <= result <= max(room, 0)
+  claim if is_valid { is_clean_cut(chunks, space, block, result) }
+
   var from: Int = blocks.start(block), total = 0
   while @marks.next(from, blocks.end(block)) is some(object) {
+    invariant 0 <= total <= max(room, 0)
+    invariant if is_valid {
+      is_between_objects(chunks, space, block, from)
+        and total == marks_between(chunks, blocks.start_of(block), from)
+    }
+
+    proof if is_valid { next_mark_is_an_object(chunks, space, block, from, object) }
     words = memory.shape(object).words()
     if total + words > room { break }
     total += words
     from = object + words
   }
 
+  proof if is_valid { cut_between_objects(chunks, space, block, from) }
   total
 }
 
 // Where a survivor goes. It reads no object, so it's right both before and after that one moves.
 fn Collector.destination(self, blocks: Blocks, object: Address) -> Address {
+  spec start = blocks.start_of(blocks.block_of(object))
+
+  claim if blocks.width() % 64 == 0 and @marks.is_tallied(start, start + blocks.width()) {
+    result == @plans[blocks.block_of(object)].place(@marks.chunks, blocks, object)
+  }
+
   block = blocks.containing(object)
   Plan { spill_start, spilled } = @plans[block]
   before = @marks.count_before(object)
+  proof if blocks.width() % 64 == 0 {
+    marks_add_up(@marks.chunks, start, object - object % 64, object)
+  }
+
   if before < spilled { spill_start + before } else { blocks.start(block) + before - spilled }
 }
 

@@ -200,3 +200,47 @@ proof fn ones_are_marks(chunks: [u64], start: Int, chunk: Int) {
     == (bits & ((u64(1) << 63) - 1)).count_ones() + Int(has_bit(bits, 63)) by bits
   if start <= 64 * chunk { marks_add_up(chunks, start, 64 * chunk, 64 * chunk + 63) }
 }
+
+pub proof fn marks_grow(chunks: [u64], start: Int, at: Int, end: Int) {
+  claim if start <= at < end and is_marked(chunks, at) {
+    marks_between(chunks, start, at) < marks_between(chunks, start, end)
+  }
+
+  if start <= at < end { marks_add_up(chunks, start, at + 1, end) }
+}
+
+pub proof fn all_marked(chunks: [u64], start: Int, from: Int, end: Int) {
+  decreases end - from
+  claim if start <= from <= end and every at in from..end { is_marked(chunks, at) } {
+    marks_between(chunks, start, end) == marks_between(chunks, start, from) + end - from
+  }
+
+  if from < end { all_marked(chunks, start, from, end - 1) }
+}
+
+pub proof fn none_marked(chunks: [u64], start: Int, from: Int, end: Int) {
+  decreases end - from
+  claim if start <= from <= end and every at in from..end { not is_marked(chunks, at) } {
+    marks_between(chunks, start, end) == marks_between(chunks, start, from)
+  }
+
+  if from < end { none_marked(chunks, start, from, end - 1) }
+}
+
+// The marked word that has this many before it.
+pub spec fn nth_mark(chunks: [u64], start: Int, end: Int, count: Int) -> Int {
+  opaque
+
+  decreases end - start
+  claim if 0 <= count < marks_between(chunks, start, end) {
+    start <= result < end
+      and is_marked(chunks, result)
+      and marks_between(chunks, start, result) == count
+  }
+
+  if end <= start or marks_between(chunks, start, end - 1) <= count {
+    end - 1
+  } else {
+    nth_mark(chunks, start, end - 1, count)
+  }
+}

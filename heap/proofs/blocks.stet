@@ -120,6 +120,18 @@ pub spec fn Blocks.is_ordered(self) -> Bool {
   claim if result { @width() % 64 == 0 and @width() > 0 }
   claim if result {
     every block: BlockId {
+      if @is_listed(block) { 0 < @turn(block) < 2 * next_lap }
+    }
+  }
+
+  claim if result {
+    every block: Int {
+      if @used_in(block) > 0 { 0 <= block < max_words }
+    }
+  }
+
+  claim if result {
+    every block: BlockId {
       if @used_in(block) > 0 { @used_in(block) <= @width() and @end_of(block) <= max_words }
     }
   }
