@@ -3,14 +3,16 @@
 // A copying collector would leave survivors in the order that it found them, and need spare blocks.
 // Sliding keeps their age order, and works in a heap that's completely full.
 
-part proofs/marking, proofs/planning
+part proofs/marking, proofs/planning, proofs/sliding
 
 import ./blocks { BlockId, Blocks, last_behind_is_youngest }
 import ./marks {
   Marks, all_marked, is_marked, marks_add_up, marks_between, marks_grow, none_marked, nth_mark,
 }
-import ./memory { Address, Memory, max_words, slot_address, word_size }
-import ./moves { Moves, is_settled }
+import ./memory { Address, Memory, Word, max_words, slot_address, word_size }
+import ./moves { Moves, is_settled, moved_objects_are_sound, sources_are_unique }
+import ./remembered { must_remember }
+import ./roots { Roots }
 import ./space { Space, a_root_reaches, a_slot_reaches, window_references_are_remembered }
 
 // What one collection did.
@@ -60,12 +62,7 @@ pub fn Collector.collect(edit self, edit space: Space, window: [BlockId]) -> Col
   (survived, young_end_survival_percent) =
     @plan_all(space.memory, edit space.blocks, window, edit moves)
 
-  var copied = 0
-  for block in window {
-    @correct_from_outside(edit space, block)
-    copied += @slide(edit space, block)
-  }
-
+  copied = @slide_all(edit space, window, moves)
   for block in window {
     @marks.clear(space.blocks.start(block), space.blocks.end(block))
     @is_in_window[block] = false
@@ -388,11 +385,16 @@ fn Collector.oldest_that_fit(
 }
 
 // Where a survivor goes. It reads no object, so it's right both before and after that one moves.
-fn Collector.destination(self, blocks: Blocks, object: Address) -> Address {
+fn Collector.destination(
+  self,
+  blocks: Blocks,
+  object: Address,
+  moves: ProofOnly<Moves>,
+) -> Address {
   spec start = blocks.start_of(blocks.block_of(object))
 
-  claim if blocks.width() % 64 == 0 and @marks.is_tallied(start, start + blocks.width()) {
-    result == @plans[blocks.block_of(object)].place(@marks.chunks, blocks, object)
+  claim if @is_sliding(moves, blocks) and moves.is_inside(object) and moves.keeps(object) {
+    result == moves.of(object)
   }
 
   block = blocks.containing(object)
@@ -405,42 +407,240 @@ fn Collector.destination(self, blocks: Blocks, object: Address) -> Address {
   if before < spilled { spill_start + before } else { blocks.start(block) + before - spilled }
 }
 
+// Carries out the plans. Returns the words that it copied.
+fn Collector.slide_all(self, edit space: Space, window: [BlockId], moves: ProofOnly<Moves>) -> Int {
+  spec was = moves.was.blocks
+  spec is_valid = @is_sliding(moves, old space.blocks)
+    and was.is_window(window)
+    and identical(old space, Space { ..moves.was, blocks: old space.blocks })
+
+  claim identical(space.blocks, old space.blocks)
+  claim if is_valid {
+    space.is_sound() and moves.is_carried_out(space) and result == moves.words_copied()
+  }
+
+  proof if is_valid { sliding_starts(moves, space, window) }
+  var copied = 0
+  for done, block in window {
+    spec progress = Progress.starting(was, window, done)
+
+    invariant identical(space.blocks, old space.blocks)
+    invariant if is_valid {
+      progress.is_reached(moves, space) and copied == progress.copied(moves)
+    }
+
+    @correct_from_outside(edit space, block, moves)
+    copied += @slide(edit space, block, moves)
+    proof if is_valid { next_block(moves, space, window, done, block) }
+  }
+
+  proof if is_valid { sliding_is_done(moves, space, window) }
+  copied
+}
+
 // Corrects the references into a block from outside the window. None of those slots is remembered
 // again, since the survivors are now the last to be collected.
-fn Collector.correct_from_outside(self, edit space: Space, block: BlockId) {
-  space.roots.forward(space.blocks, block, target => @destination(space.blocks, target))
-  for slot in space.remembered.take_all(block) {
+fn Collector.correct_from_outside(
+  self,
+  edit space: Space,
+  block: BlockId,
+  moves: ProofOnly<Moves>,
+) {
+  spec was = moves.was.blocks
+  spec start = Progress.forwarding(was, block, -1)
+  spec end = Progress.moving(was, block, 0, 0)
+  spec is_valid = @is_sliding(moves, old space.blocks)
+    and was.is_taken(block)
+    and start.is_reached(moves, old space)
+
+  claim identical(space.blocks, old space.blocks)
+  claim if is_valid {
+    end.is_reached(moves, space) and end.copied(moves) == start.copied(moves)
+  }
+
+  proof if is_valid { pending_roots_are_kept(moves, space, block) }
+  @forward_roots(edit space.roots, space.blocks, block, moves)
+  slots = space.remembered.take_all(block)
+  proof if is_valid { takes_a_list(moves, old space, space, block) }
+  for done, slot in slots {
+    spec progress = Progress.forwarding(was, block, done)
+
+    invariant identical(space.blocks, old space.blocks)
+    invariant if is_valid {
+      progress.is_reached(moves, space) and progress.copied(moves) == start.copied(moves)
+    }
+
+    spec before = space
+    proof if is_valid { listed_slot_is_intact(moves, space, block, done, slot) }
     if not @is_in_window[space.blocks.containing(slot)] {
       target = remembered_target(space.memory, slot)
-      space.memory.set_target(slot, @destination(space.blocks, target))
+      space.memory.set_target(slot, @destination(space.blocks, target, moves))
     }
+
+    proof if is_valid { forwards_a_slot(moves, before, space, block, done, slot) }
+  }
+
+  proof if is_valid { forwarding_is_done(moves, space, block) }
+}
+
+// Points the roots into a block at their objects' new addresses. A window's older blocks have to go
+// first, since these roots may join their lists, and mustn't be forwarded twice.
+fn Collector.forward_roots(
+  self,
+  edit roots: Roots,
+  blocks: Blocks,
+  block: BlockId,
+  moves: ProofOnly<Moves>,
+) {
+  spec was = old roots
+  spec width = blocks.width()
+  spec is_valid = @is_sliding(moves, blocks)
+    and moves.was.blocks.is_taken(block)
+    and can_forward(moves, was, block)
+
+  claim if is_valid { has_forwarded(moves, was, roots, block) }
+
+  indexes = roots.take_all(block)
+  for done, index in indexes {
+    invariant if is_valid {
+      roots.has_same_roots(was) and roots.is_consistent(width) and every other: u32 {
+        target = was.target_of(other)
+        if was.is_held(other) {
+          roots.is_listed(width, other) != indexes[done..].has(other)
+            and roots.target_of(other)
+              == if indexes[..done].has(other) { moves.of(target) } else { target }
+        }
+      }
+    }
+
+    roots.point(blocks, index, @destination(blocks, roots.target_at(index), moves))
   }
 }
 
 // Moves a block's survivors, and corrects their slots. Returns the words that it copied. Older
 // blocks have to go first, since these survivors may land where theirs were.
-fn Collector.slide(self, edit space: Space, block: BlockId) -> Int {
-  var from: Int = space.blocks.start(block), copied = 0
-  while @marks.next(from, space.blocks.end(block)) is some(object) {
-    shape = space.memory.shape(object)
-    moved = @destination(space.blocks, object)
-    if moved != object {
-      space.memory.move(object, moved, shape.words())
-      copied += shape.words()
-    }
+fn Collector.slide(self, edit space: Space, block: BlockId, moves: ProofOnly<Moves>) -> Int {
+  spec was = moves.was.blocks
+  spec start = Progress.moving(was, block, 0, 0)
+  spec end = Progress.moving(was, block, max_words, max_words)
+  spec is_valid = @is_sliding(moves, old space.blocks)
+    and was.is_taken(block)
+    and start.is_reached(moves, old space)
 
-    for index in 0..shape.slot_count { @correct(edit space, slot_address(moved, index)) }
-    from = object + shape.words()
+  claim identical(space.blocks, old space.blocks)
+  claim if is_valid {
+    end.is_reached(moves, space) and end.copied(moves) == start.copied(moves) + result
   }
 
+  var from: Int = space.blocks.start(block), copied = 0
+  proof if is_valid {
+    a_block_starts_between_objects(@marks.chunks, moves.was, block)
+    skips_words(moves, space, block, 0, from)
+  }
+
+  while @marks.next(from, space.blocks.end(block)) is some(object) {
+    spec progress = Progress.moving(was, block, from, from)
+
+    invariant identical(space.blocks, old space.blocks)
+    invariant if is_valid {
+      is_between_objects(@marks.chunks, moves.was, block, from)
+        and progress.is_reached(moves, space)
+        and progress.copied(moves) == start.copied(moves) + copied
+    }
+
+    proof if is_valid {
+      next_mark_is_an_object(@marks.chunks, moves.was, block, from, object)
+      skips_words(moves, space, block, from, object)
+    }
+
+    (words, has_moved) = @slide_object(edit space, object, moves)
+    if has_moved { copied += words }
+    from = object + words
+  }
+
+  proof if is_valid { skips_words(moves, space, block, from, max_words) }
   copied
 }
 
+// Moves one survivor, and corrects its slots. Returns its words, and whether it had to move.
+fn Collector.slide_object(
+  self,
+  edit space: Space,
+  object: Address,
+  moves: ProofOnly<Moves>,
+) -> (Int, Bool) {
+  spec was = moves.was
+  spec block = u32.wrap(was.blocks.block_of(object))
+  spec stop = object + was.size_of(object)
+  spec start = Progress.moving(was.blocks, block, object, object)
+  spec end = Progress.moving(was.blocks, block, stop, stop)
+  spec is_valid = @is_sliding(moves, old space.blocks)
+    and moves.is_inside(object)
+    and was.is_object(object)
+    and moves.keeps(object)
+    and start.is_reached(moves, old space)
+
+  claim identical(space.blocks, old space.blocks)
+  claim if is_valid {
+    result.0 == was.size_of(object)
+      and end.is_reached(moves, space)
+      and end.copied(moves) == start.copied(moves) + if result.1 { result.0 } else { 0 }
+  }
+
+  prove if is_valid { space.word(object) == was.word(object) }
+  shape = space.memory.shape(object)
+  moved = @destination(space.blocks, object, moves)
+  if moved != object { space.memory.move(object, moved, shape.words()) }
+  proof if is_valid { moves_an_object(moves, old space, space, block, object) }
+
+  for index in 0..shape.slot_count {
+    spec progress = Progress.moving(was.blocks, block, stop, object + 1 + index)
+
+    invariant identical(space.blocks, old space.blocks)
+    invariant if is_valid {
+      progress.is_reached(moves, space)
+        and progress.copied(moves)
+          == start.copied(moves) + if moved != object { was.size_of(object) } else { 0 }
+    }
+
+    spec before = space
+    spec slot = object + 1 + index
+    proof if is_valid {
+      prove slot < max_words
+        and was.owner(slot) == object
+        and is_moved_slot(moves, block, stop, slot)
+        and moves.of(slot) == moved + 1 + index
+      moved_slot_is_intact(moves, space, block, stop, slot)
+    }
+
+    @correct(edit space, slot_address(moved, index), moves)
+    proof if is_valid { corrects_a_slot(moves, before, space, block, stop, slot) }
+  }
+
+  proof if is_valid {
+    skips_ahead(
+      moves,
+      space,
+      Progress.moving(was.blocks, block, stop, object + 1 + shape.slot_count),
+      end,
+    )
+  }
+
+  (shape.words(), moved != object)
+}
+
 // Corrects a survivor's slot. It's now behind the window, so it may have to be remembered.
-fn Collector.correct(self, edit space: Space, slot: Address) {
+fn Collector.correct(self, edit space: Space, slot: Address, moves: ProofOnly<Moves>) {
+  spec previous = (old space).word(slot).target()
+
+  claim identical(space.blocks, old space.blocks) and identical(space.roots, old space.roots)
+  claim if @is_sliding(moves, space.blocks) and (previous < 0 or moves.keeps(previous)) {
+    has_corrected(old space, space, slot, moves.of(previous))
+  }
+
   var target = space.memory.target(slot) else return
   if @is_in_window[space.blocks.containing(target)] {
-    target = @destination(space.blocks, target)
+    target = @destination(space.blocks, target, moves)
     space.memory.set_target(slot, target)
   }
 

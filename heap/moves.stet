@@ -88,3 +88,106 @@ pub spec fn Moves.fills(self, blocks: Blocks) -> Bool {
       if is_settled(blocks, at) { @of(@source(at)) == at }
     }
 }
+
+// Whether these moves keep the rules, given how the blocks are afterward.
+pub spec fn Moves.is_good(self, blocks: Blocks) -> Bool {
+  @loses_nothing()
+    and @keeps_order(blocks)
+    and @leaves_outside_alone()
+    and @keeps_objects_whole(blocks)
+    and @fills(blocks)
+}
+
+// Rule 1, in part: each word that's kept is as it was, except that references follow their targets.
+pub spec fn Moves.is_carried_out(self, space: Space) -> Bool {
+  space.roots.has_same_roots(@was.roots)
+    and (every index: u32 {
+      if @was.roots.is_held(index) {
+        space.roots.target_of(index) == @of(@was.roots.target_of(index))
+      }
+    })
+    and every at: Address {
+      before = @was.word(at)
+      after = space.word(@of(at))
+      if @keeps(at) {
+        if @was.is_slot(at) {
+          after.offset == before.offset and after.target() == @of(before.target())
+        } else {
+          after == before
+        }
+      }
+    }
+}
+
+pub spec fn Moves.copies(self, at: Int) -> Bool { @keeps(at) and @of(at) != at }
+
+pub spec fn Moves.words_copied(self) -> Int { range_list(0, max_words).count(at => @copies(at)) }
+
+// Two words never go to the same place.
+pub proof fn sources_are_unique(moves: Moves, blocks: Blocks) {
+  require moves.keeps_order(blocks), moves.fills(blocks), blocks.is_ordered()
+  claim every at: Address {
+    if moves.keeps(at) {
+      moves.of(at) < max_words and moves.source(moves.of(at)) == at
+    }
+  }
+}
+
+pub proof fn moved_objects_are_sound(moves: Moves, space: Space) {
+  spec was = moves.was
+
+  require was.blocks.is_ordered(), was.has_whole_objects(), was.has_no_dangling_references()
+  require space.blocks.is_sound(), moves.is_good(space.blocks), moves.is_carried_out(space)
+
+  claim space.has_whole_objects() and space.has_no_dangling_references()
+  claim every at: Address {
+    if moves.keeps(at) { space.is_slot(moves.of(at)) == was.is_slot(at) }
+  }
+
+  sources_are_unique(moves, space.blocks)
+  prove every at: Address {
+    if moves.keeps(at) {
+      to = moves.of(at)
+      space.owner(to) == moves.of(was.owner(at))
+        and space.word(space.owner(to)) == was.word(was.owner(at))
+        and space.is_object(space.owner(to))
+        and space.is_slot(to) == was.is_slot(at)
+    }
+  }
+
+  prove every at: Address {
+    if space.blocks.is_used(at) {
+      moves.keeps(moves.source(at)) and moves.of(moves.source(at)) == at
+    }
+  }
+
+  prove every object: Address {
+    every at: Address {
+      if space.is_object(object) and object <= at < object + space.size_of(object) {
+        space.owner(at) == object
+          and space.blocks.is_used(at)
+          and space.blocks.block_of(at) == space.blocks.block_of(object)
+      }
+    }
+  } by {
+    source = moves.source(object)
+    prove was.is_object(source) and was.size_of(source) == space.size_of(object)
+    prove was.blocks.block_of(source + at - object) == was.blocks.block_of(source)
+      and was.owner(source + at - object) == source
+    prove moves.of(source + at - object) == at
+  }
+
+  prove every object: Address {
+    if space.is_object(object) {
+      object + space.size_of(object) <= space.blocks.top_of(space.blocks.block_of(object))
+    }
+  } by {
+    source = moves.source(object)
+    last = source + was.size_of(source) - 1
+    prove was.is_object(source) and was.size_of(source) == space.size_of(object)
+    prove was.blocks.block_of(last) == was.blocks.block_of(source) and was.owner(last) == source
+    prove moves.of(last) == object + space.size_of(object) - 1
+  }
+
+  prove space.has_whole_objects()
+}

@@ -36,34 +36,39 @@ pub spec fn Roots.find(self, root: Root) -> Int? {
   if @is_held(root.index) and is_current { @target_of(root.index) } else { none }
 }
 
-spec fn Roots.is_listed(self, width: Int, index: u32) -> Bool {
+pub spec fn Roots.is_listed(self, width: Int, index: u32) -> Bool {
   @entries.get(index) is some(entry)
     and @by_block.list(block_at(width, entry.target)).get(entry.position) == index
 }
 
-// Whether each entry that's in a list is in use, and knows where it is.
-spec fn Roots.has_true_lists(self, width: Int) -> Bool {
-  every block: BlockId {
-    every position, index in @by_block.list(block) {
-      @is_held(index)
-        and @entries[index].position == position
-        and block_at(width, @entries[index].target) == block
-    }
+pub spec fn are_distinct(indexes: [u32]) -> Bool {
+  every j in 0..indexes.size {
+    every i in 0..j { indexes[i] != indexes[j] }
   }
 }
 
-// Whether each block lists just the roots into it, with blocks of this width.
+// Whether each entry that's in a list is in use and knows where it is, with blocks of this width.
+pub spec fn Roots.is_consistent(self, width: Int) -> Bool {
+  opaque
+
+  are_distinct(@vacant)
+    and (every index in @vacant { index < @entries.size })
+    and every block: BlockId {
+      every position, index in @by_block.list(block) {
+        @is_held(index)
+          and @entries[index].position == position
+          and block_at(width, @entries[index].target) == block
+      }
+    }
+}
+
+// Whether each block lists just the roots into it.
 pub spec fn Roots.is_sound(self, width: Int) -> Bool {
   opaque
 
-  @has_true_lists(width)
-    and (every index: u32 {
-      if @is_held(index) { @is_listed(width, index) }
-    })
-    and (every index in @vacant { index < @entries.size })
-    and every j in 0..@vacant.size {
-      every i in 0..j { @vacant[i] != @vacant[j] }
-    }
+  @is_consistent(width) and every index: u32 {
+    if @is_held(index) { @is_listed(width, index) }
+  }
 }
 
 // Whether the same roots are held, wherever they point.
@@ -149,55 +154,39 @@ pub fn Roots.into(self, block: BlockId) -> [u32] {
 
 pub fn Roots.target_at(self, index: u32) -> Address { @entries[index].target }
 
-// Points the roots into a block at their objects' new addresses. A window's older blocks have to go
-// first, since these roots may join their lists, and mustn't be forwarded twice.
-pub fn Roots.forward(
-  edit self,
-  blocks: Blocks,
-  block: BlockId,
-  destination: fn(Address) -> Address,
-) {
+// Empties a block's list, and returns the entries that it had. Each has to be pointed again.
+pub fn Roots.take_all(edit self, block: BlockId) -> List<u32> {
+  spec was = old self
+
+  claim @has_same_roots(was) and every index: u32 { @target_of(index) == was.target_of(index) }
+  claim every width: Int {
+    if was.is_sound(width) {
+      @is_consistent(width) and are_distinct(result) and every index: u32 {
+        result.has(index) == (was.is_held(index) and block_at(width, was.target_of(index)) == block)
+          and (not was.is_held(index) or @is_listed(width, index) != result.has(index))
+      }
+    }
+  }
+
+  @by_block.take_all(block)
+}
+
+// Gives a target to an entry that isn't in any list.
+pub fn Roots.point(edit self, blocks: Blocks, index: u32, target: Address) {
   spec was = old self
   spec width = blocks.width()
 
   claim @has_same_roots(was)
-  claim if was.is_sound(width) {
-    @is_sound(width) and every index: u32 {
-      if was.is_held(index) {
-        target = was.target_of(index)
-        if blocks.block_of(target) == block {
-          target < (1 << 32) - 1 and @target_of(index) == destination(target)
-        } else {
-          @target_of(index) == target
-        }
-      }
+  claim every other: u32 {
+    @target_of(other) == if other == index { target } else { was.target_of(other) }
+  }
+
+  claim if was.is_consistent(width) and was.is_held(index) and not was.is_listed(width, index) {
+    @is_consistent(width) and every other: u32 {
+      @is_listed(width, other) == (other == index or was.is_listed(width, other))
     }
   }
 
-  for done, index in @by_block.take_all(block) {
-    invariant @has_same_roots(was)
-    invariant if was.is_sound(width) {
-      @has_true_lists(width) and every other: u32 {
-        if was.is_held(other) {
-          target = was.target_of(other)
-          if blocks.block_of(target) != block {
-            @is_listed(width, other) and @target_of(other) == target
-          } else if was.entries[other].position < done {
-            @is_listed(width, other)
-              and target < (1 << 32) - 1
-              and @target_of(other) == destination(target)
-          } else {
-            not @is_listed(width, other) and @target_of(other) == target
-          }
-        }
-      }
-    }
-
-    @point(blocks, index, destination(@entries[index].target))
-  }
-}
-
-fn Roots.point(edit self, blocks: Blocks, index: u32, target: Address) {
   edit entry = @entries[index]
   entry.target = u32(target)
   entry.position = @by_block.add(blocks.containing(target), index)

@@ -345,6 +345,11 @@ spec fn is_between_objects(chunks: [u64], space: Space, block: Int, from: Int) -
   }
 }
 
+proof fn a_block_starts_between_objects(chunks: [u64], space: Space, block: BlockId) {
+  require space.has_whole_objects(), marks_survivors(chunks, space)
+  claim is_between_objects(chunks, space, block, space.blocks.start_of(block))
+}
+
 proof fn next_mark_is_an_object(
   chunks: [u64],
   space: Space,
