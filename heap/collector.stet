@@ -10,7 +10,9 @@ import ./marks {
   Marks, all_marked, is_marked, marks_add_up, marks_between, marks_grow, none_marked, nth_mark,
 }
 import ./memory { Address, Memory, Word, max_words, slot_address, word_size }
-import ./moves { Moves, is_settled, moved_objects_are_sound, sources_are_unique }
+import ./moves {
+  Moves, is_settled, moved_objects_are_sound, sources_are_unique, starting_over_keeps_all,
+}
 import ./remembered { must_remember }
 import ./roots { Roots }
 import ./space { Space, a_root_reaches, a_slot_reaches, window_references_are_remembered }
@@ -55,21 +57,43 @@ pub fn Collector.new(block_count: Size, block_words: Size) -> Collector {
 // Collects blocks that have been taken out of the age order, oldest first, and puts back those that
 // it fills with survivors.
 pub fn Collector.collect(edit self, edit space: Space, window: [BlockId]) -> Collection {
+  spec was = old space
+  spec is_valid = (old self).is_idle() and was.blocks.is_window(window) and was.has_sound_contents()
+
+  claim result.block_count == window.size and space.blocks.width() == was.blocks.width()
+  claim if is_valid { @is_idle() and space.is_sound() }
+  claim if is_valid {
+    any moves: Moves {
+      identical(moves.was, was)
+        and moves.explains(space)
+        and result.bytes_copied == 8 * moves.words_copied()
+    }
+  }
+
+  claim if is_valid {
+    result.bytes_freed == 8 * (was.blocks.words_in_use() - space.blocks.words_in_use())
+      and result.bytes_survived + result.bytes_freed
+        == 8 * window.sum(block => was.blocks.used_in(block))
+  }
+
   used = window.sum(block => space.blocks.used_words(block))
   @mark(space, window)
 
   var moves: ProofOnly<Moves> = proof_only(first_moves(space))
   (survived, young_end_survival_percent) =
     @plan_all(space.memory, edit space.blocks, window, edit moves)
+  proof if is_valid { planning_is_done(moves, @marks.chunks, space.blocks, window) }
 
   copied = @slide_all(edit space, window, moves)
-  for block in window {
-    @marks.clear(space.blocks.start(block), space.blocks.end(block))
-    @is_in_window[block] = false
-  }
+  prove if is_valid { moves.explains(space) }
+  @clear(space.blocks, window)
 
+  spec slid = space
   is_end_of_lap = space.blocks.ahead.is_empty()
-  if is_end_of_lap { space.blocks.start_over() }
+  if is_end_of_lap {
+    space.blocks.start_over()
+    proof if is_valid { starting_over_keeps_all(moves, slid, space) }
+  }
 
   Collection {
     block_count: window.size,
@@ -79,6 +103,20 @@ pub fn Collector.collect(edit self, edit space: Space, window: [BlockId]) -> Col
     bytes_freed: (used - survived) * word_size,
     survival_percent: if window.is_empty() { 0 } else { survived * 100 / used },
     young_end_survival_percent,
+  }
+}
+
+// Leaves the scratch space as it was before the collection.
+fn Collector.clear(edit self, blocks: Blocks, window: [BlockId]) {
+  spec is_valid = blocks.width() % 64 == 0 and (old self).is_idle_but_for(blocks, window)
+
+  claim if is_valid { @is_idle() }
+
+  for done, block in window {
+    invariant if is_valid { @is_idle_but_for(blocks, window[done..]) }
+
+    @marks.clear(blocks.start(block), blocks.end(block))
+    @is_in_window[block] = false
   }
 }
 

@@ -119,6 +119,18 @@ pub spec fn Moves.is_carried_out(self, space: Space) -> Bool {
     }
 }
 
+// Rule 5, in part: a full collection keeps only what can be reached, so no dead cycle outlasts it.
+pub spec fn Moves.is_thorough(self) -> Bool {
+  not @was.blocks.are_all_taken() or every at: Address {
+    if @keeps(at) { @was.is_reachable(@was.owner(at)) }
+  }
+}
+
+// Whether these moves keep the rules, and lead to this space.
+pub spec fn Moves.explains(self, space: Space) -> Bool {
+  @is_good(space.blocks) and @is_carried_out(space) and @is_thorough()
+}
+
 pub spec fn Moves.copies(self, at: Int) -> Bool { @keeps(at) and @of(at) != at }
 
 pub spec fn Moves.words_copied(self) -> Int { range_list(0, max_words).count(at => @copies(at)) }
@@ -190,4 +202,20 @@ pub proof fn moved_objects_are_sound(moves: Moves, space: Space) {
   }
 
   prove space.has_whole_objects()
+}
+
+pub proof fn starting_over_keeps_all(moves: Moves, before: Space, after: Space) {
+  require before.is_sound(),
+    moves.explains(before),
+    identical(after, Space { ..before, blocks: after.blocks })
+  require after.blocks.is_sound(),
+    after.blocks.has_same_orders(before.blocks),
+    after.blocks.width() == before.blocks.width()
+  require every block: BlockId { after.blocks.used_in(block) == before.blocks.used_in(block) }
+  claim after.is_sound() and moves.explains(after)
+
+  prove every at: Address { after.blocks.is_used(at) == before.blocks.is_used(at) }
+  prove after.has_whole_objects()
+  prove after.remembers_exactly()
+  prove moves.keeps_order(after.blocks)
 }

@@ -104,6 +104,11 @@ pub spec fn Blocks.is_listed(self, block: Int) -> Bool {
   @used_in(block) > 0 and not @is_taken(block)
 }
 
+// Whether the window has all the blocks that are in use.
+pub spec fn Blocks.are_all_taken(self) -> Bool {
+  every block: BlockId { not @is_listed(block) }
+}
+
 spec fn Blocks.has_turns(self, blocks: [BlockId], base: Int) -> Bool {
   (every block in blocks {
     @used_in(block) > 0 and base < @turn(block) <= base + @next_turn
@@ -235,7 +240,7 @@ proof fn all_are_taken(was: Blocks, now: Blocks, window: [BlockId]) {
     now.free == was.free,
     window == was.behind + was.ahead.items()
   claim now.is_window(window)
-  claim every block: BlockId { not now.is_listed(block) }
+  claim now.are_all_taken()
 }
 
 pub proof fn last_behind_is_youngest(blocks: Blocks) {

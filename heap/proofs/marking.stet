@@ -11,6 +11,16 @@ pub spec fn Collector.is_idle(self) -> Bool {
     and every block: BlockId { not (@is_in_window.get(block) else false) }
 }
 
+spec fn Collector.is_idle_but_for(self, blocks: Blocks, window: [BlockId]) -> Bool {
+  @unscanned.size == 0
+    and (every at: Address {
+      if @has_mark(at) { window.has(u32.wrap(blocks.block_of(at))) }
+    })
+    and every block: BlockId {
+      if @is_in_window.get(block) else false { window.has(block) }
+    }
+}
+
 spec fn Collector.has_marks_of(self, was: Collector) -> Bool {
   every at: Address {
     if was.has_mark(at) { @has_mark(at) }
@@ -19,11 +29,6 @@ spec fn Collector.has_marks_of(self, was: Collector) -> Bool {
 
 spec fn is_inside(space: Space, at: Int) -> Bool {
   space.blocks.is_taken(space.blocks.block_of(at))
-}
-
-// Whether the window has all the blocks that are in use.
-spec fn is_whole_heap(space: Space) -> Bool {
-  every block: BlockId { not space.blocks.is_listed(block) }
 }
 
 spec fn Collector.knows_window(self, space: Space) -> Bool {
@@ -42,7 +47,7 @@ spec fn Collector.has_followed(self, space: Space, at: Int) -> Bool {
 spec fn may_mark(space: Space, object: Int) -> Bool {
   space.is_object(object)
     and is_inside(space, object)
-    and (not is_whole_heap(space) or space.is_reachable(object))
+    and (not space.blocks.are_all_taken() or space.is_reachable(object))
 }
 
 // Whether each marked object is wholly marked and has had its slots followed, unless it's waiting
