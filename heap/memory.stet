@@ -61,6 +61,14 @@ pub spec fn Memory.is_same_outside(self, other: Memory, start: Int, end: Int) ->
   every at: Address { start <= at < end or @word(at) == other.word(at) }
 }
 
+// An object's own bytes.
+pub spec fn Memory.bytes_of(self, object: Int) -> [u8] {
+  opaque
+
+  start = 8 * (object + 1 + @word(object).low)
+  range_list(0, @word(object).high).map(at => @bytes.get(start + at) else 0)
+}
+
 pub fn Memory.new(words: Size) -> Memory {
   Memory { bytes: List.filled(words * word_size, u8(0)), offsets: proof_only([]) }
 }
@@ -148,4 +156,28 @@ pub fn Memory.move(edit self, from: Address, to: Address, words: Int) {
       @offset(if to <= at < to + words { at - to + from } else { at })
     })
   )
+}
+
+// Two objects have the same bytes if they have the same header, and the same words after their
+// slots.
+pub proof fn same_words_same_bytes(memory: Memory, object: Int, other: Memory, twin: Int) {
+  spec header = memory.word(object)
+
+  require other.word(twin) == header
+  require every at in 1 + header.low..1 + header.low + (header.high + 7) / 8 {
+    other.word(twin + at) == memory.word(object + at)
+  }
+
+  claim other.bytes_of(twin) == memory.bytes_of(object)
+
+  first = 1 + header.low
+  prove every at in 0..header.high {
+    byte_at(other.bytes, 8 * (twin + first) + at)
+      == byte_at(memory.bytes, 8 * (object + first) + at)
+  } by {
+    prove other.word(twin + (first + at / 8)) == memory.word(object + (first + at / 8))
+    unfold other.word(twin + (first + at / 8))
+    unfold memory.word(object + (first + at / 8))
+    cases at % 8
+  }
 }

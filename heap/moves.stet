@@ -1,8 +1,8 @@
 // Says what a collection has to do, word by word. This is only for claims, and none of it runs.
 
 import ./blocks { BlockId, Blocks }
-import ./memory { Address, max_words }
-import ./space { Space }
+import ./memory { Address, max_words, same_words_same_bytes }
+import ./space { Route, Space, a_route_ends_at_an_object, words_of }
 
 // The space as a collection found it, with the window taken, and where each of its words goes.
 pub spec data Moves { was: Space, destinations: List<Int> }
@@ -218,4 +218,120 @@ pub proof fn starting_over_keeps_all(moves: Moves, before: Space, after: Space) 
   prove after.has_whole_objects()
   prove after.remembers_exactly()
   prove moves.keeps_order(after.blocks)
+}
+
+// Whether these moves start from this space, once this window has been taken from it.
+pub spec fn Moves.starts_from(self, space: Space, window: [BlockId]) -> Bool {
+  identical(@was, Space { ..space, blocks: @was.blocks })
+    and @was.blocks.has_same_objects(space.blocks)
+    and @was.blocks.is_window(window)
+}
+
+proof fn a_route_follows_its_object(moves: Moves, space: Space, route: Route) {
+  spec was = moves.was
+
+  require was.blocks.is_ordered(), was.has_sound_contents(), moves.explains(space)
+
+  claim space.follow(route) == moves.of(was.follow(route))
+  claim was.follow(route) == -1 or moves.keeps(was.follow(route))
+
+  if route is :slot(start, index) {
+    a_route_follows_its_object(moves, space, start)
+    a_route_ends_at_an_object(was, start)
+    object = was.follow(start)
+    if object >= 0 {
+      words_of(was, object)
+      prove space.word(moves.of(object)) == was.word(object)
+      prove if 0 <= index < was.word(object).low {
+        slot = object + 1 + index
+        was.is_slot(slot) and moves.keeps(slot) and moves.of(slot) == moves.of(object) + 1 + index
+      }
+    }
+  }
+}
+
+proof fn a_survivor_keeps_its_bytes(moves: Moves, space: Space, object: Address) {
+  spec was = moves.was
+
+  require was.blocks.is_ordered(),
+    was.has_sound_contents(),
+    moves.explains(space),
+    was.is_object(object),
+    moves.keeps(object)
+
+  claim space.word(moves.of(object)) == was.word(object)
+  claim space.memory.bytes_of(moves.of(object)) == was.memory.bytes_of(object)
+
+  words_of(was, object)
+  prove every at in 1 + was.word(object).low..was.size_of(object) {
+    was.owner(object + at) == object
+      and moves.of(object + at) == moves.of(object) + at
+      and space.word(moves.of(object) + at) == was.word(object + at)
+  }
+
+  same_words_same_bytes(was.memory, object, space.memory, moves.of(object))
+}
+
+// No program can tell that a collection has happened, and a full one leaves nothing dead.
+pub proof fn a_collection_does_no_harm(
+  moves: Moves,
+  before: Space,
+  after: Space,
+  window: [BlockId],
+) {
+  spec was = moves.was
+
+  require moves.starts_from(before, window),
+    was.has_sound_contents(),
+    after.is_sound(),
+    moves.explains(after)
+
+  claim after.looks_like(before)
+  claim if was.blocks.are_all_taken() { after.has_nothing_dead() }
+
+  prove every route: Route { before.follow(route) == was.follow(route) } by {
+    blocks_change_no_route(before, was, route)
+  }
+
+  prove every route: Route {
+    object = was.follow(route)
+    after.follow(route) == moves.of(object)
+      and (object == -1
+        or (0 <= object < max_words
+          and moves.keeps(object)
+          and after.word(moves.of(object)) == was.word(object)
+          and after.memory.bytes_of(moves.of(object)) == was.memory.bytes_of(object)))
+  } by {
+    a_route_follows_its_object(moves, after, route)
+    a_route_ends_at_an_object(was, route)
+    if was.follow(route) >= 0 { a_survivor_keeps_its_bytes(moves, after, was.follow(route)) }
+  }
+
+  prove every first: Address {
+    every second: Address {
+      if moves.keeps(first) and moves.keeps(second) {
+        after.blocks.is_older(moves.of(first), moves.of(second))
+          == before.blocks.is_older(first, second)
+      }
+    }
+  }
+
+  prove after.looks_like(before)
+  prove every object: Address {
+    if was.blocks.are_all_taken() and after.is_object(object) { after.is_reachable(object) }
+  } by {
+    source = moves.source(object)
+    prove moves.of(source) == object and was.is_object(source) and was.is_reachable(source)
+    unfold was.is_reachable(source)
+    prove every route: Route {
+      if was.follow(route) == source { after.follow(route) == object }
+    }
+  }
+}
+
+proof fn blocks_change_no_route(first: Space, second: Space, route: Route) {
+  require identical(first.memory, second.memory), identical(first.roots, second.roots)
+  claim first.follow(route) == second.follow(route)
+
+  if route is :slot(start, _) { blocks_change_no_route(first, second, start) }
 }

@@ -3,7 +3,7 @@
 part proofs/space
 
 import ./blocks { BlockId, Blocks }
-import ./memory { Address, Memory, Shape, Word, max_words }
+import ./memory { Address, Memory, Shape, Word, max_words, same_words_same_bytes }
 import ./remembered { Remembered, must_remember }
 import ./roots { Roots }
 
@@ -35,11 +35,17 @@ pub fn Space.allocate(edit self, shape: Shape) -> Address? {
     @is_sound() and @is_blank(object, shape) and @has_grown_from(was, object)
   }
 
+  claim if is_valid and result is some(object) { @is_youngest(object) and @looks_like(was) }
+
   words = shape.words()
   object = try @blocks.allocate(words)
   @memory.zero(object, words)
   @memory.set_shape(object, shape)
-  proof if is_valid { new_object_is_sound(was, self, object, shape) }
+  proof if is_valid {
+    new_object_is_sound(was, self, object, shape)
+    growing_looks_alike(was, self, object)
+  }
+
   object
 }
 

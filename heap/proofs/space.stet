@@ -96,6 +96,46 @@ pub spec fn Space.is_reachable(self, object: Int) -> Bool {
   object >= 0 and any route: Route { @follow(route) == object }
 }
 
+pub spec fn Space.has_nothing_dead(self) -> Bool {
+  every object: Address {
+    if @is_object(object) { @is_reachable(object) }
+  }
+}
+
+// Rules 1 and 2, as a program sees them. Each route that led to an object still does, and no other.
+// It finds the same number of slots and the same bytes, and no two objects have changed places in
+// the age order. So two routes that led to one object still do.
+pub spec fn Space.looks_like(self, was: Space) -> Bool {
+  opaque
+
+  @roots.has_same_roots(was.roots)
+    and (every route: Route {
+      before = was.follow(route)
+      after = @follow(route)
+      if before < 0 {
+        after < 0
+      } else {
+        after >= 0
+          and @word(after) == was.word(before)
+          and @memory.bytes_of(after) == was.memory.bytes_of(before)
+      }
+    })
+    and every first: Route {
+      every second: Route {
+        if was.follow(first) >= 0 and was.follow(second) >= 0 {
+          @blocks.is_older(@follow(first), @follow(second))
+            == was.blocks.is_older(was.follow(first), was.follow(second))
+        }
+      }
+    }
+}
+
+pub spec fn Space.is_youngest(self, object: Int) -> Bool {
+  every other: Address {
+    if @is_object(other) and other != object { @blocks.is_older(other, object) }
+  }
+}
+
 // Whether an object has this shape, and nothing but zeros after its header.
 pub spec fn Space.is_blank(self, object: Int, shape: Shape) -> Bool {
   @is_object(object)
@@ -193,6 +233,70 @@ pub proof fn window_references_are_remembered(space: Space, window: [BlockId]) {
         and not space.blocks.is_taken(space.blocks.block_of(at))
         and space.blocks.is_taken(space.blocks.block_of(word.target())) {
       space.remembered.has(space.blocks.width(), at, word)
+    }
+  }
+}
+
+pub proof fn a_route_ends_at_an_object(space: Space, route: Route) {
+  require space.blocks.is_ordered(), space.has_whole_objects(), space.has_no_dangling_references()
+  claim space.follow(route) == -1
+    or (space.follow(route) < max_words and space.is_object(space.follow(route)))
+
+  if route is :slot(start, index) {
+    a_route_ends_at_an_object(space, start)
+    if space.follow(start) >= 0 { words_of(space, space.follow(start)) }
+    prove if space.follow(route) >= 0 { space.is_slot(space.follow(start) + 1 + index) }
+  }
+}
+
+pub proof fn words_of(space: Space, object: Int) {
+  require space.blocks.is_ordered(), space.has_whole_objects(), space.is_object(object)
+  claim object + space.size_of(object) <= max_words
+  claim every at in object..object + space.size_of(object) {
+    space.blocks.is_used(at)
+      and space.owner(at) == object
+      and space.blocks.block_of(at) == space.blocks.block_of(object)
+  }
+}
+
+pub proof fn looks_like_itself(space: Space) { claim space.looks_like(space) }
+
+pub proof fn looks_alike_in_turn(first: Space, second: Space, third: Space) {
+  require second.looks_like(first), third.looks_like(second)
+  claim third.looks_like(first)
+}
+
+proof fn growing_keeps_a_route(was: Space, now: Space, object: Address, route: Route) {
+  require was.is_sound(), now.has_grown_from(was, object), identical(now.roots, was.roots)
+  claim now.follow(route) == was.follow(route)
+
+  if route is :slot(start, _) {
+    growing_keeps_a_route(was, now, object, start)
+    a_route_ends_at_an_object(was, start)
+    if was.follow(start) >= 0 { words_of(was, was.follow(start)) }
+  }
+}
+
+proof fn growing_looks_alike(was: Space, now: Space, object: Address) {
+  require was.is_sound(),
+    now.has_grown_from(was, object),
+    identical(now.roots, was.roots),
+    now.blocks.width() == was.blocks.width()
+  claim now.looks_like(was)
+
+  prove every route: Route {
+    at = was.follow(route)
+    now.follow(route) == at
+      and (at < 0
+        or (at < max_words
+          and was.is_object(at)
+          and now.memory.bytes_of(at) == was.memory.bytes_of(at)))
+  } by {
+    growing_keeps_a_route(was, now, object, route)
+    a_route_ends_at_an_object(was, route)
+    if was.follow(route) >= 0 {
+      words_of(was, was.follow(route))
+      same_words_same_bytes(was.memory, was.follow(route), now.memory, was.follow(route))
     }
   }
 }
