@@ -3,6 +3,8 @@
 
 pub module
 
+part proofs/heap
+
 import clock { random_id }
 import ./heap/blocks { BlockId }
 import ./heap/collector { Collector }
@@ -11,8 +13,9 @@ import ./heap/marks { chunk_words }
 import ./heap/memory {
   Address, Shape, max_block_size, max_words, object_words, slot_address, word_size,
 }
+import ./heap/moves { Moves, a_collection_does_no_harm }
 import ./heap/roots
-import ./heap/space { Space }
+import ./heap/space { Space, looks_like_itself, taking_keeps_contents }
 import ./heap/stats as totals
 import ./heap/tuning { Tuner }
 
@@ -86,6 +89,10 @@ pub type WindowHeap {
   // too long fails the first time, and not only when the heap happens to be full.
   stamp: Int,
 }
+  // The other four keep it sound too, if they're given its own Refs and Roots.
+  claim every pub method except [hold, release, set, bytes] {
+    if (old self).is_sound() { @is_sound() }
+  }
 
 pub fn WindowHeap.new(options: Options) -> WindowHeap fails InvalidOptions uses Random {
   claim succeeds
@@ -94,6 +101,10 @@ pub fn WindowHeap.new(options: Options) -> WindowHeap fails InvalidOptions uses 
       and options.block_count >= 1
       and options.block_count * options.block_size < 1 << 35
       and 1 <= (options.window_width else 1) <= options.block_count)
+
+  claim if succeeds {
+    result.is_sound() and 8 * result.space.blocks.width() == options.block_size
+  }
 
   Options { block_count, block_size, window_width } = options
   if not min_block_size <= block_size <= max_block_size { fail :block_size }
@@ -122,31 +133,68 @@ pub fn WindowHeap.allocate(edit self, slot_count: Size, byte_count: Size) -> Ref
   claim (fails :too_large) == (size > 8 * (old self).space.blocks.block_words())
   claim if fails :out_of_memory { WindowHeap.collect_all called }
   claim @stats.bytes_allocated == old @stats.bytes_allocated + if succeeds { size } else { 0 }
+  claim @stamp > old @stamp
+  claim if (old self).is_sound() { @space.looks_like(old @space) }
+  claim if (old self).is_sound() and succeeds {
+    @has(result) and @space.is_youngest(result.address) and @space.is_blank(result.address, Shape {
+      slot_count: u32(slot_count),
+      byte_count: u32(byte_count),
+    })
+  }
 
+  claim if (old self).is_sound() and fails :out_of_memory {
+    @space.has_nothing_dead() and not @space.blocks.has_room(size / 8)
+  }
+
+  proof looks_like_itself(@space)
   @stamp += 1
-  words = object_words(slot_count, byte_count)
-  if words > @space.blocks.block_words() { fail :too_large }
+  if object_words(slot_count, byte_count) > @space.blocks.block_words() { fail :too_large }
 
   shape = Shape { slot_count: u32(slot_count), byte_count: u32(byte_count) }
-  address = @space.allocate(shape) else @collect_and_allocate(shape)
-  @stats.bytes_allocated += words * word_size
-  @ref_to(address)
+  @ref_to(@allocate_if_room(shape) else @collect_and_allocate(shape))
+}
+
+fn WindowHeap.allocate_if_room(edit self, shape: Shape) -> Address? {
+  address = try @space.allocate(shape)
+  @stats.bytes_allocated += shape.words() * word_size
+  address
 }
 
 // Collects until there's room for an object, and makes it.
 fn WindowHeap.collect_and_allocate(edit self, shape: Shape) -> Address fails Refusal {
+  spec was = old self
+  spec size = 1 + shape.slot_count + (shape.byte_count + 7) / 8
+  spec is_valid = was.is_sound() and size <= was.space.blocks.width()
+
+  claim if fails { fails :out_of_memory and WindowHeap.collect_all called }
+  claim @stamp >= was.stamp
+  claim @stats.bytes_allocated == was.stats.bytes_allocated + if succeeds { 8 * size } else { 0 }
+  claim if is_valid { @is_sound() and @space.looks_like(was.space) }
+  claim if is_valid and succeeds {
+    @space.is_youngest(result) and @space.is_blank(result, shape)
+  }
+
+  claim if is_valid and fails {
+    @space.has_nothing_dead() and not @space.blocks.has_room(size)
+  }
+
+  proof looks_like_itself(@space)
   var unvisited = @space.blocks.count_in_use()
   while unvisited > 0 {
+    invariant @stamp >= was.stamp and @stats.bytes_allocated == was.stats.bytes_allocated
+    invariant @space.blocks.width() == was.space.blocks.width()
+    invariant if is_valid { @is_sound() and @space.looks_like(was.space) }
+
     window = @collect_next_window()
     unvisited -= window.block_count
     if @lap.ends_poorly(window) { break }
-    if @space.allocate(shape) is some(address) { return address }
+    if @allocate_if_room(shape) is some(address) { return address }
   }
 
   // A window takes all that's outside it to be alive, so it can't free a cycle that it holds only
   // part of.
   @collect_all()
-  @space.allocate(shape) else fail :out_of_memory
+  @allocate_if_room(shape) else fail :out_of_memory
 }
 
 // Keeps an object alive, with all that it refers to, until the root is released.
@@ -183,14 +231,18 @@ pub fn WindowHeap.bytes(self, object: Ref) -> edit [u8] {
 
 // Collects the next window, and moves it on toward the young end.
 pub fn WindowHeap.collect_window(edit self) -> ignorable Collection {
+  claim @has_collected(old self, (old self).next_window(), result)
+
   collection = @collect_next_window()
   if collection.is_end_of_lap { @lap = Lap {} }
   collection
 }
 
 fn WindowHeap.collect_next_window(edit self) -> Collection {
+  claim @has_collected(old self, (old self).next_window(), result)
+
   @stats.window_collections += 1
-  collection = @collect(@space.blocks.take_window(@window_width()))
+  collection = @collect(@space.blocks.take_window(@window_width()), proof_only(old self))
   if edit @width is :tuned(tuner) { tuner.observe(collection) }
   collection
 }
@@ -198,16 +250,47 @@ fn WindowHeap.collect_next_window(edit self) -> Collection {
 // Collects the whole heap, which leaves just what can be reached from a root. The next window
 // starts at the old end.
 pub fn WindowHeap.collect_all(edit self) -> ignorable Collection {
+  claim @has_collected(
+    old self,
+    old @space.blocks.behind + (old @space.blocks.ahead).items(),
+    result,
+  )
+  claim if (old self).is_sound() { @space.has_nothing_dead() }
+
   @stats.full_collections += 1
   @lap = Lap {}
   if edit @width is :tuned(tuner) { tuner.start_over() }
-  @collect(@space.blocks.take_all())
+  @collect(@space.blocks.take_all(), proof_only(old self))
 }
 
-fn WindowHeap.collect(edit self, window: [BlockId]) -> Collection {
+// Collects a window that has just been taken from the heap `was`.
+fn WindowHeap.collect(edit self, window: [BlockId], was: ProofOnly<WindowHeap>) -> Collection {
+  spec taken = old @space
+
+  claim if (old self).has_taken(was, window) { @has_collected(was, window, result) }
+  claim if (old self).has_taken(was, window) and was.is_sound() and taken.blocks.are_all_taken() {
+    @space.has_nothing_dead()
+  }
+
   @stamp += 1
+  proof if (old self).has_taken(was, window) and was.is_sound() {
+    taking_keeps_contents(was.space, taken)
+  }
+
   collection = @collector.collect(edit @space, window)
   totals.add_collection(edit @stats, collection)
+  prove every moves: Moves {
+    if (old self).has_taken(was, window)
+        and was.is_sound()
+        and identical(moves.was, taken)
+        and moves.explains(@space) {
+      @space.looks_like(was.space)
+        and (not taken.blocks.are_all_taken() or @space.has_nothing_dead())
+    }
+  } by {
+    a_collection_does_no_harm(moves, was.space, @space, window)
+  }
+
   collection
 }
 

@@ -160,7 +160,7 @@ pub fn Blocks.take_window(edit self, width: Int) -> List<BlockId> {
 
 // Takes all the blocks out of the age order, to be collected.
 pub fn Blocks.take_all(edit self) -> List<BlockId> {
-  claim @has_same_objects(old self)
+  claim @has_same_objects(old self) and result == old @behind + (old @ahead).items()
   claim if (old self).is_sound() { @is_window(result) and @are_all_taken() }
 
   all = @oldest_first()

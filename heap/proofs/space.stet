@@ -262,8 +262,8 @@ pub proof fn words_of(space: Space, object: Int) {
 pub proof fn looks_like_itself(space: Space) { claim space.looks_like(space) }
 
 pub proof fn looks_alike_in_turn(first: Space, second: Space, third: Space) {
-  require second.looks_like(first), third.looks_like(second)
-  claim third.looks_like(first)
+  about second.looks_like(first), third.looks_like(second)
+  claim if second.looks_like(first) and third.looks_like(second) { third.looks_like(first) }
 }
 
 proof fn growing_keeps_a_route(was: Space, now: Space, object: Address, route: Route) {
@@ -299,4 +299,11 @@ proof fn growing_looks_alike(was: Space, now: Space, object: Address) {
       same_words_same_bytes(was.memory, was.follow(route), now.memory, was.follow(route))
     }
   }
+}
+
+pub proof fn taking_keeps_contents(before: Space, after: Space) {
+  require before.has_sound_contents(),
+    identical(after, Space { ..before, blocks: after.blocks }),
+    after.blocks.has_same_objects(before.blocks)
+  claim after.has_sound_contents()
 }
