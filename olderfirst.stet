@@ -11,11 +11,14 @@ import ./heap/collector { Collector }
 import ./heap/lap { Lap }
 import ./heap/marks { chunk_words }
 import ./heap/memory {
-  Address, Shape, max_block_size, max_words, object_words, slot_address, word_size,
+  Address, Shape, max_block_size, max_words, object_words, same_bytes_same_words, slot_address,
+  word_size,
 }
 import ./heap/moves { Moves, a_collection_does_no_harm }
 import ./heap/roots
-import ./heap/space { Space, looks_like_itself, taking_keeps_contents }
+import ./heap/space {
+  Space, looks_like_itself, next_object, only_bytes_changed, taking_keeps_contents, words_of,
+}
 import ./heap/stats as totals
 import ./heap/tuning { Tuner }
 
@@ -199,29 +202,71 @@ fn WindowHeap.collect_and_allocate(edit self, shape: Shape) -> Address fails Ref
 
 // Keeps an object alive, with all that it refers to, until the root is released.
 pub fn WindowHeap.hold(edit self, object: Ref) -> Root {
+  spec was = old self
+
+  claim identical(self, WindowHeap { ..was, space: Space { ..was.space, roots: @space.roots } })
+  claim if was.is_sound() and was.has(object) {
+    @is_sound() and was.space.roots.find(result) is none and every root: Root {
+      @space.roots.find(root)
+        == if root == result { some(Int(object.address)) } else { was.space.roots.find(root) }
+    }
+  }
+
   @space.roots.hold(@space.blocks, @address_of(object))
 }
 
 // Returns the object that a root holds. It panics if the root has been released.
-pub fn WindowHeap.object(self, root: Root) -> Ref { @ref_to(@space.roots.target(root)) }
+pub fn WindowHeap.object(self, root: Root) -> Ref {
+  claim if @is_sound() and @space.roots.find(root) is some(address) {
+    @has(result) and result.address == address
+  }
+
+  @ref_to(@space.roots.target(root))
+}
 
 // Lets go of a root. It panics if the root has been released already.
-pub fn WindowHeap.release(edit self, root: Root) { @space.roots.release(@space.blocks, root) }
+pub fn WindowHeap.release(edit self, root: Root) {
+  spec was = old self
+
+  claim identical(self, WindowHeap { ..was, space: Space { ..was.space, roots: @space.roots } })
+  claim if was.is_sound() and was.space.roots.find(root) is not none {
+    @is_sound() and every other: Root {
+      @space.roots.find(other) == if other == root { none } else { was.space.roots.find(other) }
+    }
+  }
+
+  @space.roots.release(@space.blocks, root)
+}
 
 pub fn WindowHeap.slot_count(self, object: Ref) -> Int {
+  claim object.stamp == @stamp and result == @space.word(object.address).low
+
   @space.memory.shape(@address_of(object)).slot_count
 }
 
 // Returns the object that a slot refers to, or none if the slot is empty.
 pub fn WindowHeap.get(self, object: Ref, slot: Int) -> Ref? {
+  claim (result?.address else -1) == @space.word(object.address + 1 + slot).target()
+  claim if @is_sound() and @has(object) and result is some(target) { @has(target) }
+
   @ref_to(try @space.memory.target(@slot_of(object, slot)))
 }
 
 // Makes a slot refer to an object, or empties it.
 pub fn WindowHeap.set(edit self, object: Ref, slot: Int, target: Ref?) {
+  spec was = old self
+  spec changed = object.address + 1 + slot
+
+  claim @stamp == was.stamp
+    and identical(@space.roots, was.space.roots)
+    and identical(@space.blocks, was.space.blocks)
+  claim @space.word(changed).target() == (target?.address else -1)
+  claim if was.is_sound() and was.has(object) and (target is not some(found) or was.has(found)) {
+    @is_sound() and @space.is_same_but_for(was.space, changed)
+  }
+
   address = @slot_of(object, slot)
-  target_address = target.map(found => @address_of(found))
-  @space.write(address, target_address)
+  @space.write(address, target.map(found => @address_of(found)))
 }
 
 // Lends an object's own bytes, which can be changed in place unless the heap is read-only.
@@ -312,10 +357,41 @@ pub fn WindowHeap.remembered_count(self) -> Int {
 
 // Lists all the objects, oldest first, including dead ones that haven't been collected yet.
 pub fn WindowHeap.objects(self) -> List<Ref> {
+  claim if @is_sound() {
+    @lists_in_order(result) and every at: Address {
+      if @space.is_object(at) { result.has(@ref_to(at)) }
+    }
+  }
+
   var objects = List<Ref>()
-  for block in @space.blocks.oldest_first() {
+  blocks = @space.blocks.oldest_first()
+  for done, block in blocks {
+    invariant if @is_sound() {
+      @lists_in_order(objects) and every at: Address {
+        objects.has(@ref_to(at))
+          == (@space.is_object(at) and blocks[..done].has(u32.wrap(@space.blocks.block_of(at))))
+      }
+    }
+
     var address: Int = @space.blocks.start(block)
     while address < @space.blocks.top(block) {
+      invariant if @is_sound() {
+        @lists_in_order(objects)
+          and @space.blocks.start_of(block) <= address
+          and (address >= @space.blocks.top_of(block) or @space.is_object(address))
+          and every at: Address {
+            objects.has(@ref_to(at))
+              == (@space.is_object(at)
+                and (blocks[..done].has(u32.wrap(@space.blocks.block_of(at)))
+                  or (@space.blocks.block_of(at) == block and at < address)))
+          }
+      }
+
+      proof if @is_sound() {
+        words_of(@space, address)
+        next_object(@space, address)
+      }
+
       objects.push(@ref_to(address))
       address += @space.memory.shape(address).words()
     }
@@ -335,6 +411,10 @@ fn WindowHeap.address_of(self, object: Ref) -> Address {
 }
 
 fn WindowHeap.slot_of(self, object: Ref, slot: Int) -> Address {
+  claim result == object.address + 1 + slot
+  claim if @is_sound() and @has(object) { @space.is_slot(result) }
+
+  proof if @is_sound() and @has(object) { words_of(@space, object.address) }
   if not 0 <= slot < @slot_count(object) { panic("the object has no such slot") }
   slot_address(object.address, slot)
 }

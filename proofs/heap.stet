@@ -57,3 +57,37 @@ spec fn WindowHeap.has_collected(
             and report.bytes_copied == 8 * moves.words_copied()
         }))
 }
+
+// Whether these are the heap's objects, and each is older than the next.
+spec fn WindowHeap.lists_in_order(self, objects: [Ref]) -> Bool {
+  (every object in objects { @has(object) }) and every j in 0..objects.size {
+    every i in 0..j {
+      @space.blocks.is_older(objects[i].address, objects[j].address)
+    }
+  }
+}
+
+// `bytes` can't have claims of its own, so the next two functions have them. Nothing calls these.
+
+// It lends just the bytes that a collection is claimed to keep.
+fn WindowHeap.read_bytes(self, object: Ref) -> List<u8> {
+  claim result == @space.memory.bytes_of(object.address)
+
+  copy @bytes(object)
+}
+
+// Whatever is written to an object's bytes, the heap stays sound, and nothing else in it changes.
+fn WindowHeap.write_bytes(edit self, object: Ref, bytes: [u8]) {
+  spec was = old self
+  spec start = object.address + 1 + was.space.word(object.address).low
+  spec end = object.address + was.space.size_of(object.address)
+
+  claim @space.memory.is_same_outside(was.space.memory, start, end)
+  claim if was.is_sound() and was.has(object) { @is_sound() }
+
+  @bytes(object).copy_from(bytes)
+  proof same_bytes_same_words(was.space.memory, @space.memory, start, end)
+  proof if was.is_sound() and was.has(object) {
+    only_bytes_changed(was.space, @space, object.address)
+  }
+}

@@ -307,3 +307,39 @@ pub proof fn taking_keeps_contents(before: Space, after: Space) {
     after.blocks.has_same_objects(before.blocks)
   claim after.has_sound_contents()
 }
+
+// Objects follow one another with no gaps.
+pub proof fn next_object(space: Space, object: Int) {
+  spec next = object + space.size_of(object)
+
+  require space.blocks.is_ordered(), space.has_whole_objects(), space.is_object(object)
+
+  claim next >= space.blocks.top_of(space.blocks.block_of(object)) or space.is_object(next)
+
+  words_of(space, object)
+  prove space.owner(next - 1) == object
+}
+
+pub proof fn only_bytes_changed(was: Space, now: Space, object: Address) {
+  require was.is_sound(), was.is_object(object), identical(now, Space { ..was, memory: now.memory })
+  require now.memory.is_same_outside(
+    was.memory,
+    object + 1 + was.word(object).low,
+    object + was.size_of(object),
+  )
+  require every at: Address { now.word(at).offset == was.word(at).offset }
+  claim now.is_sound()
+
+  words_of(was, object)
+  prove every at: Address {
+    if was.is_object(at) or was.is_slot(at) { now.word(at) == was.word(at) }
+  }
+
+  prove now.has_whole_objects()
+  prove every at: Address { now.is_slot(at) == was.is_slot(at) }
+  prove every block: BlockId {
+    every slot in was.remembered.list(block) { was.is_slot(slot) }
+  }
+
+  prove now.remembers_exactly()
+}
