@@ -157,7 +157,7 @@ pub fn WindowHeap.allocate(edit self, slot_count: Size, byte_count: Size) -> Ref
   @ref_to(@allocate_if_room(shape) else @collect_and_allocate(shape))
 }
 
-fn WindowHeap.allocate_if_room(edit self, shape: Shape) -> Address? {
+inline fn WindowHeap.allocate_if_room(edit self, shape: Shape) -> Address? {
   address = try @space.allocate(shape)
   @stats.bytes_allocated += shape.words() * word_size
   address

@@ -107,7 +107,7 @@ pub fn Blocks.extend(edit self, block: BlockId, words: Int) -> Address {
 }
 
 // Finds room for a new object at the young end, if there's any.
-pub fn Blocks.allocate(edit self, words: Int) -> Address? {
+pub inline fn Blocks.allocate(edit self, words: Int) -> Address? {
   spec was = old self
   spec is_valid = was.is_sound() and 0 < words <= was.width()
 

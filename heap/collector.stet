@@ -601,7 +601,7 @@ fn Collector.slide(self, edit space: Space, block: BlockId, moves: ProofOnly<Mov
 }
 
 // Moves one survivor, and corrects its slots. Returns its words, and whether it had to move.
-fn Collector.slide_object(
+inline fn Collector.slide_object(
   self,
   edit space: Space,
   object: Address,

@@ -22,7 +22,7 @@ pub fn Space.new(block_count: Size, block_words: Size, first_generation: Int) ->
 }
 
 // Makes the youngest object, with empty slots and zeroed bytes, if there's room for it.
-pub fn Space.allocate(edit self, shape: Shape) -> Address? {
+pub inline fn Space.allocate(edit self, shape: Shape) -> Address? {
   spec was = old self
   spec size = 1 + shape.slot_count + (shape.byte_count + 7) / 8
   spec is_valid = was.is_sound() and size <= was.blocks.width()
