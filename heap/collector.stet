@@ -378,6 +378,7 @@ fn Collector.plan(
   blocks.put_back(block, live - plan.spilled)
   proof if is_valid {
     one_more_plan(moves, chunks, old blocks, blocks, block, (old blocks).behind.last() else 0, plan)
+    earlier_plans_stand(old self, self, moves, old blocks, blocks, block, plan)
   }
 
   moves = proof_only(with_plan(moves, chunks, block, plan))

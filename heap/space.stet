@@ -60,5 +60,12 @@ pub fn Space.write(edit self, slot: Address, target: Address?) {
   claim if is_valid { @is_sound() and @is_same_but_for(was, slot) }
 
   @remembered.write(edit @memory, @blocks, slot, target)
-  proof if is_valid { a_write_keeps_objects(was, self, slot) }
+  proof if is_valid {
+    prove @is_same_but_for(was, slot)
+    a_write_keeps_objects(was, self, slot)
+
+    // Without these, the search takes many times as long.
+    prove @has_no_dangling_references()
+    prove @remembers_exactly()
+  }
 }

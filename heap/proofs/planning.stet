@@ -221,6 +221,39 @@ proof fn ranks_rise(chunks: [u64], space: Space, block: BlockId) {
   }
 }
 
+proof fn survivors_land_in_new_words(
+  chunks: [u64],
+  space: Space,
+  before: Blocks,
+  after: Blocks,
+  block: BlockId,
+  previous: BlockId,
+  plan: Plan,
+) {
+  spec was = space.blocks
+
+  require was.is_ordered(),
+    space.has_whole_objects(),
+    marks_survivors(chunks, space),
+    before.width() == was.width()
+  require before.is_taken(block),
+    carries_out(before, after, block, previous, plan, live_in(chunks, was, block))
+
+  claim every at: Address {
+    if is_marked(chunks, at) and was.block_of(at) == block {
+      to = plan.place(chunks, was, at)
+      0 <= to < max_words
+        and is_settled(after, to)
+        and not is_settled(before, to)
+        and after.block_of(to)
+          == if rank(chunks, was, at) < plan.spilled { previous } else { block }
+    }
+  } by {
+    marks_grow(chunks, was.start_of(block), at, was.end_of(block))
+    cases rank(chunks, was, at) < plan.spilled
+  }
+}
+
 proof fn one_more_plan(
   moves: Moves,
   chunks: [u64],
@@ -245,17 +278,7 @@ proof fn one_more_plan(
   unfold is_planned(moves, chunks, before)
   ranks_rise(chunks, space, block)
   prove keeps_other_blocks(was, after)
-  prove every at: Address {
-    if is_marked(chunks, at) and was.block_of(at) == block {
-      to = next.of(at)
-      0 <= to < max_words
-        and is_settled(after, to)
-        and not is_settled(before, to)
-        and after.block_of(to)
-          == if rank(chunks, was, at) < plan.spilled { previous } else { block }
-    }
-  }
-
+  survivors_land_in_new_words(chunks, space, before, after, block, previous, plan)
   prove every at: Address {
     if moves.keeps(at) {
       next.of(at) == moves.of(at) and was.block_of(at) != block and is_settled(after, moves.of(at))
@@ -334,6 +357,52 @@ proof fn one_more_plan(
   }
 
   prove next.fills(after)
+}
+
+proof fn earlier_plans_stand(
+  earlier: Collector,
+  later: Collector,
+  moves: Moves,
+  before: Blocks,
+  after: Blocks,
+  block: BlockId,
+  plan: Plan,
+) {
+  spec was = moves.was.blocks
+  spec chunks = earlier.marks.chunks
+
+  require was.is_ordered(),
+    is_planned(moves, chunks, before),
+    earlier.has_plans_for(moves, before),
+    before.is_taken(block)
+  require every other: BlockId {
+    other == block or after.is_taken(other) == before.is_taken(other)
+  }
+
+  require later.marks.chunks == chunks,
+    block < earlier.plans.size,
+    later.plans == earlier.plans.with_item_at(block, plan)
+  require later.marks.is_tallied(was.start_of(block), was.end_of(block))
+  require every chunk: Address {
+    was.start_of(block) / 64 <= chunk < was.end_of(block) / 64
+      or later.marks.earlier.get(chunk) == earlier.marks.earlier.get(chunk)
+  }
+
+  claim later.has_plans_for(with_plan(moves, chunks, block, plan), after)
+
+  unfold is_planned(moves, chunks, before)
+  prove every other: BlockId {
+    if was.is_taken(other) and not before.is_taken(other) {
+      later.marks.is_tallied(was.start_of(other), was.end_of(other))
+    }
+  } by {
+    prove was.block_of(was.start_of(other)) == other and was.block_of(was.start_of(block)) == block
+    prove was.end_of(other) <= was.start_of(block) or was.end_of(block) <= was.start_of(other)
+  }
+
+  prove every at: Address {
+    if moves.keeps(at) { was.block_of(at) != block }
+  }
 }
 
 // Whether an address is in a block, or at its end, and isn't in the middle of a survivor.
