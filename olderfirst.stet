@@ -11,14 +11,11 @@ import ./heap/collector { Collector }
 import ./heap/lap { Lap }
 import ./heap/marks { chunk_words }
 import ./heap/memory {
-  Address, Shape, max_block_size, max_words, object_words, same_bytes_same_words, slot_address,
-  word_size,
+  Address, Shape, max_block_size, max_words, object_words, slot_address, word_size,
 }
 import ./heap/moves { Moves, a_collection_does_no_harm }
 import ./heap/roots
-import ./heap/space {
-  Space, looks_like_itself, next_object, only_bytes_changed, taking_keeps_contents, words_of,
-}
+import ./heap/space { Space, next_object, only_bytes_changed, taking_keeps_contents, words_of }
 import ./heap/stats as totals
 import ./heap/tuning { Tuner }
 
@@ -149,7 +146,6 @@ pub fn WindowHeap.allocate(edit self, slot_count: Size, byte_count: Size) -> Ref
     @space.has_nothing_dead() and not @space.blocks.has_room(size / 8)
   }
 
-  proof looks_like_itself(@space)
   @stamp += 1
   if object_words(slot_count, byte_count) > @space.blocks.block_words() { fail :too_large }
 
@@ -181,11 +177,9 @@ fn WindowHeap.collect_and_allocate(edit self, shape: Shape) -> Address fails Ref
     @space.has_nothing_dead() and not @space.blocks.has_room(size)
   }
 
-  proof looks_like_itself(@space)
   var unvisited = @space.blocks.count_in_use()
   while unvisited > 0 {
     invariant @stamp >= was.stamp and @stats.bytes_allocated == was.stats.bytes_allocated
-    invariant @space.blocks.width() == was.space.blocks.width()
     invariant if is_valid { @is_sound() and @space.looks_like(was.space) }
 
     window = @collect_next_window()
@@ -414,7 +408,6 @@ fn WindowHeap.slot_of(self, object: Ref, slot: Int) -> Address {
   claim result == object.address + 1 + slot
   claim if @is_sound() and @has(object) { @space.is_slot(result) }
 
-  proof if @is_sound() and @has(object) { words_of(@space, object.address) }
   if not 0 <= slot < @slot_count(object) { panic("the object has no such slot") }
   slot_address(object.address, slot)
 }

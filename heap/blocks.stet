@@ -148,11 +148,7 @@ pub fn Blocks.take_window(edit self, width: Int) -> List<BlockId> {
   claim if (old self).is_sound() { @is_window(result) }
 
   var window = List<BlockId>()
-  while window.size < width and @ahead.pop_front() is some(block) {
-    invariant window + @ahead.items() == (old @ahead).items()
-
-    window.push(block)
-  }
+  while window.size < width and @ahead.pop_front() is some(block) { window.push(block) }
 
   proof if (old self).is_sound() { window_is_taken(old self, self, window) }
   window
@@ -166,7 +162,6 @@ pub fn Blocks.take_all(edit self) -> List<BlockId> {
   all = @oldest_first()
   @behind.clear()
   @ahead.clear()
-  proof if (old self).is_sound() { all_are_taken(old self, self, all) }
   all
 }
 

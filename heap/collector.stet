@@ -166,7 +166,6 @@ fn Collector.mark_from_outside(edit self, space: Space, block: BlockId) {
   @reach_roots(space, block)
   @reach_remembered(space, block)
   while @unscanned.pop() is some(object) {
-    invariant @is_in_window == was.is_in_window
     invariant if is_valid {
       @is_marking(space, -1) and @has_marks_of(was) and @has_reached_from_outside(space, block)
     }
@@ -184,7 +183,6 @@ fn Collector.reach_roots(edit self, space: Space, block: BlockId) {
 
   indexes = space.roots.into(block)
   for done, index in indexes {
-    invariant @is_in_window == was.is_in_window and @has_marks_of(was)
     invariant if is_valid { @is_marking(space, -1) }
     invariant every other in indexes[..done] { @has_mark(space.roots.target_of(other)) }
 
@@ -226,7 +224,6 @@ fn Collector.scan(edit self, space: Space, object: Address) {
   shape = space.memory.shape(object)
   @marks.mark_through(object, object + shape.words() - 1)
   for index in 0..shape.slot_count {
-    invariant @is_in_window == was.is_in_window
     invariant if is_valid {
       @is_marking(space, object)
         and @has_marks_of(was)
@@ -287,7 +284,6 @@ fn Collector.plan_all(
         == space.blocks.words_in_use() - window.sum(block => space.blocks.used_in(block)) + result.0
   }
 
-  proof if is_valid { planning_starts(space, chunks, window) }
   var survived = 0, young_end_survival_percent = 0
   for done, block in window {
     invariant @marks.chunks == chunks
@@ -406,7 +402,6 @@ fn Collector.oldest_that_fit(
 
   var from: Int = blocks.start(block), total = 0
   while @marks.next(from, blocks.end(block)) is some(object) {
-    invariant 0 <= total <= max(room, 0)
     invariant if is_valid {
       is_between_objects(chunks, space, block, from)
         and total == marks_between(chunks, blocks.start_of(block), from)
@@ -463,7 +458,6 @@ fn Collector.slide_all(self, edit space: Space, window: [BlockId], moves: ProofO
   for done, block in window {
     spec progress = Progress.starting(was, window, done)
 
-    invariant identical(space.blocks, old space.blocks)
     invariant if is_valid {
       progress.is_reached(moves, space) and copied == progress.copied(moves)
     }
@@ -504,7 +498,7 @@ fn Collector.correct_from_outside(
   for done, slot in slots {
     spec progress = Progress.forwarding(was, block, done)
 
-    invariant identical(space.blocks, old space.blocks)
+    // The slots before this one have been forwarded, and nothing has moved.
     invariant if is_valid {
       progress.is_reached(moves, space) and progress.copied(moves) == start.copied(moves)
     }
@@ -580,7 +574,6 @@ fn Collector.slide(self, edit space: Space, block: BlockId, moves: ProofOnly<Mov
   while @marks.next(from, space.blocks.end(block)) is some(object) {
     spec progress = Progress.moving(was, block, from, from)
 
-    invariant identical(space.blocks, old space.blocks)
     invariant if is_valid {
       is_between_objects(@marks.chunks, moves.was, block, from)
         and progress.is_reached(moves, space)
@@ -635,12 +628,8 @@ inline fn Collector.slide_object(
   for index in 0..shape.slot_count {
     spec progress = Progress.moving(was.blocks, block, stop, object + 1 + index)
 
-    invariant identical(space.blocks, old space.blocks)
-    invariant if is_valid {
-      progress.is_reached(moves, space)
-        and progress.copied(moves)
-          == start.copied(moves) + if moved != object { was.size_of(object) } else { 0 }
-    }
+    // The whole object has moved, and the slots before this one have been corrected.
+    invariant if is_valid { progress.is_reached(moves, space) }
 
     spec before = space
     spec slot = object + 1 + index

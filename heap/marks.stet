@@ -101,7 +101,10 @@ pub fn Marks.next(self, from: Size, end: Size) -> Address? {
 
   var skipped = bits_below(from % chunk_words)
   for chunk in from / chunk_words..end / chunk_words {
+    // Only the words before `from` are skipped.
     invariant every bit in 0..64 { has_bit(skipped, bit) == (64 * chunk + bit < from) }
+
+    // The chunks so far had no other mark.
     invariant every at in from..64 * chunk { not is_marked(@chunks, at) }
 
     bits = @chunks[chunk] & ~skipped
@@ -170,9 +173,7 @@ pub proof fn marks_add_up(chunks: [u64], start: Int, middle: Int, end: Int) {
 proof fn one_more_bit(bits: u64, count: Int) {
   require 0 <= count < 63
   claim (bits & ((u64(1) << (count + 1)) - 1)).count_ones()
-      == (bits & ((u64(1) << count) - 1)).count_ones() + Int(has_bit(bits, count)) by {
-    cases count
-  }
+    == (bits & ((u64(1) << count) - 1)).count_ones() + Int(has_bit(bits, count))
 }
 
 proof fn low_ones_are_marks(chunks: [u64], chunk: Int, count: Int) {
@@ -205,8 +206,6 @@ pub proof fn marks_grow(chunks: [u64], start: Int, at: Int, end: Int) {
   claim if start <= at < end and is_marked(chunks, at) {
     marks_between(chunks, start, at) < marks_between(chunks, start, end)
   }
-
-  if start <= at < end { marks_add_up(chunks, start, at + 1, end) }
 }
 
 pub proof fn all_marked(chunks: [u64], start: Int, from: Int, end: Int) {

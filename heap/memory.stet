@@ -176,21 +176,5 @@ pub proof fn same_words_same_bytes(memory: Memory, object: Int, other: Memory, t
       == byte_at(memory.bytes, 8 * (object + first) + at)
   } by {
     prove other.word(twin + (first + at / 8)) == memory.word(object + (first + at / 8))
-    unfold other.word(twin + (first + at / 8))
-    unfold memory.word(object + (first + at / 8))
-    cases at % 8
   }
-}
-
-// Whether only the bytes of the words from `start` up to `end` may differ.
-pub spec fn Memory.has_same_bytes_outside(self, other: Memory, start: Int, end: Int) -> Bool {
-  @offsets == other.offsets
-    and @bytes.size == other.bytes.size
-    and every at, byte in @bytes { 8 * start <= at < 8 * end or byte == other.bytes[at] }
-}
-
-pub proof fn same_bytes_same_words(before: Memory, after: Memory, start: Int, end: Int) {
-  require after.has_same_bytes_outside(before, start, end)
-  claim after.is_same_outside(before, start, end)
-  claim every at: Address { after.word(at).offset == before.word(at).offset }
 }

@@ -184,8 +184,6 @@ pub proof fn moved_objects_are_sound(moves: Moves, space: Space) {
   } by {
     source = moves.source(object)
     prove was.is_object(source) and was.size_of(source) == space.size_of(object)
-    prove was.blocks.block_of(source + at - object) == was.blocks.block_of(source)
-      and was.owner(source + at - object) == source
     prove moves.of(source + at - object) == at
   }
 
@@ -198,7 +196,6 @@ pub proof fn moved_objects_are_sound(moves: Moves, space: Space) {
     last = source + was.size_of(source) - 1
     prove was.is_object(source) and was.size_of(source) == space.size_of(object)
     prove was.blocks.block_of(last) == was.blocks.block_of(source) and was.owner(last) == source
-    prove moves.of(last) == object + space.size_of(object) - 1
   }
 
   prove space.has_whole_objects()
@@ -240,8 +237,6 @@ proof fn a_route_follows_its_object(moves: Moves, space: Space, route: Route) {
     a_route_ends_at_an_object(was, start)
     object = was.follow(start)
     if object >= 0 {
-      words_of(was, object)
-      prove space.word(moves.of(object)) == was.word(object)
       prove if 0 <= index < was.word(object).low {
         slot = object + 1 + index
         was.is_slot(slot) and moves.keeps(slot) and moves.of(slot) == moves.of(object) + 1 + index
@@ -262,7 +257,6 @@ proof fn a_survivor_keeps_its_bytes(moves: Moves, space: Space, object: Address)
   claim space.word(moves.of(object)) == was.word(object)
   claim space.memory.bytes_of(moves.of(object)) == was.memory.bytes_of(object)
 
-  words_of(was, object)
   prove every at in 1 + was.word(object).low..was.size_of(object) {
     was.owner(object + at) == object
       and moves.of(object + at) == moves.of(object) + at
@@ -289,10 +283,6 @@ pub proof fn a_collection_does_no_harm(
   claim after.looks_like(before)
   claim if was.blocks.are_all_taken() { after.has_nothing_dead() }
 
-  prove every route: Route { before.follow(route) == was.follow(route) } by {
-    blocks_change_no_route(before, was, route)
-  }
-
   prove every route: Route {
     object = was.follow(route)
     after.follow(route) == moves.of(object)
@@ -316,22 +306,10 @@ pub proof fn a_collection_does_no_harm(
     }
   }
 
-  prove after.looks_like(before)
   prove every object: Address {
     if was.blocks.are_all_taken() and after.is_object(object) { after.is_reachable(object) }
   } by {
     source = moves.source(object)
     prove moves.of(source) == object and was.is_object(source) and was.is_reachable(source)
-    unfold was.is_reachable(source)
-    prove every route: Route {
-      if was.follow(route) == source { after.follow(route) == object }
-    }
   }
-}
-
-proof fn blocks_change_no_route(first: Space, second: Space, route: Route) {
-  require identical(first.memory, second.memory), identical(first.roots, second.roots)
-  claim first.follow(route) == second.follow(route)
-
-  if route is :slot(start, _) { blocks_change_no_route(first, second, start) }
 }

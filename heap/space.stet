@@ -61,7 +61,6 @@ pub fn Space.write(edit self, slot: Address, target: Address?) {
 
   @remembered.write(edit @memory, @blocks, slot, target)
   proof if is_valid {
-    prove @is_same_but_for(was, slot)
     a_write_keeps_objects(was, self, slot)
 
     // Without these, the search takes many times as long.

@@ -86,7 +86,6 @@ fn WindowHeap.write_bytes(edit self, object: Ref, bytes: [u8]) {
   claim if was.is_sound() and was.has(object) { @is_sound() }
 
   @bytes(object).copy_from(bytes)
-  proof same_bytes_same_words(was.space.memory, @space.memory, start, end)
   proof if was.is_sound() and was.has(object) {
     only_bytes_changed(was.space, @space, object.address)
   }

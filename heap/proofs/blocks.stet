@@ -233,16 +233,6 @@ proof fn window_is_taken(was: Blocks, now: Blocks, window: [BlockId]) {
   claim now.is_window(window)
 }
 
-proof fn all_are_taken(was: Blocks, now: Blocks, window: [BlockId]) {
-  require was.is_sound(), now.has_same_objects(was), now.next_turn == was.next_turn
-  require now.behind.size == 0,
-    now.ahead.size == 0,
-    now.free == was.free,
-    window == was.behind + was.ahead.items()
-  claim now.is_window(window)
-  claim now.are_all_taken()
-}
-
 pub proof fn last_behind_is_youngest(blocks: Blocks) {
   require blocks.is_ordered()
   claim if blocks.behind.last() is some(last) { blocks.is_last_behind(last) }

@@ -181,16 +181,6 @@ spec fn carries_out(
     }
 }
 
-proof fn planning_starts(space: Space, chunks: [u64], window: [BlockId]) {
-  require is_marked_for(space, chunks, window)
-  claim is_planned(first_moves(space), chunks, space.blocks)
-
-  moves = first_moves(space)
-  prove every at: Address {
-    if is_settled(space.blocks, at) { moves.of(at) == at and moves.of(moves.source(at)) == at }
-  }
-}
-
 proof fn ranks_rise(chunks: [u64], space: Space, block: BlockId) {
   require space.blocks.is_ordered(), space.has_whole_objects(), marks_survivors(chunks, space)
 
@@ -390,18 +380,10 @@ proof fn earlier_plans_stand(
 
   claim later.has_plans_for(with_plan(moves, chunks, block, plan), after)
 
-  unfold is_planned(moves, chunks, before)
   prove every other: BlockId {
     if was.is_taken(other) and not before.is_taken(other) {
       later.marks.is_tallied(was.start_of(other), was.end_of(other))
     }
-  } by {
-    prove was.block_of(was.start_of(other)) == other and was.block_of(was.start_of(block)) == block
-    prove was.end_of(other) <= was.start_of(block) or was.end_of(block) <= was.start_of(other)
-  }
-
-  prove every at: Address {
-    if moves.keeps(at) { was.block_of(at) != block }
   }
 }
 
@@ -442,9 +424,6 @@ proof fn next_mark_is_an_object(
     == marks_between(chunks, start, from) + space.size_of(object)
 
   prove space.blocks.block_of(object) == block and space.is_object(object)
-  prove every at in object..end {
-    space.blocks.block_of(at) == block and space.owner(at) == object and is_marked(chunks, at)
-  }
 
   none_marked(chunks, start, from, object)
   all_marked(chunks, start, object, end)
@@ -464,10 +443,6 @@ proof fn cut_between_objects(chunks: [u64], space: Space, block: BlockId, from: 
       (rank(chunks, space.blocks, at) < words) == (at < from)
     }
   } by {
-    if at < from {
-      marks_grow(chunks, start, at, from)
-    } else {
-      marks_add_up(chunks, start, from, at)
-    }
+    if at < from { marks_grow(chunks, start, at, from) }
   }
 }

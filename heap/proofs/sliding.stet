@@ -176,7 +176,6 @@ proof fn planning_is_done(moves: Moves, chunks: [u64], blocks: Blocks, window: [
   claim is_ready(moves, blocks)
   claim every at: Address { moves.keeps(at) == survives(chunks, moves.was, at) }
 
-  unfold is_planned(moves, chunks, blocks)
   prove every at: Address { moves.keeps(at) == survives(chunks, moves.was, at) }
   prove moves.loses_nothing()
 }
@@ -200,7 +199,6 @@ proof fn sliding_starts(moves: Moves, space: Space, window: [BlockId]) {
 
   sources_are_unique(moves, space.blocks)
   prove start.has_words(moves, space.memory)
-  prove start.has_roots(moves, space.roots)
   prove every at: Address {
     target = was.word(at).target()
     start.is_due(moves, space.blocks, at)
@@ -248,14 +246,6 @@ proof fn more_are_copied(
   if end > 0 { more_are_copied(moves, before, after, start, stop, end - 1) }
 }
 
-proof fn all_are_copied(moves: Moves, progress: Progress, end: Int) {
-  require 0 <= end <= max_words, every at: Address { progress.has_moved(moves, at) }
-  decreases end
-  claim progress.copied_below(moves, end) == range_list(0, end).count(at => moves.copies(at))
-
-  if end > 0 { all_are_copied(moves, progress, end - 1) }
-}
-
 // Progress can pass over whatever needs no work.
 proof fn skips_ahead(moves: Moves, space: Space, before: Progress, after: Progress) {
   require before.is_reached(moves, space), is_ready(moves, space.blocks)
@@ -276,14 +266,9 @@ proof fn skips_ahead(moves: Moves, space: Space, before: Progress, after: Progre
   claim after.is_reached(moves, space) and after.copied(moves) == before.copied(moves)
 
   prove after.has_words(moves, space.memory)
-  prove after.has_roots(moves, space.roots)
   prove every at: Address {
     before.is_due(moves, space.blocks, at) == after.is_due(moves, space.blocks, at)
   }
-
-  prove after.has_lists(moves, space)
-
-  more_are_copied(moves, before, after, 0, 0, max_words)
 }
 
 proof fn skips_words(moves: Moves, space: Space, block: BlockId, from: Int, to: Int) {
@@ -360,9 +345,6 @@ proof fn takes_a_list(moves: Moves, before: Space, after: Space, block: BlockId)
   }
 
   prove open.has_words(moves, after.memory)
-  prove every at: Address {
-    open.is_due(moves, after.blocks, at) == closed.is_due(moves, before.blocks, at)
-  }
 
   prove open.has_lists(moves, after)
   prove every at: Address {
@@ -372,7 +354,6 @@ proof fn takes_a_list(moves: Moves, before: Space, after: Space, block: BlockId)
   }
 
   prove open.has_roots(moves, after.roots)
-  more_are_copied(moves, closed, open, 0, 0, max_words)
 }
 
 // The roots into a block that's next are just the ones that were there at the start.
@@ -453,28 +434,14 @@ proof fn forwards_a_slot(
   }
 
   prove later.has_words(moves, after.memory)
-  prove later.has_roots(moves, after.roots)
   if not moves.is_inside(slot) {
     prove after.blocks.is_behind(after.blocks.block_of(moves.of(target)))
     prove if was.blocks.is_behind(was.blocks.block_of(slot)) {
       was.blocks.is_older(slot, target) and after.blocks.is_older(slot, moves.of(target))
     }
-
-    prove not later.is_due(moves, after.blocks, slot)
-  }
-
-  prove every at: Address {
-    later.is_due(moves, after.blocks, at) == earlier.is_due(moves, before.blocks, at)
-  }
-
-  prove every at: Address {
-    if earlier.is_due(moves, before.blocks, at) {
-      after.word(moves.of(at)) == before.word(moves.of(at))
-    }
   }
 
   lists_are_kept(moves, before, after, earlier, later)
-  more_are_copied(moves, earlier, later, 0, 0, max_words)
 }
 
 // The lists stay right while the same slots are due, and none of those changes.
@@ -615,10 +582,6 @@ proof fn moves_an_object(
   }
 
   prove every at: Address {
-    later.has_moved(moves, at) == (earlier.has_moved(moves, at) or object <= at < object + size)
-  }
-
-  prove every at: Address {
     if was.is_slot(at) {
       later.has_corrected(moves, at) == earlier.has_corrected(moves, at)
     }
@@ -637,7 +600,6 @@ proof fn moves_an_object(
   }
 
   prove later.has_words(moves, after.memory)
-  prove later.has_roots(moves, after.roots)
   lists_are_kept(moves, before, after, earlier, later)
   more_are_copied(
     moves,
@@ -705,7 +667,6 @@ proof fn corrects_a_slot(
   spec was = moves.was
   spec to = moves.of(slot)
   spec target = moves.of(was.word(slot).target())
-  spec into = was.blocks.block_of(target)
   spec is_remembered = target >= 0 and before.blocks.turn_of(target) < before.blocks.turn_of(to)
   spec earlier = Progress.moving(was.blocks, block, moved, slot)
   spec later = Progress.moving(was.blocks, block, moved, slot + 1)
@@ -731,30 +692,16 @@ proof fn corrects_a_slot(
   }
 
   prove later.has_words(moves, after.memory)
-  prove later.has_roots(moves, after.roots)
-  prove every at: Address {
-    later.is_due(moves, after.blocks, at)
-      == (earlier.is_due(moves, before.blocks, at) or (at == slot and is_remembered))
-  }
-
-  prove every at: Address {
-    if earlier.is_due(moves, before.blocks, at) {
-      at != slot and after.word(moves.of(at)) == before.word(moves.of(at))
-    }
-  }
 
   if is_remembered {
     prove if moves.is_inside(was.word(slot).target()) {
       before.blocks.is_older(target, to) and not was.blocks.is_older(slot, was.word(slot).target())
     }
 
-    prove not earlier.is_pending(was.blocks, into)
     remembers_one_more(moves, before, after, earlier, later, slot)
   } else {
     lists_are_kept(moves, before, after, earlier, later)
   }
-
-  more_are_copied(moves, earlier, later, 0, 0, max_words)
 }
 
 proof fn next_block(moves: Moves, space: Space, window: [BlockId], done: Int, block: BlockId) {
@@ -785,7 +732,6 @@ proof fn sliding_is_done(moves: Moves, space: Space, window: [BlockId]) {
   claim space.is_sound()
 
   prove every block: Int { moves.was.blocks.place(block) < end.place }
-  all_are_copied(moves, end, max_words)
   prove moves.is_carried_out(space)
   moved_objects_are_sound(moves, space)
   sources_are_unique(moves, space.blocks)

@@ -242,11 +242,7 @@ pub proof fn a_route_ends_at_an_object(space: Space, route: Route) {
   claim space.follow(route) == -1
     or (space.follow(route) < max_words and space.is_object(space.follow(route)))
 
-  if route is :slot(start, index) {
-    a_route_ends_at_an_object(space, start)
-    if space.follow(start) >= 0 { words_of(space, space.follow(start)) }
-    prove if space.follow(route) >= 0 { space.is_slot(space.follow(start) + 1 + index) }
-  }
+  if route is :slot(start, _) { a_route_ends_at_an_object(space, start) }
 }
 
 pub proof fn words_of(space: Space, object: Int) {
@@ -258,8 +254,6 @@ pub proof fn words_of(space: Space, object: Int) {
       and space.blocks.block_of(at) == space.blocks.block_of(object)
   }
 }
-
-pub proof fn looks_like_itself(space: Space) { claim space.looks_like(space) }
 
 pub proof fn looks_alike_in_turn(first: Space, second: Space, third: Space) {
   about second.looks_like(first), third.looks_like(second)
@@ -273,7 +267,6 @@ proof fn growing_keeps_a_route(was: Space, now: Space, object: Address, route: R
   if route is :slot(start, _) {
     growing_keeps_a_route(was, now, object, start)
     a_route_ends_at_an_object(was, start)
-    if was.follow(start) >= 0 { words_of(was, was.follow(start)) }
   }
 }
 
@@ -315,9 +308,6 @@ pub proof fn next_object(space: Space, object: Int) {
   require space.blocks.is_ordered(), space.has_whole_objects(), space.is_object(object)
 
   claim next >= space.blocks.top_of(space.blocks.block_of(object)) or space.is_object(next)
-
-  words_of(space, object)
-  prove space.owner(next - 1) == object
 }
 
 pub proof fn only_bytes_changed(was: Space, now: Space, object: Address) {
