@@ -95,23 +95,53 @@ each root and 4 for each remembered reference, in lists that keep some spare roo
 
 ## What's proved, and what's tested
 
-Proved, for calls that return:
-- An allocation is refused as out of memory only after it has run a full collection. That this
-  clears all that's dead is only tested.
-- It's refused as too large exactly when the object is larger than a block.
-- It adds the object's size to the bytes allocated, or nothing if it's refused.
-- The tuner's width is from one block to a quarter of the heap (or is one block, in a heap of fewer
-  than four). It never widens when told that more than 5% survived, and halves when told that more
-  than 25% of a full-width window did. Measuring survival is only tested.
+These are proved for a heap of any size, after any calls, as long as each `Ref` and `Root` that it's
+given is its own and still good. The numbers are those of the rules in NOTES.md.
 
-The collector itself is only tested. On random programs, each collection is compared with a plain
-collector that scans the whole heap, and what can be reached is compared with a graph that's never
-collected. Those tests check that:
-- No reachable object is lost or changed, and survivors keep their age order.
-- Nothing outside the window moves.
-- Just as many references are remembered as have targets that will be collected before their sources.
-- An allocation is refused only if the reachable objects and the new one can't fit in age order.
-- The bytes reported as copied and freed are exact.
+1. **Nothing that you can reach is lost or changed.** After a collection or an allocation, even one
+   that's refused, each route from a root through slots finds an object with the same number of
+   slots and the same bytes. Routes that met at one object still do, and no others. A new object is
+   blank. Setting a slot, writing bytes, and holding or releasing a root change nothing else that
+   you can read.
+2. **Survivors keep their age order.** A new object is the youngest, and `objects()` lists them all
+   in that order.
+3. **A collection frees and moves nothing outside its window,** which is the next run of blocks in
+   age order.
+4. **Every reference into the window is remembered.** Between calls, a slot is remembered exactly
+   when its target's block will be collected before its own.
+5. **An allocation is refused as out of memory only after a full collection,** when every object
+   that's left can be reached, no block is free, and the youngest block has no room for it.
+6. **The totals are exact.** A collection reports as copied the bytes whose address changed, as
+   freed those that are no longer in use, and as survived the rest of its window. It adds the same
+   to `stats`. An allocation adds its object's size, or nothing if it's refused.
 
-Another test damages the heap outside the window, to show that a collection doesn't scan it.
-Indexes and arithmetic are checked at run time where they aren't proved.
+So are these:
+- Options are accepted exactly when they're within their limits, and an allocation is refused as too
+  large exactly when the object is larger than a block.
+- Given a window's survival, the tuner sets the width as NOTES.md says. It's from one block to a
+  quarter of the heap (or is one block, in a heap of fewer than four).
+- Given a lap's windows, the lap is found poor exactly when they kept more than twice what they
+  freed.
+
+The proofs are about calls that return. They don't say that a call ends, or that it won't panic.
+Indexes and arithmetic are checked at run time where they aren't proved, and so is each `Ref`,
+`Root` and slot number. Another heap's `Ref` or `Root` is told apart by a random number, so it has
+about one chance in 2^62 of getting through.
+
+These are only tested:
+- Valid calls don't panic, and a stale or foreign `Ref` or `Root` does.
+- Survivors are packed tightly, so an allocation is refused only if the reachable objects and the
+  new one can't fit in age order.
+- A window frees all that nothing outside it leads to.
+- A collection doesn't scan outside its window. That test damages the rest of the heap.
+- The survival percentages are right, they reach the tuner, and an allocation runs just the windows
+  and full collections that NOTES.md calls for.
+- `copied_per_freed()`, `remembered_count()`, `address()` and the counts of collections.
+
+Most of that is tested on random programs, with up to 48 blocks of up to 8 KiB. Each collection is
+compared with a plain collector that scans the whole heap, and what can be reached is compared with
+a graph that's never collected. The scripts in test/ go up to 200,000 blocks, blocks of 64 MiB, and
+a heap of 625 MiB.
+
+To read the proofs, start with the claims in olderfirst.stet. Their terms are in proofs/heap.stet,
+heap/proofs/space.stet and heap/moves.stet. `stet doc FILE --code` prints a file without its proofs.

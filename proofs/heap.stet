@@ -82,6 +82,7 @@ fn WindowHeap.write_bytes(edit self, object: Ref, bytes: [u8]) {
   spec start = object.address + 1 + was.space.word(object.address).low
   spec end = object.address + was.space.size_of(object.address)
 
+  claim identical(self, WindowHeap { ..was, space: Space { ..was.space, memory: @space.memory } })
   claim @space.memory.is_same_outside(was.space.memory, start, end)
   claim if was.is_sound() and was.has(object) { @is_sound() }
 
