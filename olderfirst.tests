@@ -120,6 +120,20 @@ test "a Ref or a Root can't be used with another heap, even one that has had the
   ) fails tasks.StopReport { .. }
 }
 
+test "a Root that was made after a snapshot can't be used where its entry is vacant" {
+  var heap = small_heap(1)
+  earlier = heap.hold(heap.allocate(0, 0))
+  own = heap.allocate(0, 0)
+  _ = heap.hold(own)
+  heap.release(earlier)
+
+  saved = copy heap
+  later = heap.hold(own)
+  use = each(Use.release, Use.object)
+  sim.allow_panics(1)
+  expect tasks.isolated(() => after_use(saved, use, own, own, later)) fails tasks.StopReport { .. }
+}
+
 // Allocates an object with one slot and a name in its first byte, and holds it.
 fn WindowHeap.add(edit self, name: u8, size: Int = 24) -> Root {
   object = @allocate(1, size - 16)
