@@ -89,8 +89,8 @@ pub type WindowHeap {
   // too long fails the first time, and not only when the heap happens to be full.
   stamp: Int,
 }
-  // The other four keep it sound too, if they're given its own Refs and Roots.
-  claim every pub method except [hold, release, set, bytes] {
+  // The other three keep it sound too, if they're given its own Refs.
+  claim every pub method except [hold, set, bytes] {
     if (old self).is_sound() { @is_sound() }
   }
 
@@ -211,8 +211,8 @@ pub fn WindowHeap.hold(edit self, object: Ref) -> Root {
 
 // Returns the object that a root holds. It panics if the root has been released.
 pub fn WindowHeap.object(self, root: Root) -> Ref {
-  claim if @is_sound() and @space.roots.find(root) is some(address) {
-    @has(result) and result.address == address
+  claim if @is_sound() {
+    @has(result) and @space.roots.find(root) == Int(result.address)
   }
 
   @ref_to(@space.roots.target(root))
@@ -223,8 +223,8 @@ pub fn WindowHeap.release(edit self, root: Root) {
   spec was = old self
 
   claim identical(self, WindowHeap { ..was, space: Space { ..was.space, roots: @space.roots } })
-  claim if was.is_sound() and was.space.roots.find(root) is not none {
-    @is_sound() and every other: Root {
+  claim if was.is_sound() {
+    was.space.roots.find(root) is not none and every other: Root {
       @space.roots.find(other) == if other == root { none } else { was.space.roots.find(other) }
     }
   }

@@ -109,7 +109,10 @@ pub fn Roots.hold(edit self, blocks: Blocks, target: Address) -> Root {
 }
 
 pub fn Roots.target(self, root: Root) -> Address {
-  claim if @find(root) is some(object) { result == object }
+  // Whatever Root it's given, it returns only for one that's held here.
+  claim every width: Int {
+    if @is_sound(width) { @find(root) == Int(result) }
+  }
 
   if @entries.get(root.index) is not some(entry) or entry.generation != root.generation {
     panic("this Root is from another heap, or has been released")
@@ -121,8 +124,9 @@ pub fn Roots.target(self, root: Root) -> Address {
 pub fn Roots.release(edit self, blocks: Blocks, root: Root) {
   spec was = old self
 
-  claim if was.is_sound(blocks.width()) and was.find(root) is not none {
+  claim if was.is_sound(blocks.width()) {
     @is_sound(blocks.width())
+      and was.find(root) is not none
       and @find(root) is none
       and (every index: u32 {
         @is_held(index) == (was.is_held(index) and index != root.index)
