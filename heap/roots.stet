@@ -4,7 +4,7 @@
 // however many the program holds.
 
 import ./blocks { BlockId, Blocks, block_at }
-import ./memory { Address }
+import ./memory { Address, max_words }
 import ./referrers { Referrers }
 
 // Keeps an object alive, and finds it wherever it moves, until it's released.
@@ -12,8 +12,11 @@ pub type Root { pub readonly index: u32, generation: Int }
 
 pub Root is Equal
 
+// What a vacant entry has for its target. It isn't an address.
+const no_target = max_words
+
 // The generation goes up whenever a root that has this entry is released.
-type Entry { target: u32 = 0, position: u32 = 0, generation: Int }
+type Entry { target: u32 = no_target, position: u32 = 0, generation: Int }
 
 pub type Roots {
   entries: List<Entry> = [],
@@ -52,7 +55,9 @@ pub spec fn Roots.is_consistent(self, width: Int) -> Bool {
   opaque
 
   are_distinct(@vacant)
-    and (every index in @vacant { index < @entries.size })
+    and (every index in @vacant {
+      index < @entries.size and @entries[index].target == no_target
+    })
     and every block: BlockId {
       every position, index in @by_block.list(block) {
         @is_held(index)
@@ -114,7 +119,10 @@ pub fn Roots.target(self, root: Root) -> Address {
     if @is_sound(width) { @find(root) == Int(result) }
   }
 
-  if @entries.get(root.index) is not some(entry) or entry.generation != root.generation {
+  // A copy of the heap may have made a root with a vacant entry's generation.
+  if @entries.get(root.index) is not some(entry)
+      or entry.generation != root.generation
+      or entry.target == no_target {
     panic("this Root is from another heap, or has been released")
   }
 
@@ -130,7 +138,7 @@ pub fn Roots.release(edit self, blocks: Blocks, root: Root) {
       and @find(root) is none
       and (every index: u32 {
         @is_held(index) == (was.is_held(index) and index != root.index)
-          and @target_of(index) == was.target_of(index)
+          and (index == root.index or @target_of(index) == was.target_of(index))
       })
       and every other: Root { other == root or @find(other) == was.find(other) }
   }
@@ -139,6 +147,7 @@ pub fn Roots.release(edit self, blocks: Blocks, root: Root) {
   position = @entries[root.index].position
   moved = @by_block.remove(block, position)
   @entries[moved].position = position
+  @entries[root.index].target = no_target
   @entries[root.index].generation += 1
   @vacant.push(root.index)
 }
