@@ -339,6 +339,20 @@ test "a tuned window finds the edge of the live data, and then copies nothing" {
   expect heap.window_width() == 9
 }
 
+test "a tuned window settles when each parcel refers to the next" {
+  var heap = WindowHeap.new(Options { block_count: 64, block_size: 512 })
+  var queue = Deque<Root>(), copied_at_half_time = 0
+  for arrival in 0..4000 {
+    parcel = heap.add('p', 128)
+    if queue.last() is some(previous) { heap.link(previous, parcel) }
+    queue.push_back(parcel)
+    if queue.size > 230 { heap.release(try queue.pop_front()) }
+    if arrival == 2000 { copied_at_half_time = heap.stats.bytes_copied }
+  }
+
+  expect heap.stats.bytes_copied == copied_at_half_time
+}
+
 test "a large dead cycle is cleared without waiting for the heap to run out" {
   var heap = small_heap(8)
   held = heap.add_blocks("abcdefg")
