@@ -37,6 +37,8 @@
 - It also halves, however little survives, when its youngest block's survival is more than 12 points
   above its own. Until it starts over, it then doesn't widen beyond that halved width, though it may
   narrow further and widen back to it.
+- After a lap in which it halved, the next lap doesn't widen it beyond the widest that those
+  halvings left it. `collect_all()` lifts both limits, but an allocation's full collection doesn't.
 - A window that the young end cuts short leaves the width alone, whatever survives in it.
 - An allocation that's refused still ends the life of every `Ref`.
 - `objects()` also lists dead objects that haven't been collected. They're safe to read, and holding

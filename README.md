@@ -88,7 +88,7 @@ objects and a root. A fixed window can beat the tuned one, if you know the width
 | Lives vary by 25% | 0.001, 180 ns | 0.000, 170 ns | 2.335, 590 ns |
 | 1% live 20 times as long | 0.026, 90 ns | 0.010, 90 ns | 2.248, 420 ns |
 | 5% form cycles with much younger ones | 0.407, 120 ns | 0.407, 130 ns | 1.567, 190 ns |
-| Lives vary by 100% | 0.289, 200 ns | 0.155, 180 ns | 1.001, 350 ns |
+| Lives vary by 100% | 0.208, 200 ns | 0.155, 180 ns | 1.001, 350 ns |
 
 With blocks of 32 KiB, a heap's tables take about 3% more memory. It also takes about 20 bytes for
 each root and 4 for each remembered reference, in lists that keep some spare room.

@@ -131,7 +131,7 @@ pub fn WindowHeap.allocate(edit self, slot_count: Size, byte_count: Size) -> Ref
   spec size = 8 + 8 * slot_count + 8 * ((byte_count + 7) / 8)
 
   claim (fails :too_large) == (size > 8 * (old self).space.blocks.block_words())
-  claim if fails :out_of_memory { WindowHeap.collect_all called }
+  claim if fails :out_of_memory { WindowHeap.collect_all_blocks called }
   claim @stats.bytes_allocated == old @stats.bytes_allocated + if succeeds { size } else { 0 }
   claim @stamp > old @stamp
   claim if (old self).is_sound() { @space.looks_like(old @space) }
@@ -165,7 +165,10 @@ fn WindowHeap.collect_and_allocate(edit self, shape: Shape) -> Address fails Ref
   spec size = 1 + shape.slot_count + (shape.byte_count + 7) / 8
   spec is_valid = was.is_sound() and size <= was.space.blocks.width()
 
-  claim if fails { fails :out_of_memory and WindowHeap.collect_all called }
+  claim if fails {
+    fails :out_of_memory and WindowHeap.collect_all_blocks called
+  }
+
   claim @stamp >= was.stamp
   claim @stats.bytes_allocated == was.stats.bytes_allocated + if succeeds { 8 * size } else { 0 }
   claim if is_valid { @is_sound() and @space.looks_like(was.space) }
@@ -190,7 +193,7 @@ fn WindowHeap.collect_and_allocate(edit self, shape: Shape) -> Address fails Ref
 
   // A window takes all that's outside it to be alive, so it can't free a cycle that it holds only
   // part of.
-  @collect_all()
+  _ = @collect_all_blocks()
   @allocate_if_room(shape) else fail :out_of_memory
 }
 
@@ -289,16 +292,21 @@ fn WindowHeap.collect_next_window(edit self) -> Collection {
 // Collects the whole heap, which leaves just what can be reached from a root. The next window
 // starts at the old end.
 pub fn WindowHeap.collect_all(edit self) -> ignorable Collection {
-  claim @has_collected(
-    old self,
-    old @space.blocks.behind + (old @space.blocks.ahead).items(),
-    result,
-  )
+  claim @has_collected(old self, (old self).all_blocks(), result)
+  claim if (old self).is_sound() { @space.has_nothing_dead() }
+
+  if edit @width is :tuned(tuner) { tuner.lift_ceiling() }
+  @collect_all_blocks()
+}
+
+// This leaves the tuner's ceiling alone, since a window that was too wide may be why an allocation
+// needs it.
+fn WindowHeap.collect_all_blocks(edit self) -> Collection {
+  claim @has_collected(old self, (old self).all_blocks(), result)
   claim if (old self).is_sound() { @space.has_nothing_dead() }
 
   @stats.full_collections += 1
   @lap = Lap {}
-  if edit @width is :tuned(tuner) { tuner.start_over() }
   @collect(@space.blocks.take_all(), proof_only(old self))
 }
 

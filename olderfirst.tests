@@ -353,6 +353,15 @@ test "a tuned window settles when each parcel refers to the next" {
   expect heap.stats.bytes_copied == copied_at_half_time
 }
 
+test "a tuned window stops short of the young end, rather than go over old data again" {
+  var heap = WindowHeap.new(Options { block_count: 47, block_size: 512 })
+  for _ in 0..42 { _ = heap.add('k', 512) }
+  for _ in 0..2000 { heap.release(heap.add('p')) }
+  settled = heap.stats
+  for _ in 0..2000 { heap.release(heap.add('p')) }
+  expect heap.stats.bytes_survived == settled.bytes_survived
+}
+
 test "a large dead cycle is cleared without waiting for the heap to run out" {
   var heap = small_heap(8)
   held = heap.add_blocks("abcdefg")

@@ -38,10 +38,23 @@ test "a window that was costly all through may widen again at once" {
   expect tuner.see(100, 100) == 4 and tuner.see(0, 0) == 5
 }
 
-test "a window that ran into live data stays narrow until the next lap" {
+test "a window that ran into live data stays narrow until a whole lap hasn't halved it" {
   var tuner = tuner_at_width_8()
   expect tuner.see(2, 15) == 4 and tuner.see(0, 0) == 4
+  expect tuner.see(0, 0, is_end_of_lap: true) == 4 and tuner.see(0, 0) == 4
   expect tuner.see(0, 0, is_end_of_lap: true) == 4 and tuner.see(0, 0) == 5
+}
+
+test "the next lap may widen to the widest that a halving left, but no more" {
+  var tuner = tuner_at_width_8()
+  expect List.filled_by(4, _ => tuner.see(100, 100)) == [4, 2, 1, 1]
+  tuner.see(100, 100, is_end_of_lap: true)
+  expect List.filled_by(4, _ => tuner.see(0, 0)) == [2, 3, 4, 4]
+}
+
+test "live data that a window of one block meets doesn't hold back the next lap" {
+  var tuner = Tuner.new(16)
+  expect tuner.see(100, 100, is_end_of_lap: true) == 1 and tuner.see(0, 0) == 2
 }
 
 test "a window has overshot only if its youngest block is more than 12 points above it" {

@@ -19,6 +19,10 @@ spec fn WindowHeap.next_window(self) -> [BlockId] {
   ahead[..max(0, min(@window_width(), ahead.size))]
 }
 
+spec fn WindowHeap.all_blocks(self) -> [BlockId] {
+  @space.blocks.behind + @space.blocks.ahead.items()
+}
+
 // Whether this is the heap `was`, with a window taken from it.
 spec fn WindowHeap.has_taken(self, was: WindowHeap, window: [BlockId]) -> Bool {
   identical(@space, Space { ..was.space, blocks: @space.blocks })

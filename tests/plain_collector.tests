@@ -69,7 +69,7 @@ fn PlainHeap.collect(edit self, graph: Graph, start: Int, end: Int) -> Collectio
 
 fn PlainHeap.collect_all(edit self, graph: Graph) -> ignorable Collection {
   @stats.full_collections += 1
-  @policy.start_over()
+  @policy.needed.clear()
   @collect(graph, 0, @blocks.size)
 }
 
@@ -145,7 +145,12 @@ fn collect_both(edit heap: WindowHeap, edit plain: PlainHeap, graph: Graph, is_f
   before = plain.addresses(heap)
   copied_before = heap.stats.bytes_copied
   expected = if is_full { plain.collect_all(graph) } else { plain.collect_window(graph) }
-  if expected.is_end_of_lap { plain.policy.start_over() }
+  if is_full {
+    plain.policy = PlainPolicy { width: plain.policy.width }
+  } else if expected.is_end_of_lap {
+    plain.policy.start_over()
+  }
+
   collection = if is_full { heap.collect_all() } else { heap.collect_window() }
 
   bytes_copied = plain.expect_moves(graph, heap, before)
