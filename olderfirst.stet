@@ -93,6 +93,8 @@ pub type WindowHeap {
   claim every pub method except [hold, set, bytes] {
     if (old self).is_sound() { @is_sound() }
   }
+  // It keeps the size that it was given, and the width if that was fixed.
+  claim every pub method except [bytes] { @has_same_options(old self) }
 
 pub fn WindowHeap.new(options: Options) -> WindowHeap fails InvalidOptions uses Random {
   claim succeeds
@@ -103,7 +105,12 @@ pub fn WindowHeap.new(options: Options) -> WindowHeap fails InvalidOptions uses 
       and 1 <= (options.window_width else 1) <= options.block_count)
 
   claim if succeeds {
-    result.is_sound() and 8 * result.space.blocks.width() == options.block_size
+    result.is_sound()
+      and 8 * result.space.blocks.width() == options.block_size
+      and result.space.blocks.count() == options.block_count
+      and result.space.blocks.words_in_use() == 0
+      and result.stats == Stats {}
+      and result.window_width() == (options.window_width else 1)
   }
 
   Options { block_count, block_size, window_width } = options
@@ -169,7 +176,7 @@ fn WindowHeap.collect_and_allocate(edit self, shape: Shape) -> Address fails Ref
     fails :out_of_memory and WindowHeap.collect_all_blocks called
   }
 
-  claim @stamp >= was.stamp
+  claim @stamp >= was.stamp and @has_same_options(was)
   claim @stats.bytes_allocated == was.stats.bytes_allocated + if succeeds { 8 * size } else { 0 }
   claim if is_valid { @is_sound() and @space.looks_like(was.space) }
   claim if is_valid and succeeds {
@@ -183,6 +190,7 @@ fn WindowHeap.collect_and_allocate(edit self, shape: Shape) -> Address fails Ref
   var unvisited = @space.blocks.count_in_use()
   while unvisited > 0 {
     invariant @stamp >= was.stamp and @stats.bytes_allocated == was.stats.bytes_allocated
+    invariant @has_same_options(was)
     invariant if is_valid { @is_sound() and @space.looks_like(was.space) }
 
     window = @collect_next_window()
@@ -254,7 +262,7 @@ pub fn WindowHeap.set(edit self, object: Ref, slot: Int, target: Ref?) {
   spec was = old self
   spec changed = object.address + 1 + slot
 
-  claim @stamp == was.stamp
+  claim identical(self, WindowHeap { ..was, space: @space })
     and identical(@space.roots, was.space.roots)
     and identical(@space.blocks, was.space.blocks)
   claim @space.word(changed).target() == (target?.address else -1)

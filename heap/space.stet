@@ -10,7 +10,8 @@ import ./roots { Roots }
 pub data Space { memory: Memory, blocks: Blocks, roots: Roots, remembered: Remembered }
 
 pub fn Space.new(block_count: Size, block_words: Size, first_generation: Int) -> Space {
-  claim result.blocks.width() == block_words and result.blocks.words_in_use() == 0
+  claim result.blocks.width() == block_words and result.blocks.count() == block_count
+  claim result.blocks.words_in_use() == 0
   claim if block_words >= 64 and block_count * block_words <= max_words { result.is_sound() }
 
   Space {

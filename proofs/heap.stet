@@ -9,6 +9,12 @@ spec fn WindowHeap.is_sound(self) -> Bool {
     and @stats.bytes_allocated - @stats.bytes_freed == 8 * @space.blocks.words_in_use()
 }
 
+spec fn WindowHeap.has_same_options(self, was: WindowHeap) -> Bool {
+  @space.blocks.width() == was.space.blocks.width()
+    and @space.blocks.count() == was.space.blocks.count()
+    and (was.width is not :fixed(width) or (@width is :fixed(now) and now == width))
+}
+
 // Whether a Ref is current, and refers to one of the heap's objects.
 spec fn WindowHeap.has(self, object: Ref) -> Bool {
   object.stamp == @stamp and @space.is_object(object.address)
@@ -29,6 +35,7 @@ spec fn WindowHeap.has_taken(self, was: WindowHeap, window: [BlockId]) -> Bool {
     and @space.blocks.has_same_objects(was.space.blocks)
     and (not was.is_sound() or @space.blocks.is_window(window))
     and identical(@collector, was.collector)
+    and @has_same_options(was)
     and @stamp == was.stamp
     and @stats == Stats {
       ..was.stats,
@@ -45,7 +52,7 @@ spec fn WindowHeap.has_collected(
   report: Collection,
 ) -> Bool {
   @stamp > was.stamp
-    and @space.blocks.width() == was.space.blocks.width()
+    and @has_same_options(was)
     and @stats.bytes_allocated == was.stats.bytes_allocated
     and @stats.bytes_copied == was.stats.bytes_copied + report.bytes_copied
     and @stats.bytes_freed == was.stats.bytes_freed + report.bytes_freed
