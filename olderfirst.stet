@@ -149,9 +149,7 @@ pub fn WindowHeap.allocate(edit self, slot_count: Size, byte_count: Size) -> Ref
     })
   }
 
-  claim if (old self).is_sound() and fails :out_of_memory {
-    @space.has_nothing_dead() and not @space.blocks.has_room(size / 8)
-  }
+  claim if (old self).is_sound() and fails :out_of_memory { @is_too_full_for(size / 8) }
 
   @stamp += 1
   if object_words(slot_count, byte_count) > @space.blocks.block_words() { fail :too_large }
@@ -183,9 +181,7 @@ fn WindowHeap.collect_and_allocate(edit self, shape: Shape) -> Address fails Ref
     @space.is_youngest(result) and @space.is_blank(result, shape)
   }
 
-  claim if is_valid and fails {
-    @space.has_nothing_dead() and not @space.blocks.has_room(size)
-  }
+  claim if is_valid and fails { @is_too_full_for(size) }
 
   var unvisited = @space.blocks.count_in_use()
   while unvisited > 0 {
@@ -282,6 +278,7 @@ pub fn WindowHeap.bytes(self, object: Ref) -> edit [u8] {
 // Collects the next window, and moves it on toward the young end.
 pub fn WindowHeap.collect_window(edit self) -> ignorable Collection {
   claim @has_collected(old self, (old self).next_window(), result)
+  claim @has_moved_on((old self).beyond_next_window(), result)
 
   collection = @collect_next_window()
   if collection.is_end_of_lap { @lap = Lap {} }
@@ -290,6 +287,7 @@ pub fn WindowHeap.collect_window(edit self) -> ignorable Collection {
 
 fn WindowHeap.collect_next_window(edit self) -> Collection {
   claim @has_collected(old self, (old self).next_window(), result)
+  claim @has_moved_on((old self).beyond_next_window(), result)
 
   @stats.window_collections += 1
   collection = @collect(@space.blocks.take_window(@window_width()), proof_only(old self))
@@ -300,7 +298,7 @@ fn WindowHeap.collect_next_window(edit self) -> Collection {
 // Collects the whole heap, which leaves just what can be reached from a root. The next window
 // starts at the old end.
 pub fn WindowHeap.collect_all(edit self) -> ignorable Collection {
-  claim @has_collected(old self, (old self).all_blocks(), result)
+  claim @has_collected(old self, (old self).all_blocks(), result) and @has_moved_on([], result)
   claim if (old self).is_sound() { @space.has_nothing_dead() }
 
   if edit @width is :tuned(tuner) { tuner.lift_ceiling() }
@@ -310,7 +308,7 @@ pub fn WindowHeap.collect_all(edit self) -> ignorable Collection {
 // This leaves the tuner's ceiling alone, since a window that was too wide may be why an allocation
 // needs it.
 fn WindowHeap.collect_all_blocks(edit self) -> Collection {
-  claim @has_collected(old self, (old self).all_blocks(), result)
+  claim @has_collected(old self, (old self).all_blocks(), result) and @has_moved_on([], result)
   claim if (old self).is_sound() { @space.has_nothing_dead() }
 
   @stats.full_collections += 1
@@ -322,6 +320,7 @@ fn WindowHeap.collect_all_blocks(edit self) -> Collection {
 fn WindowHeap.collect(edit self, window: [BlockId], was: ProofOnly<WindowHeap>) -> Collection {
   spec taken = old @space
 
+  claim @has_moved_on(taken.blocks.ahead.items(), result)
   claim if (old self).has_taken(was, window) { @has_collected(was, window, result) }
   claim if (old self).has_taken(was, window) and was.is_sound() and taken.blocks.are_all_taken() {
     @space.has_nothing_dead()

@@ -187,6 +187,7 @@ pub fn Blocks.put_back(edit self, block: BlockId, words: Int) {
 // Moves the window from the young end back to the old end.
 pub fn Blocks.start_over(edit self) {
   require @ahead.is_empty()
+  claim @is_at_old_end()
   claim @width() == (old self).width() and @words_in_use() == (old self).words_in_use()
   claim every block: BlockId { @used_in(block) == (old self).used_in(block) }
   claim if (old self).is_sound() { @is_sound() and @has_same_orders(old self) }

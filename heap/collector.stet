@@ -61,6 +61,13 @@ pub fn Collector.collect(edit self, edit space: Space, window: [BlockId]) -> Col
   spec is_valid = (old self).is_idle() and was.blocks.is_window(window) and was.has_sound_contents()
 
   claim result.block_count == window.size and space.blocks.width() == was.blocks.width()
+  claim result.is_end_of_lap == (was.blocks.ahead.size == 0)
+  claim if result.is_end_of_lap {
+    space.blocks.is_at_old_end()
+  } else {
+    space.blocks.ahead.items() == was.blocks.ahead.items()
+  }
+
   claim if is_valid { @is_idle() and space.is_sound() }
   claim if is_valid {
     any moves: Moves {
@@ -276,6 +283,7 @@ fn Collector.plan_all(
   claim @marks.chunks == chunks
     and identical(moves.was, space)
     and blocks.width() == (old blocks).width()
+    and identical(blocks.ahead, old blocks.ahead)
   claim if is_valid {
     blocks.is_sound()
       and is_planned(moves, chunks, blocks)

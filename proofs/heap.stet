@@ -25,6 +25,26 @@ spec fn WindowHeap.next_window(self) -> [BlockId] {
   ahead[..max(0, min(@window_width(), ahead.size))]
 }
 
+spec fn WindowHeap.beyond_next_window(self) -> [BlockId] {
+  @space.blocks.ahead.items()[@next_window().size..]
+}
+
+// Whether the next window starts at the blocks that are younger than the last, or at the old end if
+// there were none.
+spec fn WindowHeap.has_moved_on(self, younger: [BlockId], report: Collection) -> Bool {
+  report.is_end_of_lap == (younger.size == 0)
+    and if report.is_end_of_lap {
+      @space.blocks.is_at_old_end()
+    } else {
+      @space.blocks.ahead.items() == younger
+    }
+}
+
+// Rule 5. With the window at the old end, the block that `has_room` looks at is the youngest.
+spec fn WindowHeap.is_too_full_for(self, words: Int) -> Bool {
+  @space.has_nothing_dead() and @space.blocks.is_at_old_end() and not @space.blocks.has_room(words)
+}
+
 spec fn WindowHeap.all_blocks(self) -> [BlockId] {
   @space.blocks.behind + @space.blocks.ahead.items()
 }

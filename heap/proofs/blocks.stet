@@ -88,6 +88,9 @@ pub spec fn Blocks.is_older(self, first: Int, second: Int) -> Bool {
   @place_of(first) < @place_of(second)
 }
 
+// Whether the next window starts at the oldest block.
+pub spec fn Blocks.is_at_old_end(self) -> Bool { @behind.size == 0 }
+
 pub spec fn Blocks.has_room(self, words: Int) -> Bool {
   @free.size > 0 or (@ahead.items().last() is some(last) and @used_in(last) + words <= @width())
 }
