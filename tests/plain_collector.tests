@@ -160,7 +160,7 @@ fn collect_both(edit heap: WindowHeap, edit plain: PlainHeap, graph: Graph, is_f
 
 fn allocate_both(edit heap: WindowHeap, edit plain: PlainHeap, edit graph: Graph, object: Object) {
   before = plain.addresses(heap)
-  copied_before = heap.stats.bytes_copied
+  var by_hand = copy heap
   if plain.make_room(graph, object.size()) {
     made = heap.allocate(object.slots.size, object.bytes.size)
     plain.stats.bytes_allocated += object.size()
@@ -170,8 +170,16 @@ fn allocate_both(edit heap: WindowHeap, edit plain: PlainHeap, edit graph: Graph
     expect heap.allocate(object.slots.size, object.bytes.size) fails :out_of_memory
   }
 
-  // One allocation's collections may move an object more than once.
-  expect plain.expect_moves(graph, heap, before) <= heap.stats.bytes_copied - copied_before
+  // One allocation's collections may move an object more than once, so the exact count comes from
+  // asking for the same ones.
+  moved = plain.expect_moves(graph, heap, before)
+  expect moved <= heap.stats.bytes_copied - by_hand.stats.bytes_copied
+  while by_hand.stats.window_collections < heap.stats.window_collections {
+    by_hand.collect_window()
+  }
+
+  if by_hand.stats.full_collections < heap.stats.full_collections { by_hand.collect_all() }
+  expect heap.stats.bytes_copied == by_hand.stats.bytes_copied
 }
 
 test "collections come when the plain collector's do, and do just the same" (seed: u32) {
