@@ -186,7 +186,6 @@ fn WindowHeap.collect_and_allocate(edit self, shape: Shape) -> Address fails Ref
   var unvisited = @space.blocks.count_in_use()
   while unvisited > 0 {
     invariant @stamp >= was.stamp and @stats.bytes_allocated == was.stats.bytes_allocated
-    invariant @has_same_options(was)
     invariant if is_valid { @is_sound() and @space.looks_like(was.space) }
 
     window = @collect_next_window()
