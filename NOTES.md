@@ -2,9 +2,15 @@
 
 ## Open questions about the spec
 - **Should a heap be impossible to copy?** A `Ref` or a `Root` that goes to another heap panics, but
-  a copy of a heap can't be told from its original, so mixing those two up can still break rule 1.
-  Making `WindowHeap` a `unique type` would close that, and would break any program that keeps a
-  copy as a snapshot. For now it can be copied.
+  a copy of a heap can't be told from its original. Say that a program saves a copy, holds a parcel,
+  goes back to the copy and holds another. The first `Root` then silently finds the second parcel,
+  and releasing it lets that one go. A `Ref` that's mixed up this way can overwrite another object.
+  Both break rule 1. Making `WindowHeap` a `unique type`, with a `snapshot()` that draws a new
+  random number, would close that, and would break any program that copies a heap. For now it can be
+  copied.
+- **Should a window that was the whole heap count as a full collection?** For now it doesn't, so an
+  allocation may follow it with one that can free nothing more. That takes up to twice the time, in
+  a heap of one block or with `window_width` set to `block_count`.
 
 ## Rules that must always hold
 1. An object that I can reach is never lost, and its bytes and references stay as I left them.

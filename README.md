@@ -45,7 +45,8 @@ Objects move, so there are two ways to refer to one. A `Ref` is free, but lasts 
 allocation or collection. A `Root` lasts until you release it. Using either too late panics, and so
 does using either with another heap, or using a slot that an object doesn't have. A copy of a heap
 accepts the references that were made before it was copied. Don't mix up those that are made later,
-since a heap can't tell its own from its copy's.
+as by going back to a snapshot and keeping a newer `Root`. That may not panic: a `Root` can find
+the wrong object, and a `Ref` can overwrite one.
 
 | Call | What it does |
 |-|-|
@@ -79,7 +80,8 @@ and `tmp/demo` prints:
 
 bench/main.stet streams parcels through a heap of 16 MiB, until it has allocated 40 times that. These
 are its bytes copied per byte freed, and its rough times for a parcel's whole life, which is two
-objects and a root. A fixed window can beat the tuned one, if you know the width to choose.
+objects and a root. A fixed window can beat the tuned one, and on these workloads a window of one
+block copies no more than it does.
 
 | Parcels | Tuned window | One block | Whole heap each time |
 |-|-|-|-|
@@ -90,13 +92,16 @@ objects and a root. A fixed window can beat the tuned one, if you know the width
 | 5% form cycles with much younger ones | 0.407, 120 ns | 0.407, 130 ns | 1.567, 190 ns |
 | Lives vary by 100% | 0.208, 200 ns | 0.155, 180 ns | 1.001, 350 ns |
 
+The last column is a window as wide as the heap. Where more than two thirds survives, a full
+collection follows each one, so those times are up to twice what one collection would take.
+
 With blocks of 32 KiB, a heap's tables take about 3% more memory. It also takes about 20 bytes for
 each root and 4 for each remembered reference, in lists that keep some spare room.
 
 ## What's proved, and what's tested
 
-These are proved for a heap of any size, after any calls, as long as each `Ref` and `Root` that it's
-given is its own and still good. The numbers are those of the rules in NOTES.md.
+These are proved for a heap of any size, after any calls, as long as each `Ref` that it's given is
+its own and still good. The numbers are those of the rules in NOTES.md.
 
 1. **Nothing that you can reach is lost or changed.** After a collection or an allocation, even one
    that's refused, each route from a root through slots finds an object with the same number of
@@ -106,7 +111,7 @@ given is its own and still good. The numbers are those of the rules in NOTES.md.
 2. **Survivors keep their age order.** A new object is the youngest, and `objects()` lists them all
    in that order.
 3. **A collection frees and moves nothing outside its window,** which is the next run of blocks in
-   age order.
+   age order. The window then moves on, or starts over if it has reached the young end.
 4. **Every reference into the window is remembered.** Between calls, a slot is remembered exactly
    when its target's block will be collected before its own.
 5. **An allocation is refused as out of memory only after a full collection,** when every object
@@ -118,6 +123,9 @@ given is its own and still good. The numbers are those of the rules in NOTES.md.
 So are these:
 - Options are accepted exactly when they're within their limits, and an allocation is refused as too
   large exactly when the object is larger than a block.
+- A heap has the blocks that you asked for, and keeps the window's width if you fixed it.
+- A `Root` is accepted only if it matches one that the heap holds. A copy's `Root` may match
+  the wrong one, but it can't disturb the others.
 - Given a window's survival, the tuner sets the width as NOTES.md says. It's from one block to a
   quarter of the heap (or is one block, in a heap of fewer than four).
 - Given a lap's windows, the lap is found poor exactly when they kept more than twice what they
@@ -134,8 +142,11 @@ These are only tested:
   new one can't fit in age order.
 - A window frees all that nothing outside it leads to.
 - A collection doesn't scan outside its window. That test damages the rest of the heap.
-- The survival percentages are right, they reach the tuner, and an allocation runs just the windows
-  and full collections that NOTES.md calls for.
+- The survival percentages are right, they reach the tuner, and so does a call of `collect_all()`.
+- An allocation runs just the windows and full collections that NOTES.md calls for, and changes the
+  bytes copied and survived by just what they report.
+- When data dies in order and leaves two blocks to spare, a tuned window settles where nothing is
+  alive. That's tested on up to 80 blocks, with parcels of one size.
 - `copied_per_freed()`, `remembered_count()`, `address()` and the counts of collections.
 
 Most of that is tested on random programs, with up to 48 blocks of up to 8 KiB. Each collection is
