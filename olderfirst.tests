@@ -134,6 +134,21 @@ test "a Root that was made after a snapshot can't be used where its entry is vac
   expect tasks.isolated(() => after_use(saved, use, own, own, later)) fails tasks.StopReport { .. }
 }
 
+test "a Ref or a Root that's made after a copy can't be used with the copy" {
+  var heap = small_heap(4)
+  var saved = copy heap
+  foreign = heap.allocate(1, 8)
+  foreign_root = heap.hold(foreign)
+  own = saved.allocate(1, 8)
+  _ = saved.hold(own)
+
+  use = each(Use.all)
+  sim.allow_panics(1)
+  expect tasks.isolated(
+    () => after_use(saved, use, own, foreign, foreign_root)
+  ) fails tasks.StopReport { .. }
+}
+
 // Allocates an object with one slot and a name in its first byte, and holds it.
 fn WindowHeap.add(edit self, name: u8, size: Int = 24) -> Root {
   object = @allocate(1, size - 16)
