@@ -77,7 +77,8 @@ pub type Stats = totals.Stats
 
 type Width = fixed(Int) | tuned(Tuner)
 
-pub type WindowHeap {
+// It can't be copied, since a copy would accept this heap's Refs and Roots. Use `snapshot`.
+pub unique type WindowHeap {
   space: Space,
   collector: Collector,
   width: Width,
@@ -127,6 +128,18 @@ pub fn WindowHeap.new(options: Options) -> WindowHeap fails InvalidOptions uses 
     collector: Collector.new(block_count, block_words),
     width: if window_width is some(width) { :fixed(width) } else { :tuned(Tuner.new(block_count)) },
     stamp: origin,
+  }
+}
+
+// Returns a second heap that's just like this one, and independent of it.
+pub fn WindowHeap.snapshot(self) -> WindowHeap {
+  WindowHeap {
+    space: @space,
+    collector: @collector,
+    width: @width,
+    lap: @lap,
+    stats: @stats,
+    stamp: @stamp,
   }
 }
 

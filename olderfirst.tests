@@ -46,10 +46,17 @@ test "an object can fill a block, but can't be larger" {
   expect heap.allocate(1 << 56, 1 << 56) fails :too_large
 }
 
-// An isolated call can't change what it captures, so it works on a copy.
-fn linked(take heap: WindowHeap, object: Ref, slot: Int, target: Ref) -> WindowHeap {
-  heap.set(object, slot, target)
-  heap
+// An isolated call can't change what it captures, so it works on one of these. It takes just the
+// Refs and Roots that the heap does, and only a test can make it.
+fn WindowHeap.twin(self) -> WindowHeap {
+  var twin = @snapshot()
+  twin.stamp = @stamp
+  twin
+}
+
+fn set_in_twin(heap: WindowHeap, object: Ref, slot: Int, target: Ref) {
+  var twin = heap.twin()
+  twin.set(object, slot, target)
 }
 
 test "a Ref can't be used after an allocation" {
@@ -58,7 +65,7 @@ test "a Ref can't be used after an allocation" {
   fresh = heap.allocate(1, 0)
   sim.allow_panics(2)
   expect tasks.isolated(() => heap.get(stale, 0)) fails tasks.StopReport { .. }
-  expect tasks.isolated(() => linked(heap, fresh, 0, stale)) fails tasks.StopReport { .. }
+  expect tasks.isolated(() => set_in_twin(heap, fresh, 0, stale)) fails tasks.StopReport { .. }
 }
 
 test "a slot that the object doesn't have can't be used" {
@@ -66,7 +73,7 @@ test "a slot that the object doesn't have can't be used" {
   object = heap.allocate(1, 8)
   slot = each(-1, 1)
   sim.allow_panics(1)
-  expect tasks.isolated(() => linked(heap, object, slot, object)) fails tasks.StopReport { .. }
+  expect tasks.isolated(() => set_in_twin(heap, object, slot, object)) fails tasks.StopReport { .. }
 }
 
 test "a root finds its object after an allocation, and after other roots are released" {
@@ -88,20 +95,19 @@ test "a released root can't be used, even once its entry has been reused" {
 // Each of these uses a Ref or a Root that may not be the heap's own.
 type Use = object | release | hold | slot_count | get | set | set_target | bytes | address
 
-fn after_use(take heap: WindowHeap, use: Use, own: Ref, object: Ref, root: Root) -> WindowHeap {
+fn use_in_twin(heap: WindowHeap, use: Use, own: Ref, object: Ref, root: Root) {
+  var twin = heap.twin()
   match use {
-    :object => _ = heap.object(root)
-    :release => heap.release(root)
-    :hold => _ = heap.hold(object)
-    :slot_count => _ = heap.slot_count(object)
-    :get => _ = heap.get(object, 0)
-    :set => heap.set(object, 0, own)
-    :set_target => heap.set(own, 0, object)
-    :bytes => _ = heap.bytes(object)
-    :address => _ = heap.address(object)
+    :object => _ = twin.object(root)
+    :release => twin.release(root)
+    :hold => _ = twin.hold(object)
+    :slot_count => _ = twin.slot_count(object)
+    :get => _ = twin.get(object, 0)
+    :set => twin.set(object, 0, own)
+    :set_target => twin.set(own, 0, object)
+    :bytes => _ = twin.bytes(object)
+    :address => _ = twin.address(object)
   }
-
-  heap
 }
 
 test "a Ref or a Root can't be used with another heap, even one that has had the same calls" {
@@ -113,10 +119,10 @@ test "a Ref or a Root can't be used with another heap, even one that has had the
   expect foreign != own and foreign_root != own_root
 
   use = each(Use.all)
-  expect tasks.isolated(() => after_use(second, use, own, own, own_root)) succeeds
+  expect tasks.isolated(() => use_in_twin(second, use, own, own, own_root)) succeeds
   sim.allow_panics(1)
   expect tasks.isolated(
-    () => after_use(second, use, own, foreign, foreign_root)
+    () => use_in_twin(second, use, own, foreign, foreign_root)
   ) fails tasks.StopReport { .. }
 }
 
@@ -127,16 +133,18 @@ test "a Root that was made after a snapshot can't be used where its entry is vac
   _ = heap.hold(own)
   heap.release(earlier)
 
-  saved = copy heap
+  saved = heap.snapshot()
   later = heap.hold(own)
   use = each(Use.release, Use.object)
   sim.allow_panics(1)
-  expect tasks.isolated(() => after_use(saved, use, own, own, later)) fails tasks.StopReport { .. }
+  expect tasks.isolated(() => use_in_twin(saved, use, own, own, later)) fails tasks.StopReport {
+    ..,
+  }
 }
 
-test "a Ref or a Root that's made after a copy can't be used with the copy" {
+test "a Ref or a Root that's made after a snapshot can't be used with it" {
   var heap = small_heap(4)
-  var saved = copy heap
+  var saved = heap.snapshot()
   foreign = heap.allocate(1, 8)
   foreign_root = heap.hold(foreign)
   own = saved.allocate(1, 8)
@@ -145,7 +153,7 @@ test "a Ref or a Root that's made after a copy can't be used with the copy" {
   use = each(Use.all)
   sim.allow_panics(1)
   expect tasks.isolated(
-    () => after_use(saved, use, own, foreign, foreign_root)
+    () => use_in_twin(saved, use, own, foreign, foreign_root)
   ) fails tasks.StopReport { .. }
 }
 

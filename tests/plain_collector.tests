@@ -160,7 +160,7 @@ fn collect_both(edit heap: WindowHeap, edit plain: PlainHeap, graph: Graph, is_f
 
 fn allocate_both(edit heap: WindowHeap, edit plain: PlainHeap, edit graph: Graph, object: Object) {
   before = plain.addresses(heap)
-  var by_hand = copy heap
+  var by_hand = heap.snapshot()
   if plain.make_room(graph, object.size()) {
     made = heap.allocate(object.slots.size, object.bytes.size)
     plain.stats.bytes_allocated += object.size()
