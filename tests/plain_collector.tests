@@ -201,6 +201,9 @@ test "collections come when the plain collector's do, and do just the same" (see
       else => graph.change(edit heap, plain.refs(heap), edit rng)
     }
 
+    // A snapshot has to carry on just as its original would have.
+    if rng.chance(0.02) { heap = heap.snapshot() }
+
     graph.expect_intact(heap, plain.refs(heap))
     expect heap.remembered_count() == plain.references_to_remember(graph)
     expect heap.window_width() == plain.policy.width
