@@ -1,13 +1,6 @@
 # Notes
 
 ## Open questions about the spec
-- **Should a heap be impossible to copy?** A `Ref` or a `Root` that goes to another heap panics, but
-  a copy of a heap can't be told from its original. Say that a program saves a copy, holds a parcel,
-  goes back to the copy and holds another. The first `Root` then silently finds the second parcel,
-  and releasing it lets that one go. A `Ref` that's mixed up this way can overwrite another object.
-  Both break rule 1. Making `WindowHeap` a `unique type`, with a `snapshot()` that draws a new
-  random number, would close that, and would break any program that copies a heap. For now it can be
-  copied.
 - **Should a window that was the whole heap count as a full collection?** For now it doesn't, so an
   allocation may follow it with one that can free nothing more. That takes up to twice the time, in
   a heap of one block or with `window_width` set to `block_count`.
@@ -21,6 +14,9 @@
 5. My allocation is never refused for lack of room until a full collection has cleared all that's
    dead, including cycles that span several windows.
 6. The bytes that are reported as copied and as freed are the bytes that were.
+7. A `Ref` or a `Root` never reads, changes or releases an object other than its own, whichever heap
+   or snapshot I give it to.
+8. Nothing that I do to one heap changes another.
 
 ## Other rules that a user would notice
 - An object takes 8 bytes, 8 more for each slot, and its own bytes rounded up to a multiple of 8.

@@ -43,14 +43,30 @@ fn main() {
 
 Objects move, so there are two ways to refer to one. A `Ref` is free, but lasts only until the next
 allocation or collection. A `Root` lasts until you release it. Using either too late panics, and so
-does using either with another heap, or using a slot that an object doesn't have. A copy of a heap
-accepts the references that were made before it was copied. Don't mix up those that are made later,
-as by going back to a snapshot and keeping a newer `Root`. That may not panic: a `Root` can find
-the wrong object, and a `Ref` can overwrite one.
+does using either with another heap, or using a slot that an object doesn't have.
+
+To try something two ways from the same start, take a snapshot. It's the only way to duplicate a
+heap, and it takes as much memory as the original.
+
+```stet
+  parcel = heap.hold(heap.allocate(0, 8))
+  var saved = heap.snapshot()
+
+  heap.bytes(heap.object(parcel)).copy_from("returned")
+  heap.release(parcel)
+
+  // The snapshot still holds the parcel, as it was.
+  saved.bytes(saved.object(parcel)).copy_from("received")
+```
+
+A `Root` that's held when the snapshot is taken works in both heaps, and each releases it for
+itself. One that's made later works only in the heap that made it. So does any `Ref`, even an older
+one, which stays good in the original. The same goes for snapshots of snapshots.
 
 | Call | What it does |
 |-|-|
 | `WindowHeap.new(options)` | Makes a heap of `block_count` blocks, under 32 GiB in all. `block_size` is 32 KiB unless you set it. Setting `window_width` turns tuning off. |
+| `snapshot()` | Returns an independent heap with the same options, objects, addresses, totals, window position and tuning. The same calls on both give the same results. |
 | `allocate(slot_count, byte_count)` | Returns a new object, and collects first if it has to. It fails with `:too_large` if the object is larger than a block, or with `:out_of_memory`. |
 | `get(object, slot)`, `set(object, slot, target)`, `slot_count(object)` | Read and write references. An empty slot is `none`. |
 | `bytes(object)` | Lends the object's bytes, to read or to change in place. |

@@ -21,8 +21,9 @@ import ./heap/tuning { Tuner }
 
 const min_block_size = chunk_words * word_size
 
-// Each heap counts its stamps, and its roots' generations, from a random number below this. So a
-// Ref or a Root from another heap is caught by the test that catches a stale one, at no extra cost.
+// Each heap, and each snapshot, counts its stamps and its roots' generations from a random number
+// below this. So a Ref or a Root from another heap is caught by the test that catches a stale one,
+// at no extra cost.
 const origin_limit = 1 << 62
 
 pub data Options {
@@ -66,7 +67,7 @@ pub type Ref { address: Address, stamp: Int }
 pub Ref is Equal
 
 // Keeps an object alive, and finds it wherever it moves, until it's released. It panics if it's
-// used after that, or with another heap.
+// used after that, or with another heap, except a snapshot that was taken while it was held.
 pub type Root = roots.Root
 
 // What one collection did.
@@ -131,15 +132,19 @@ pub fn WindowHeap.new(options: Options) -> WindowHeap fails InvalidOptions uses 
   }
 }
 
-// Returns a second heap that's just like this one, and independent of it.
-pub fn WindowHeap.snapshot(self) -> WindowHeap {
+// Returns a second heap that's just like this one, and independent of it. The Roots that are held
+// now work in both. Any other Root, and any Ref, works only in the heap that gave it.
+pub fn WindowHeap.snapshot(self) -> WindowHeap uses Random {
+  origin = random_id(origin_limit)
+  var space = copy @space
+  space.roots.next_generation = origin
   WindowHeap {
-    space: @space,
+    space,
     collector: @collector,
     width: @width,
     lap: @lap,
     stats: @stats,
-    stamp: @stamp,
+    stamp: origin,
   }
 }
 

@@ -157,6 +157,73 @@ test "a Ref or a Root that's made after a snapshot can't be used with it" {
   ) fails tasks.StopReport { .. }
 }
 
+fn WindowHeap.hold_parcel(edit self, label: Str) -> Root {
+  parcel = @allocate(0, label.size)
+  @bytes(parcel).copy_from(label)
+  @hold(parcel)
+}
+
+fn WindowHeap.label(self, root: Root) -> Text { @bytes(@object(root)).utf8_lossy() }
+
+// Expects two panics.
+fn WindowHeap.expect_refusal_of(self, root: Root) {
+  expect tasks.isolated(() => @object(root)) fails tasks.StopReport { .. }
+  expect tasks.isolated(() => {
+    var twin = @twin()
+    twin.release(root)
+  }) fails tasks.StopReport { .. }
+}
+
+test "a heap and its snapshot each find their own new parcel, and refuse the other's" {
+  var original = WindowHeap.new(Options { block_count: 4, block_size: 512 })
+  var saved = original.snapshot()
+  a = original.hold_parcel("parcel A")
+  b = saved.hold_parcel("parcel B")
+
+  sim.allow_panics(6)
+  saved.expect_refusal_of(a)
+  original.expect_refusal_of(b)
+  (a_ref, b_ref) = (original.object(a), saved.object(b))
+  expect tasks.isolated(() => saved.bytes(a_ref).size) fails tasks.StopReport { .. }
+  expect tasks.isolated(() => original.bytes(b_ref).size) fails tasks.StopReport { .. }
+  expect original.label(a) == "parcel A" and saved.label(b) == "parcel B"
+}
+
+test "a snapshot shares the Roots that are held, but no Ref, and no later change" {
+  var original = small_heap(4)
+  root = original.hold_parcel("parcel A")
+  parcel = original.object(root)
+  var saved = original.snapshot()
+  sim.allow_panics(1)
+  expect tasks.isolated(() => saved.bytes(parcel).size) fails tasks.StopReport { .. }
+
+  original.bytes(parcel).copy_from("parcel Z")
+  expect original.label(root) == "parcel Z" and saved.label(root) == "parcel A"
+
+  original.release(root)
+  expect original.collect_all().bytes_freed == 16 and saved.collect_all().bytes_freed == 0
+  expect saved.label(root) == "parcel A"
+}
+
+test "several snapshots, and a snapshot of one, keep apart the Roots that reuse an entry" {
+  var heaps: List<WindowHeap> = [small_heap(4)]
+  first = heaps[0].hold_parcel("first")
+  for parent in [0, 0, 1] { heaps.push(heaps[parent].snapshot()) }
+
+  var later = List<Root>()
+  for at in 0..4 {
+    expect heaps[at].label(first) == "first"
+    heaps[at].release(first)
+    later.push(heaps[at].hold_parcel("parcel {at}"))
+  }
+
+  sim.allow_panics(32)
+  for at, heap in heaps {
+    expect heap.label(later[at]) == "parcel {at}"
+    for root in [first] + later[..at] + later[at + 1..] { heap.expect_refusal_of(root) }
+  }
+}
+
 // Allocates an object with one slot and a name in its first byte, and holds it.
 fn WindowHeap.add(edit self, name: u8, size: Int = 24) -> Root {
   object = @allocate(1, size - 16)
@@ -374,6 +441,31 @@ test "a tuned window settles when each parcel refers to the next" {
   }
 
   expect heap.stats.bytes_copied == copied_at_half_time
+}
+
+// Adds parcels to a queue that holds 160, and releases the oldest.
+fn WindowHeap.stream(edit self, edit queue: Deque<Root>, arrivals: Int) {
+  for arrival in 0..arrivals {
+    queue.push_back(@add(u8.wrap(arrival), 128))
+    if queue.size > 160 and queue.pop_front() is some(oldest) { @release(oldest) }
+  }
+}
+
+fn WindowHeap.layout(self) -> List<(Int, u8)> {
+  @objects().map(object => (@address(object), @bytes(object)[0]))
+}
+
+test "a snapshot that's taken partway through a lap carries on just as its original does" {
+  var heap = WindowHeap.new(Options { block_count: 64, block_size: 512 }), queue = Deque<Root>()
+  _ = heap.add_blocks("k")
+  heap.stream(edit queue, 300)
+  expect heap.window_width() > 1 and not heap.space.blocks.behind.is_empty()
+
+  var saved = heap.snapshot(), saved_queue = copy queue
+  heap.stream(edit queue, 10_000)
+  saved.stream(edit saved_queue, 10_000)
+  expect saved.stats == heap.stats and saved.window_width() == heap.window_width()
+  expect saved.remembered_count() == heap.remembered_count() and saved.layout() == heap.layout()
 }
 
 test "a tuned window stops short of the young end, rather than go over old data again" {

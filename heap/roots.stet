@@ -15,15 +15,16 @@ pub Root is Equal
 // What a vacant entry has for its target. It isn't an address.
 const no_target = max_words
 
-// The generation goes up whenever a root that has this entry is released.
-type Entry { target: u32 = no_target, position: u32 = 0, generation: Int }
+// The generation is that of the last root to have this entry.
+type Entry { target: u32 = no_target, position: u32 = 0, generation: Int = 0 }
 
 pub type Roots {
   entries: List<Entry> = [],
   vacant: List<u32> = [],
   by_block: Referrers,
-  // Each heap has its own, far from any other's.
-  first_generation: Int,
+  // Each root gets a new generation. A heap counts them from far away from any other heap's, even
+  // one that it shares older roots with.
+  pub next_generation: Int,
 }
 
 // Whether an entry is in use.
@@ -87,7 +88,7 @@ pub fn Roots.new(block_count: Size, first_generation: Int) -> Roots {
   claim every width: Int { result.is_sound(width) }
   claim every index: u32 { not result.is_held(index) }
 
-  Roots { by_block: Referrers.new(block_count), first_generation }
+  Roots { by_block: Referrers.new(block_count), next_generation: first_generation }
 }
 
 pub fn Roots.hold(edit self, blocks: Blocks, target: Address) -> Root {
@@ -105,10 +106,12 @@ pub fn Roots.hold(edit self, blocks: Blocks, target: Address) -> Root {
   }
 
   index = @vacant.pop() else {
-    @entries.push(Entry { generation: @first_generation })
+    @entries.push(Entry {})
     u32(@entries.size - 1)
   }
 
+  @entries[index].generation = @next_generation
+  @next_generation += 1
   @point(blocks, index, target)
   Root { index, generation: @entries[index].generation }
 }
@@ -119,7 +122,6 @@ pub fn Roots.target(self, root: Root) -> Address {
     if @is_sound(width) { @find(root) == Int(result) }
   }
 
-  // A copy of the heap may have made a root with a vacant entry's generation.
   if @entries.get(root.index) is not some(entry)
       or entry.generation != root.generation
       or entry.target == no_target {
@@ -148,7 +150,6 @@ pub fn Roots.release(edit self, blocks: Blocks, root: Root) {
   moved = @by_block.remove(block, position)
   @entries[moved].position = position
   @entries[root.index].target = no_target
-  @entries[root.index].generation += 1
   @vacant.push(root.index)
 }
 
