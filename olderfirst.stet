@@ -97,6 +97,10 @@ pub unique type WindowHeap {
   }
   // It keeps the size that it was given, and the width if that was fixed.
   claim every pub method except [bytes] { @has_same_options(old self) }
+  // It never goes back to a stamp or a generation that it has used.
+  claim every pub method except [bytes] {
+    @stamp >= old @stamp and @space.roots.next_generation >= old @space.roots.next_generation
+  }
 
 pub fn WindowHeap.new(options: Options) -> WindowHeap fails InvalidOptions uses Random {
   claim succeeds
@@ -114,6 +118,8 @@ pub fn WindowHeap.new(options: Options) -> WindowHeap fails InvalidOptions uses 
       and result.stats == Stats {}
       and result.window_width() == (options.window_width else 1)
   }
+
+  claim if succeeds { result.counts_from_a_new_origin() }
 
   Options { block_count, block_size, window_width } = options
   if not min_block_size <= block_size <= max_block_size { fail :block_size }
@@ -135,6 +141,11 @@ pub fn WindowHeap.new(options: Options) -> WindowHeap fails InvalidOptions uses 
 // Returns a second heap that's just like this one, and independent of it. The Roots that are held
 // now work in both. Any other Root, and any Ref, works only in the heap that gave it.
 pub fn WindowHeap.snapshot(self) -> WindowHeap uses Random {
+  claim result.is_like(self)
+  claim if @is_sound() { result.is_sound() }
+  claim every root: Root { result.space.roots.find(root) == @space.roots.find(root) }
+  claim result.counts_from_a_new_origin()
+
   origin = random_id(origin_limit)
   var space = copy @space
   space.roots.next_generation = origin
@@ -223,6 +234,8 @@ pub fn WindowHeap.hold(edit self, object: Ref) -> Root {
   spec was = old self
 
   claim identical(self, WindowHeap { ..was, space: Space { ..was.space, roots: @space.roots } })
+  claim roots.generation_of(result) == was.space.roots.next_generation
+    and @space.roots.next_generation > was.space.roots.next_generation
   claim if was.is_sound() and was.has(object) {
     @is_sound() and was.space.roots.find(result) is none and every root: Root {
       @space.roots.find(root)

@@ -12,6 +12,8 @@ pub type Root { pub readonly index: u32, generation: Int }
 
 pub Root is Equal
 
+pub spec fn generation_of(root: Root) -> Int { root.generation }
+
 // What a vacant entry has for its target. It isn't an address.
 const no_target = max_words
 
@@ -38,6 +40,11 @@ pub spec fn Roots.target_of(self, index: u32) -> Int { @entries.get(index)?.targ
 pub spec fn Roots.find(self, root: Root) -> Int? {
   is_current = @entries.get(root.index)?.generation == root.generation
   if @is_held(root.index) and is_current { @target_of(root.index) } else { none }
+}
+
+// Whether these are the roots `was`, but for the generation that the next one will get.
+pub spec fn Roots.is_fork_of(self, was: Roots) -> Bool {
+  identical(self, Roots { ..was, next_generation: @next_generation })
 }
 
 pub spec fn Roots.is_listed(self, width: Int, index: u32) -> Bool {
@@ -77,9 +84,10 @@ pub spec fn Roots.is_sound(self, width: Int) -> Bool {
   }
 }
 
-// Whether the same roots are held, wherever they point.
+// Whether the same roots are held, wherever they point, and none has been made.
 pub spec fn Roots.has_same_roots(self, was: Roots) -> Bool {
   @vacant == was.vacant
+    and @next_generation == was.next_generation
     and @entries.size == was.entries.size
     and every index, entry in @entries { entry.generation == was.entries[index].generation }
 }
@@ -94,6 +102,7 @@ pub fn Roots.new(block_count: Size, first_generation: Int) -> Roots {
 pub fn Roots.hold(edit self, blocks: Blocks, target: Address) -> Root {
   spec was = old self
 
+  claim result.generation == was.next_generation and @next_generation > was.next_generation
   claim if was.is_sound(blocks.width()) {
     @is_sound(blocks.width())
       and @find(result) == target

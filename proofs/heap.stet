@@ -15,6 +15,20 @@ spec fn WindowHeap.has_same_options(self, was: WindowHeap) -> Bool {
     and (was.width is not :fixed(width) or (@width is :fixed(now) and now == width))
 }
 
+// Whether two heaps differ only in the numbers that they'll put in new Refs and Roots.
+spec fn WindowHeap.is_like(self, other: WindowHeap) -> Bool {
+  identical(self, WindowHeap { ..other, space: @space, stamp: @stamp })
+    and identical(@space, Space { ..other.space, roots: @space.roots })
+    and @space.roots.is_fork_of(other.space.roots)
+}
+
+// Whether those numbers start from one that this call has drawn at random.
+spec fn WindowHeap.counts_from_a_new_origin(self) -> Bool {
+  any random_id(limit) returned drawn {
+    limit == 1 << 62 and @stamp == drawn and @space.roots.next_generation == drawn
+  }
+}
+
 // Whether a Ref is current, and refers to one of the heap's objects.
 spec fn WindowHeap.has(self, object: Ref) -> Bool {
   object.stamp == @stamp and @space.is_object(object.address)
