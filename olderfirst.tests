@@ -384,6 +384,49 @@ test "a heap that's full of live objects refuses, and recovers once one is relea
   expect heap.names() == "acd"
 }
 
+// The windows and the full collections, and then the bytes survived, copied and freed.
+fn WindowHeap.totals(self) -> List<Int> {
+  Stats { window_collections, full_collections, bytes_survived, bytes_copied, bytes_freed, .. } =
+    @stats
+  [window_collections, full_collections, bytes_survived, bytes_copied, bytes_freed]
+}
+
+test "a tuned window that takes in the heap's only block is the allocation's last collection" {
+  var heap = WindowHeap.new(Options { block_count: 1, block_size: 512 })
+  held = List.filled_by(4, _ => heap.add('a', 128))
+  heap.release(held[0])
+  _ = heap.add('b', 128)
+  expect heap.totals() == [1, 0, 384, 384, 128]
+
+  expect heap.allocate(1, 112) fails :out_of_memory
+  expect heap.totals() == [2, 0, 896, 384, 128]
+  heap.collect_all()
+  expect heap.totals() == [2, 1, 1408, 384, 128]
+}
+
+test "a fixed window that's as wide as the heap is the allocation's last collection" {
+  var heap = small_heap(4, 4)
+  held = List.filled_by(16, _ => heap.add('a', 128))
+  heap.release(held[0])
+  _ = heap.add('b', 128)
+  expect heap.totals() == [1, 0, 1920, 1920, 128]
+
+  expect heap.allocate(1, 112) fails :out_of_memory
+  expect heap.totals() == [2, 0, 3968, 1920, 128]
+}
+
+test "a dead cycle needs a full collection only if no window takes in the whole heap" {
+  (width, totals) = each((4, [1, 0, 1792, 1792, 256]), (3, [2, 1, 3840, 1792, 256]))
+  var heap = small_heap(4, width)
+  held = List.filled_by(16, _ => heap.add('a', 128))
+  heap.link(held[0], held[15])
+  heap.link(held[15], held[0])
+  for at in [0, 15] { heap.release(held[at]) }
+
+  _ = heap.add('b', 128)
+  expect heap.totals() == totals
+}
+
 test "the totals cover both kinds of collection, and give the bytes copied per byte freed" {
   var heap = small_heap(2)
   dead = heap.add('a', 256)
