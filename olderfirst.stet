@@ -168,6 +168,7 @@ pub fn WindowHeap.allocate(edit self, slot_count: Size, byte_count: Size) -> Ref
 
   claim (fails :too_large) == (size > 8 * (old self).space.blocks.block_words())
   claim if fails :out_of_memory { WindowHeap.collect_all_blocks called }
+  claim before WindowHeap.collect(_, _, _) { not has_collected_every_block() }
   claim @stats.bytes_allocated == old @stats.bytes_allocated + if succeeds { size } else { 0 }
   claim @stamp > old @stamp
   claim if (old self).is_sound() { @space.looks_like(old @space) }

@@ -63,6 +63,11 @@ spec fn WindowHeap.all_blocks(self) -> [BlockId] {
   @space.blocks.behind + @space.blocks.ahead.items()
 }
 
+// Whether one of this call's collections, of either kind, has taken in every block that was in use.
+spec fn has_collected_every_block() -> Bool {
+  any WindowHeap.collect(_, window, was) returned _ { window.size == was.all_blocks().size }
+}
+
 // Whether this is the heap `was`, with a window taken from it.
 spec fn WindowHeap.has_taken(self, was: WindowHeap, window: [BlockId]) -> Bool {
   identical(@space, Space { ..was.space, blocks: @space.blocks })

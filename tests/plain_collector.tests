@@ -86,6 +86,7 @@ fn PlainHeap.make_room(edit self, graph: Graph, size: Int) -> Bool {
   in_use = @blocks.size
   var covered = 0, is_lap_poor = false
   while not @has_room(graph, size) and covered < in_use and not is_lap_poor {
+    takes_every_block = @cursor == 0 and @policy.width >= @blocks.size
     window = @collect_window(graph)
     covered += window.block_count
     @policy.needed.push(window)
@@ -93,6 +94,8 @@ fn PlainHeap.make_room(edit self, graph: Graph, size: Int) -> Bool {
       is_lap_poor = @policy.is_lap_poor()
       @policy.start_over()
     }
+
+    if takes_every_block { return @has_room(graph, size) }
   }
 
   if is_lap_poor or not @has_room(graph, size) { @collect_all(graph) }
