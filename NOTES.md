@@ -1,18 +1,14 @@
 # Notes
 
-## Open questions about the spec
-- **Should a window that was the whole heap count as a full collection?** For now it doesn't, so an
-  allocation may follow it with one that can free nothing more. That takes up to twice the time, in
-  a heap of one block or with `window_width` set to `block_count`.
-
 ## Rules that must always hold
 1. An object that I can reach is never lost, and its bytes and references stay as I left them.
 2. Survivors keep their age order.
 3. A collection moves nothing outside its window.
 4. Every reference into the window is known without scanning the rest of the heap, and a reference
    is remembered only if its target will be collected before its source.
-5. My allocation is never refused for lack of room until a full collection has cleared all that's
-   dead, including cycles that span several windows.
+5. My allocation is refused for lack of room only when nothing dead is left in the heap. A full
+   collection, or a window that took in every block in use, has cleared it all first, including
+   cycles that span several blocks.
 6. The bytes that are reported as copied and as freed are the bytes that were.
 7. A `Ref` or a `Root` never reads, changes or releases an object other than its own, whichever heap
    or snapshot I give it to.
@@ -34,6 +30,9 @@
 - An allocation with no room collects windows until it has some. It runs a full collection if they
   have covered as many blocks as the heap had in use, or if they end a lap in which the windows that
   allocations needed kept more than twice what they freed.
+- But once one of its windows has taken in every block that's in use, an allocation collects no
+  more. It makes its object or is refused. The totals count that as a window, and not as a full
+  collection.
 - A tuned window starts at one block. It widens by a block when at most 5% survives, up to a quarter
   of the heap, and halves when more than 25% does. Percentages are rounded down.
 - It also halves, however little survives, when its youngest block's survival is more than 12 points

@@ -130,8 +130,9 @@ its own and still good. The numbers are those of the rules in NOTES.md.
    age order. The window then moves on, or starts over if it has reached the young end.
 4. **Every reference into the window is remembered.** Between calls, a slot is remembered exactly
    when its target's block will be collected before its own.
-5. **An allocation is refused as out of memory only after a full collection,** when every object
-   that's left can be reached, no block is free, and the youngest block has no room for it.
+5. **An allocation is refused as out of memory only when nothing dead is left.** It has collected
+   every block at once, by a full collection or by one window. Every object that's left can be
+   reached, no block is free, and the youngest block has no room for it.
 6. **The totals are exact.** A collection reports as copied the bytes whose address changed, as
    freed those that are no longer in use, and as survived the rest of its window. It adds the same
    to `stats`. An allocation adds its object's size, or nothing if it's refused.
@@ -139,6 +140,7 @@ its own and still good. The numbers are those of the rules in NOTES.md.
 So are these:
 - Options are accepted exactly when they're within their limits, and an allocation is refused as too
   large exactly when the object is larger than a block.
+- Once an allocation has collected every block at once, it collects nothing more.
 - A heap has the blocks that you asked for, and keeps the window's width if you fixed it.
 - A `Root` is accepted only if it matches one that the heap holds. A copy's `Root` may match
   the wrong one, but it can't disturb the others.

@@ -167,7 +167,7 @@ pub fn WindowHeap.allocate(edit self, slot_count: Size, byte_count: Size) -> Ref
   spec size = 8 + 8 * slot_count + 8 * ((byte_count + 7) / 8)
 
   claim (fails :too_large) == (size > 8 * (old self).space.blocks.block_words())
-  claim if fails :out_of_memory { WindowHeap.collect_all_blocks called }
+  claim if fails :out_of_memory { has_collected_every_block() }
   claim before WindowHeap.collect(_, _, _) { not has_collected_every_block() }
   claim @stats.bytes_allocated == old @stats.bytes_allocated + if succeeds { size } else { 0 }
   claim @stamp > old @stamp
@@ -200,9 +200,7 @@ fn WindowHeap.collect_and_allocate(edit self, shape: Shape) -> Address fails Ref
   spec size = 1 + shape.slot_count + (shape.byte_count + 7) / 8
   spec is_valid = was.is_sound() and size <= was.space.blocks.width()
 
-  claim if fails {
-    fails :out_of_memory and WindowHeap.collect_all_blocks called
-  }
+  claim if fails { fails :out_of_memory and has_collected_every_block() }
 
   claim @stamp >= was.stamp and @has_same_options(was)
   claim @stats.bytes_allocated == was.stats.bytes_allocated + if succeeds { 8 * size } else { 0 }
@@ -218,9 +216,14 @@ fn WindowHeap.collect_and_allocate(edit self, shape: Shape) -> Address fails Ref
     invariant @stamp >= was.stamp and @stats.bytes_allocated == was.stats.bytes_allocated
     invariant if is_valid { @is_sound() and @space.looks_like(was.space) }
 
+    in_use = @space.blocks.count_in_use()
     window = @collect_next_window()
     unvisited -= window.block_count
-    if @lap.ends_poorly(window) { break }
+    is_lap_poor = @lap.ends_poorly(window)
+
+    // A window that took in every block has done a full collection's job.
+    if window.block_count == in_use { return @allocate_if_room(shape) else fail :out_of_memory }
+    if is_lap_poor { break }
     if @allocate_if_room(shape) is some(address) { return address }
   }
 
@@ -319,6 +322,9 @@ pub fn WindowHeap.collect_window(edit self) -> ignorable Collection {
 fn WindowHeap.collect_next_window(edit self) -> Collection {
   claim @has_collected(old self, (old self).next_window(), result)
   claim @has_moved_on((old self).beyond_next_window(), result)
+  claim if (old self).is_sound() and result.block_count == (old self).all_blocks().size {
+    @space.has_nothing_dead()
+  }
 
   @stats.window_collections += 1
   collection = @collect(@space.blocks.take_window(@window_width()), proof_only(old self))

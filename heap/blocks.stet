@@ -146,6 +146,7 @@ pub fn Blocks.take_window(edit self, width: Int) -> List<BlockId> {
   claim result + @ahead.items() == (old @ahead).items()
   claim result.size == min(max(width, 0), old @ahead.size)
   claim if (old self).is_sound() { @is_window(result) }
+  claim if (old self).is_sound() and @behind.size + @ahead.size == 0 { @are_all_taken() }
 
   var window = List<BlockId>()
   while window.size < width and @ahead.pop_front() is some(block) { window.push(block) }
