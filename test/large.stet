@@ -26,8 +26,8 @@ fn run_workloads() {
 }
 
 // One cycle of two million objects, which fills the heap.
-fn fill_with_a_cycle() {
-  var heap = WindowHeap.new(Options { block_count, block_size })
+fn fill_with_a_cycle(window_width: Int?) {
+  var heap = WindowHeap.new(Options { block_count, block_size, window_width })
   first = heap.hold(heap.allocate(1, 0))
   var count = 1
   loop {
@@ -38,6 +38,9 @@ fn fill_with_a_cycle() {
   }
 
   check(count == capacity / 16, "every byte of the heap can be used")
+  if window_width == block_count {
+    check(heap.stats.bytes_survived == capacity, "the refusal went over the heap just once")
+  }
 
   var at = heap.object(first)
   for step in 1..=count {
@@ -45,12 +48,15 @@ fn fill_with_a_cycle() {
     check((at == heap.object(first)) == (step == count), "the cycle has all its objects")
   }
 
+  var saved = heap.snapshot()
   heap.release(first)
   _ = heap.allocate(0, 0)
   check(heap.objects().size == 1, "the dead cycle is cleared")
+  check(saved.collect_all().bytes_survived == capacity, "a snapshot still holds the cycle")
 }
 
 fn main() {
   run_workloads()
-  fill_with_a_cycle()
+  fill_with_a_cycle(none)
+  fill_with_a_cycle(block_count)
 }
