@@ -6,7 +6,7 @@ then dies in the order that it arrived, such as a parcel's tracking record.
 The heap keeps its blocks in age order. When it's full, it collects one window of them, and moves
 the window on toward the young end before starting over. The window tends to settle just where
 objects have died, so it copies almost nothing. Its width is tuned from survival. Dead cycles that
-span windows are cleared by a full collection before any allocation is refused.
+span windows are cleared by collecting the whole heap before any allocation is refused.
 
     oldest                                                              youngest
     [ survivors, already passed ][ window ][ not reached yet               ] <- new objects
@@ -15,7 +15,8 @@ span windows are cleared by a full collection before any allocation is refused.
 ## Using it
 
 Add this folder to your program with `stet add DIR local/olderfirst`, and put `may use Random` below
-its entry in package.stet. Each heap draws one random number, to tell its references from another's.
+its entry in package.stet. Each heap or snapshot draws one random number, to tell its references
+from another's.
 
 ```stet
 import local/olderfirst { Options, WindowHeap }
@@ -101,15 +102,14 @@ block copies no more than it does.
 
 | Parcels | Tuned window | One block | Whole heap each time |
 |-|-|-|-|
-| Die in order, and 50% of the heap is live | 0.000, 60 ns | 0.000, 60 ns | 1.000, 130 ns |
-| Die in order, and 90% is live | 0.000, 60 ns | 0.000, 60 ns | 9.010, 1200 ns |
-| Lives vary by 25% | 0.001, 180 ns | 0.000, 170 ns | 2.335, 590 ns |
-| 1% live 20 times as long | 0.026, 90 ns | 0.010, 90 ns | 2.248, 420 ns |
-| 5% form cycles with much younger ones | 0.407, 120 ns | 0.407, 130 ns | 1.567, 190 ns |
-| Lives vary by 100% | 0.208, 200 ns | 0.155, 180 ns | 1.001, 350 ns |
+| Die in order, and 50% of the heap is live | 0.000, 60 ns | 0.000, 60 ns | 1.000, 120 ns |
+| Die in order, and 90% is live | 0.000, 60 ns | 0.000, 60 ns | 9.010, 600 ns |
+| Lives vary by 25% | 0.001, 180 ns | 0.000, 170 ns | 2.335, 420 ns |
+| 1% live 20 times as long | 0.026, 90 ns | 0.010, 90 ns | 2.248, 200 ns |
+| 5% form cycles with much younger ones | 0.407, 120 ns | 0.407, 130 ns | 1.567, 160 ns |
+| Lives vary by 100% | 0.208, 200 ns | 0.155, 180 ns | 1.001, 290 ns |
 
-The last column is a window as wide as the heap. Where more than two thirds survives, a full
-collection follows each one, so those times are up to twice what one collection would take.
+The last column is a window as wide as the heap.
 
 With blocks of 32 KiB, a heap's tables take about 3% more memory. It also takes about 20 bytes for
 each root and 4 for each remembered reference, in lists that keep some spare room.
@@ -142,20 +142,27 @@ So are these:
   large exactly when the object is larger than a block.
 - Once an allocation has collected every block at once, it collects nothing more.
 - A heap has the blocks that you asked for, and keeps the window's width if you fixed it.
-- A `Root` is accepted only if it matches one that the heap holds. A copy's `Root` may match
-  the wrong one, but it can't disturb the others.
+- A `Root` is accepted only if it matches one that the heap holds. A heap numbers its `Ref`s and
+  `Root`s upward from a random number that was drawn for it, and never goes back.
+- A snapshot is the same as its original in everything but that number, which it draws afresh. So
+  the same `Root`s are held in both, and find objects at the same addresses.
 - Given a window's survival, the tuner sets the width as NOTES.md says. It's from one block to a
   quarter of the heap (or is one block, in a heap of fewer than four).
 - Given a lap's windows, the lap is found poor exactly when they kept more than twice what they
   freed.
 
+The compiler sees to it that a heap can't be copied, that taking a snapshot changes nothing in it,
+and that two heaps share no memory. So nothing that you do to one changes another (rule 8).
+
 The proofs are about calls that return. They don't say that a call ends, or that it won't panic.
 Indexes and arithmetic are checked at run time where they aren't proved, and so is each `Ref`,
 `Root` and slot number. Another heap's `Ref` or `Root` is told apart by a random number, so it has
-about one chance in 2^62 of getting through.
+about one chance in 2^62 of getting through. That goes for snapshots too.
 
 These are only tested:
-- Valid calls don't panic, and a stale or foreign `Ref` or `Root` does.
+- Valid calls don't panic, and a stale or foreign `Ref` or `Root` does (rule 7). That's tested on
+  random families of up to five snapshots too.
+- The same calls on a heap and its snapshot give the same results.
 - Survivors are packed tightly, so an allocation is refused only if the reachable objects and the
   new one can't fit in age order.
 - A window frees all that nothing outside it leads to.
