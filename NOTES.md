@@ -1,18 +1,26 @@
 # Notes
 
 ## Rules that must always hold
-1. An object that I can reach is never lost, and its bytes and references stay as I left them.
+1. An object that I can reach, by a Root and ordinary references, is never lost. Its bytes and
+   references stay as I left them, except that a weak slot is emptied when its target is freed. Any
+   other object is dead.
 2. Survivors keep their age order.
 3. A collection moves nothing outside its window.
 4. Every reference into the window is known without scanning the rest of the heap, and a reference
-   is remembered only if its target will be collected before its source.
+   is remembered only if its target will be collected before its source. That goes for weak slots
+   too, and the watches into the window are also known without scanning.
 5. My allocation is refused for lack of room only when nothing dead is left in the heap. A full
    collection, or a window that took in every block in use, has cleared it all first, including
    cycles that span several blocks.
 6. The bytes that are reported as copied and as freed are the bytes that were.
-7. A `Ref` or a `Root` never reads, changes or releases an object other than its own, whichever heap
-   or snapshot I give it to.
+7. A `Ref`, a `Root` or a `Watch` never reads, changes or releases an object other than its own,
+   whichever heap or snapshot I give it to.
 8. Nothing that I do to one heap changes another.
+9. A weak slot or a watch finds its own object until that's freed, and nothing ever after.
+10. Weak references keep nothing alive: a collection frees just what it would if they were all
+    empty.
+11. A watch gives exactly one notice if its object is freed, unless I release it before taking that,
+    and otherwise none.
 
 ## Other rules that a user would notice
 - An object takes 8 bytes, 8 more for each slot, and its own bytes rounded up to a multiple of 8.
@@ -44,3 +52,12 @@
 - An allocation that's refused still ends the life of every `Ref`.
 - `objects()` also lists dead objects that haven't been collected. They're safe to read, and holding
   one brings it back to life.
+- A weak slot or a watch also finds a dead object that hasn't been collected. Holding that, or
+  storing it in an ordinary slot that I can reach, saves it and all that its ordinary references
+  lead to.
+- A weak slot or a watch is emptied by the very collection that frees its object, even if the
+  allocation that ran it is then refused.
+- An empty slot isn't weak, however it was emptied. Storing `none` weakly just empties the slot.
+- Weak slots are in the remembered count, on the same terms as ordinary ones. Watches aren't.
+- Notices from earlier collections come first. Within one collection older objects come first, and
+  one object's watches come in the order that I made them, even if a snapshot came between them.
