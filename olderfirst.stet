@@ -55,7 +55,7 @@ Refusal is Shown {
   fn text(self) -> Text {
     match self {
       :too_large => "the object is larger than the heap's block_size"
-      :out_of_memory => "the heap has no room for the object, even after a full collection"
+      :out_of_memory => "the heap has no room for the object, even with nothing dead left in it"
     }
   }
 }

@@ -384,6 +384,15 @@ test "a heap that's full of live objects refuses, and recovers once one is relea
   expect heap.names() == "acd"
 }
 
+test "a refusal's message doesn't speak of a full collection, since there may have been none" {
+  var heap = small_heap(1)
+  _ = heap.add_blocks("a")
+  expect heap.allocate(0, 0) fails :out_of_memory
+  expect heap.stats.full_collections == 0
+  expect "{Refusal.out_of_memory}"
+    == "the heap has no room for the object, even with nothing dead left in it"
+}
+
 // The windows and the full collections, and then the bytes survived, copied and freed.
 fn WindowHeap.totals(self) -> List<Int> {
   Stats { window_collections, full_collections, bytes_survived, bytes_copied, bytes_freed, .. } =
