@@ -3,6 +3,8 @@
 // Memory is addressed in words of eight bytes. An object is a header word, then a word for each of
 // its reference slots, and then its own bytes, padded to a whole word.
 
+import ./flags { Flags }
+
 pub const word_size = 8
 
 // A slot has 32 bits for its target, and one of their values means that it's empty.
@@ -27,12 +29,14 @@ pub fn Shape.words(self) -> Int { object_words(@slot_count, @byte_count) }
 
 pub type Memory {
   bytes: List<u8>,
+  // Which slots were last stored weakly. A slot's own word has no bit to spare.
+  weak: Flags,
   // How far each word is from its object's header. Only proofs need to know.
   offsets: ProofOnly<List<Int>>,
 }
 
-// A word as proofs see it: its two halves, and its place in its object.
-pub spec data Word { low: Int, high: Int, offset: Int }
+// A word as proofs see it: its two halves, its place in its object, and its flag.
+pub spec data Word { low: Int, high: Int, offset: Int, is_weak: Bool }
 
 // What a slot refers to, or -1 if it's empty.
 pub spec fn Word.target(self) -> Int { @low - 1 }
@@ -53,7 +57,12 @@ pub spec fn Memory.word(self, at: Int) -> Word {
 
   claim 0 <= result.low < 1 << 32 and 0 <= result.high < 1 << 32
 
-  Word { low: half_at(@bytes, 8 * at), high: half_at(@bytes, 8 * at + 4), offset: @offset(at) }
+  Word {
+    low: half_at(@bytes, 8 * at),
+    high: half_at(@bytes, 8 * at + 4),
+    offset: @offset(at),
+    is_weak: @weak.has(at),
+  }
 }
 
 // Whether only the words from `start` up to `end` may differ.
@@ -70,7 +79,11 @@ pub spec fn Memory.bytes_of(self, object: Int) -> [u8] {
 }
 
 pub fn Memory.new(words: Size) -> Memory {
-  Memory { bytes: List.filled(words * word_size, u8(0)), offsets: proof_only([]) }
+  Memory {
+    bytes: List.filled(words * word_size, u8(0)),
+    weak: Flags.new(words),
+    offsets: proof_only([]),
+  }
 }
 
 pub fn Memory.shape(self, object: Address) -> Shape {
@@ -119,6 +132,20 @@ pub fn Memory.set_position(edit self, slot: Address, position: u32) {
   @bytes.store_le32(slot * word_size + 4, position)
 }
 
+// This means nothing if the slot is empty. Every store sets it, so it never has to be cleared.
+pub fn Memory.is_weak(self, slot: Address) -> Bool {
+  claim result == @word(slot).is_weak
+
+  @weak.get(slot)
+}
+
+pub inline fn Memory.set_is_weak(edit self, slot: Address, is_weak: Bool) {
+  claim @word(slot) == Word { ..(old self).word(slot), is_weak }
+  claim @is_same_outside(old self, slot, slot + 1)
+
+  @weak.set(slot, is_weak)
+}
+
 // The bytes that follow an object's slots.
 pub fn Memory.payload(self, object: Address) -> edit [u8] {
   shape = @shape(object)
@@ -129,7 +156,9 @@ pub fn Memory.payload(self, object: Address) -> edit [u8] {
 // Clears the words of a new object.
 pub fn Memory.zero(edit self, start: Int, words: Int) {
   claim every at: Address {
-    if start <= at < start + words { @word(at) == Word { low: 0, high: 0, offset: at - start } }
+    if start <= at < start + words {
+      @word(at) == Word { ..@word(at), low: 0, high: 0, offset: at - start }
+    }
   }
 
   claim @is_same_outside(old self, start, start + words)
@@ -142,7 +171,7 @@ pub fn Memory.zero(edit self, start: Int, words: Int) {
   )
 }
 
-// The two places may overlap.
+// The two places may overlap, if the words move down.
 pub fn Memory.move(edit self, from: Address, to: Address, words: Int) {
   claim every at: Address {
     if to <= at < to + words { @word(at) == (old self).word(at - to + from) }
@@ -151,6 +180,7 @@ pub fn Memory.move(edit self, from: Address, to: Address, words: Int) {
   claim @is_same_outside(old self, to, to + words)
 
   @bytes.copy_items(from * word_size, to * word_size, words * word_size)
+  @weak.move(from, to, words)
   @offsets = proof_only(
     range_list(0, max_words).map(at => {
       @offset(if to <= at < to + words { at - to + from } else { at })

@@ -139,9 +139,10 @@ pub spec fn Space.is_youngest(self, object: Int) -> Bool {
 // Whether an object has this shape, and nothing but zeros after its header.
 pub spec fn Space.is_blank(self, object: Int, shape: Shape) -> Bool {
   @is_object(object)
-    and @word(object) == Word { low: shape.slot_count, high: shape.byte_count, offset: 0 }
+    and @word(object)
+      == Word { ..@word(object), low: shape.slot_count, high: shape.byte_count, offset: 0 }
     and every at in object + 1..object + @size_of(object) {
-      @word(at) == Word { low: 0, high: 0, offset: at - object }
+      @word(at) == Word { ..@word(at), low: 0, high: 0, offset: at - object }
     }
 }
 
