@@ -91,8 +91,8 @@ pub unique type WindowHeap {
   // too long fails the first time, and not only when the heap happens to be full.
   stamp: Int,
 }
-  // The other three keep it sound too, if they're given its own Refs.
-  claim every pub method except [hold, set, bytes] {
+  // The other four keep it sound too, if they're given its own Refs.
+  claim every pub method except [hold, set, set_weak, bytes] {
     if (old self).is_sound() { @is_sound() }
   }
   // It keeps the size that it was given, and the width if that was fixed.
@@ -233,7 +233,7 @@ fn WindowHeap.collect_and_allocate(edit self, shape: Shape) -> Address fails Ref
   @allocate_if_room(shape) else fail :out_of_memory
 }
 
-// Keeps an object alive, with all that it refers to, until the root is released.
+// Keeps an object alive, with all that its ordinary slots lead to, until the root is released.
 pub fn WindowHeap.hold(edit self, object: Ref) -> Root {
   spec was = old self
 
@@ -287,21 +287,33 @@ pub fn WindowHeap.get(self, object: Ref, slot: Int) -> Ref? {
   @ref_to(try @space.memory.target(@slot_of(object, slot)))
 }
 
-// Makes a slot refer to an object, or empties it.
+// Makes a slot refer to an object in the ordinary way, even if it was weak, or empties it.
 pub fn WindowHeap.set(edit self, object: Ref, slot: Int, target: Ref?) {
-  spec was = old self
-  spec changed = object.address + 1 + slot
-
-  claim identical(self, WindowHeap { ..was, space: @space })
-    and identical(@space.roots, was.space.roots)
-    and identical(@space.blocks, was.space.blocks)
-  claim @space.word(changed).target() == (target?.address else -1)
-  claim if was.is_sound() and was.has(object) and (target is not some(found) or was.has(found)) {
-    @is_sound() and @space.is_same_but_for(was.space, changed)
-  }
+  claim @has_stored(old self, object, slot, target)
+  claim not @space.word(object.address + 1 + slot).is_weak
 
   address = @slot_of(object, slot)
-  @space.write(address, target.map(found => @address_of(found)))
+  @space.write(address, target.map(found => @address_of(found)), is_weak: false)
+}
+
+// Makes a slot refer to an object without keeping it alive, or empties it. The collection that
+// frees the object empties the slot.
+pub fn WindowHeap.set_weak(edit self, object: Ref, slot: Int, target: Ref?) {
+  claim @has_stored(old self, object, slot, target)
+  claim @space.word(object.address + 1 + slot).is_weak
+
+  address = @slot_of(object, slot)
+  @space.write(address, target.map(found => @address_of(found)), is_weak: true)
+}
+
+// Whether a slot has a weak reference. An empty slot doesn't.
+pub fn WindowHeap.is_weak(self, object: Ref, slot: Int) -> Bool {
+  spec word = @space.word(object.address + 1 + slot)
+
+  claim result == (word.target() >= 0 and word.is_weak)
+
+  address = @slot_of(object, slot)
+  @space.memory.target(address) is not none and @space.memory.is_weak(address)
 }
 
 // Lends an object's own bytes, which can be changed in place unless the heap is read-only.

@@ -72,8 +72,13 @@ test "a slot that the object doesn't have can't be used" {
   var heap = small_heap(1)
   object = heap.allocate(1, 8)
   slot = each(-1, 1)
-  sim.allow_panics(1)
+  sim.allow_panics(3)
   expect tasks.isolated(() => set_in_twin(heap, object, slot, object)) fails tasks.StopReport { .. }
+  expect tasks.isolated(() => heap.is_weak(object, slot)) fails tasks.StopReport { .. }
+  expect tasks.isolated(() => {
+    var twin = heap.twin()
+    twin.set_weak(object, slot, object)
+  }) fails tasks.StopReport { .. }
 }
 
 test "a root finds its object after an allocation, and after other roots are released" {
@@ -93,7 +98,19 @@ test "a released root can't be used, even once its entry has been reused" {
 }
 
 // Each of these uses a Ref or a Root that may not be the heap's own.
-type Use = object | release | hold | slot_count | get | set | set_target | bytes | address
+type Use =
+  | object
+  | release
+  | hold
+  | slot_count
+  | get
+  | set
+  | set_target
+  | set_weak
+  | set_weak_target
+  | is_weak
+  | bytes
+  | address
 
 fn use_in_twin(heap: WindowHeap, use: Use, own: Ref, object: Ref, root: Root) {
   var twin = heap.twin()
@@ -105,6 +122,9 @@ fn use_in_twin(heap: WindowHeap, use: Use, own: Ref, object: Ref, root: Root) {
     :get => _ = twin.get(object, 0)
     :set => twin.set(object, 0, own)
     :set_target => twin.set(own, 0, object)
+    :set_weak => twin.set_weak(object, 0, own)
+    :set_weak_target => twin.set_weak(own, 0, object)
+    :is_weak => _ = twin.is_weak(object, 0)
     :bytes => _ = twin.bytes(object)
     :address => _ = twin.address(object)
   }
@@ -579,4 +599,85 @@ test "what a lap kept isn't held against the next, however it ended" {
   full_collections = heap.stats.full_collections
   _ = heap.add('i', 512)
   expect heap.names() == "abcdegi" and heap.stats.full_collections == full_collections
+}
+
+// Gives each name a record of 128 bytes. Each is held, so that the next allocation leaves it.
+fn WindowHeap.add_records(edit self, names: Str) -> List<Root> {
+  names.bytes.map(name => @add(name, 128))
+}
+
+fn WindowHeap.link_weakly(edit self, source: Root, target: Root) {
+  @set_weak(@object(source), 0, @object(target))
+}
+
+// Describes a record's slot.
+fn WindowHeap.slot_text(self, record: Root) -> Text {
+  name = if @get(@object(record), 0) is some(target) {
+    "{Char(@bytes(target)[0])}"
+  } else {
+    "empty"
+  }
+
+  if @is_weak(@object(record), 0) { "weak {name}" } else { name }
+}
+
+test "a slot is weak until it's stored in the usual way, or emptied" {
+  var heap = small_heap(1)
+  object = heap.allocate(2, 0)
+  heap.set_weak(object, 1, object)
+  expect heap.get(object, 1) == object and heap.is_weak(object, 1) and not heap.is_weak(object, 0)
+
+  heap.set(object, 1, object)
+  expect heap.get(object, 1) == object and not heap.is_weak(object, 1)
+
+  heap.set_weak(object, 1, object)
+  if each(true, false) { heap.set(object, 1, none) } else { heap.set_weak(object, 1, none) }
+  expect heap.get(object, 1) is none and not heap.is_weak(object, 1)
+  expect heap.stats == Stats { bytes_allocated: 24 }
+}
+
+test "a full collection empties a weak slot if it frees the target, and otherwise leaves it weak" {
+  var heap = small_heap(4)
+  [a, b, c] = heap.add_records("ABC") else panic("there are three")
+  heap.link_weakly(c, a)
+  heap.link_weakly(b, c)
+  heap.release(a)
+
+  collection = heap.collect_all()
+  expect collection.bytes_freed == 128 and collection.bytes_copied == 256
+  expect heap.slot_text(c) == "empty" and heap.slot_text(b) == "weak C"
+}
+
+test "a weak slot outside the window is remembered, and keeps its target only if it's made ordinary" {
+  var heap = small_heap(4)
+  held = heap.add_records("12345678")
+  heap.link_weakly(held[7], held[0])
+  heap.link_weakly(held[6], held[1])
+  heap.release(held[0])
+  expect heap.remembered_count() == 2
+
+  (is_stored_again, freed, copied, slot) = each((false, 128, 384, "empty"), (true, 0, 0, "1"))
+  if is_stored_again {
+    eighth = heap.object(held[7])
+    heap.set(eighth, 0, heap.get(eighth, 0))
+    expect not heap.is_weak(eighth, 0)
+  }
+
+  window = heap.collect_window()
+  expect window.bytes_freed == freed and window.bytes_copied == copied
+  expect heap.slot_text(held[7]) == slot and heap.slot_text(held[6]) == "weak 2"
+  expect heap.remembered_count() == 0
+}
+
+test "windows free a cycle that spans them if its reference to the older object is weak" {
+  var heap = small_heap(4)
+  held = heap.add_records("12345678")
+  is_weak = each(true, false)
+  heap.link(held[0], held[7])
+  if is_weak { heap.link_weakly(held[7], held[0]) } else { heap.link(held[7], held[0]) }
+  for root in held { heap.release(root) }
+
+  for _ in 0..2 { heap.collect_window() }
+  expect heap.stats.bytes_freed == if is_weak { 1024 } else { 768 }
+  if is_weak { expect heap.stats.bytes_copied == 0 }
 }

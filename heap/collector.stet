@@ -160,7 +160,7 @@ fn Collector.mark(edit self, space: Space, window: [BlockId]) {
 }
 
 // Marks what's referred to in this block from outside the window, and all that it leads to in the
-// window.
+// window. Weak references don't count.
 fn Collector.mark_from_outside(edit self, space: Space, block: BlockId) {
   spec was = old self
   spec is_valid = was.is_marking(space, -1) and space.blocks.is_taken(block)
@@ -214,13 +214,13 @@ fn Collector.reach_remembered(edit self, space: Space, block: BlockId) {
       @is_marking(space, -1) and @has_reached_remembered(space, block, done)
     }
 
-    if not @is_in_window[space.blocks.containing(slot)] {
+    if not @is_in_window[space.blocks.containing(slot)] and not space.memory.is_weak(slot) {
       @reach(remembered_target(space.memory, slot))
     }
   }
 }
 
-// Marks all of an object's words, and reaches what it refers to in the window.
+// Marks all of an object's words, and reaches what its ordinary slots refer to in the window.
 fn Collector.scan(edit self, space: Space, object: Address) {
   spec was = old self
   spec is_valid = was.is_marking(space, object) and space.is_object(object) and was.has_mark(object)
@@ -242,7 +242,9 @@ fn Collector.scan(edit self, space: Space, object: Address) {
         }
     }
 
-    target = space.memory.target(slot_address(object, index)) else continue
+    slot = slot_address(object, index)
+    target = space.memory.target(slot) else continue
+    if space.memory.is_weak(slot) { continue }
     proof if is_valid and space.is_reachable(object) { a_slot_reaches(space, object, index) }
     if @is_in_window[space.blocks.containing(target)] { @reach(target) }
   }
@@ -449,6 +451,21 @@ fn Collector.destination(
   if before < spilled { spill_start + before } else { blocks.start(block) + before - spilled }
 }
 
+// What a reference into the window becomes. It's none if the object is freed, which can only happen
+// to a weak one.
+inline fn Collector.forwarded(
+  self,
+  blocks: Blocks,
+  target: Address,
+  moves: ProofOnly<Moves>,
+) -> Address? {
+  claim if @is_sliding(moves, blocks) and moves.is_inside(target) {
+    (result else -1) == moves.of(target)
+  }
+
+  if @marks.has(target) { @destination(blocks, target, moves) } else { none }
+}
+
 // Carries out the plans. Returns the words that it copied.
 fn Collector.slide_all(self, edit space: Space, window: [BlockId], moves: ProofOnly<Moves>) -> Int {
   spec was = moves.was.blocks
@@ -515,7 +532,7 @@ fn Collector.correct_from_outside(
     proof if is_valid { listed_slot_is_intact(moves, space, block, done, slot) }
     if not @is_in_window[space.blocks.containing(slot)] {
       target = remembered_target(space.memory, slot)
-      space.memory.set_target(slot, @destination(space.blocks, target, moves))
+      space.memory.set_target(slot, @forwarded(space.blocks, target, moves))
     }
 
     proof if is_valid { forwards_a_slot(moves, before, space, block, done, slot) }
@@ -676,8 +693,9 @@ fn Collector.correct(self, edit space: Space, slot: Address, moves: ProofOnly<Mo
 
   var target = space.memory.target(slot) else return
   if @is_in_window[space.blocks.containing(target)] {
-    target = @destination(space.blocks, target, moves)
-    space.memory.set_target(slot, target)
+    forwarded = @forwarded(space.blocks, target, moves)
+    space.memory.set_target(slot, forwarded)
+    target = forwarded else return
   }
 
   space.remembered.consider(edit space.memory, space.blocks, slot, target)

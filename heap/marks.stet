@@ -57,6 +57,12 @@ fn bits_below(offset: Int) -> u64 {
   (u64(1) << offset) - 1
 }
 
+pub fn Marks.has(self, word: Address) -> Bool {
+  claim result == is_marked(@chunks, word)
+
+  ((@chunks[word / chunk_words] >> (word % chunk_words)) & 1) == 1
+}
+
 // Marks one word, and returns whether it's the first time.
 pub fn Marks.mark(edit self, word: Address) -> Bool {
   claim result == not is_marked(old @chunks, word)

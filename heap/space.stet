@@ -51,15 +51,16 @@ pub inline fn Space.allocate(edit self, shape: Shape) -> Address? {
 }
 
 // Makes a slot refer to an object, or empties it.
-pub fn Space.write(edit self, slot: Address, target: Address?) {
+pub fn Space.write(edit self, slot: Address, target: Address?, is_weak: Bool) {
   spec was = old self
   spec is_valid =
     was.is_sound() and was.is_slot(slot) and (target is not some(object) or was.is_object(object))
 
   claim identical(@roots, was.roots) and identical(@blocks, was.blocks)
-  claim @word(slot).target() == (target else -1)
+  claim @word(slot).target() == (target else -1) and @word(slot).is_weak == is_weak
   claim if is_valid { @is_sound() and @is_same_but_for(was, slot) }
 
+  @memory.set_is_weak(slot, is_weak)
   @remembered.write(edit @memory, @blocks, slot, target)
   proof if is_valid {
     a_write_keeps_objects(was, self, slot)

@@ -34,6 +34,17 @@ spec fn WindowHeap.has(self, object: Ref) -> Bool {
   object.stamp == @stamp and @space.is_object(object.address)
 }
 
+// Whether this is the heap `was`, except that one slot has been given a target.
+spec fn WindowHeap.has_stored(self, was: WindowHeap, object: Ref, slot: Int, target: Ref?) -> Bool {
+  changed = object.address + 1 + slot
+  is_valid = was.is_sound() and was.has(object) and (target is not some(found) or was.has(found))
+  identical(self, WindowHeap { ..was, space: @space })
+    and identical(@space.roots, was.space.roots)
+    and identical(@space.blocks, was.space.blocks)
+    and @space.word(changed).target() == (target?.address else -1)
+    and (not is_valid or (@is_sound() and @space.is_same_but_for(was.space, changed)))
+}
+
 spec fn WindowHeap.next_window(self) -> [BlockId] {
   ahead = @space.blocks.ahead.items()
   ahead[..max(0, min(@window_width(), ahead.size))]

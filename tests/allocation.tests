@@ -5,19 +5,36 @@ import olderfirst { Ref, WindowHeap }
 import random
 import ./graph { Graph, random_object, random_options }
 
-// Follows the same references in the graph and in the heap, from the roots.
-fn reachable(graph: Graph, heap: WindowHeap) -> Map<Int, Ref> {
-  var refs = Map<Int, Ref>(), pending = graph.roots.map(((root, id)) => (id, heap.object(root)))
+// The ids that roots and ordinary references lead to, oldest first.
+fn alive(graph: Graph) -> List<Int> {
+  var ids = Set<Int>(), pending = graph.roots.map(((_, id)) => id)
+  while pending.pop() is some(id) {
+    if ids.add(id) { pending.extend(graph.objects[id].ordinary_targets()) }
+  }
+
+  ids.keys().sorted()
+}
+
+// Follows the same references in the graph and in the heap, from the roots. Only a weak one to a
+// dead object may have been emptied.
+fn follow_all(edit graph: Graph, heap: WindowHeap, live: [Int]) -> Map<Int, Ref> {
+  var refs = Map<Int, Ref>(), freed = List<Int>()
+  var pending = graph.roots.map(((root, id)) => (id, heap.object(root)))
   while pending.pop() is some((id, object)) {
     if refs.has(id) { continue }
     refs[id] = object
-    for slot, target in graph.objects[id].slots {
-      if target is some(to) {
-        pending.push((to, heap.get(object, slot) else panic("it was emptied")))
+    for slot, stored in graph.objects[id].slots {
+      link = stored else continue
+      if heap.get(object, slot) is some(found) {
+        pending.push((link.target, found))
+      } else {
+        expect link.is_weak and not live.has(link.target)
+        freed.push(link.target)
       }
     }
   }
 
+  graph.see_freed(freed)
   refs
 }
 
@@ -35,15 +52,15 @@ fn blocks_needed(sizes: [Int], block_size: Int) -> Int {
 test "nothing is lost or reordered, and an allocation is refused only if it can't fit" (seed: u32) {
   var rng = random.new(seed)
   options = random_options(edit rng, each(true, false))
-  var heap = WindowHeap.new(options), graph = Graph {}
+  var heap = WindowHeap.new(options), graph = Graph { weak_share: each(0.0, 0.5) }
 
   // Some runs are short of room most of the time, and some never are.
   allocation_share = 0.3 + 0.25 * rng.float()
   for _ in 0..600 {
-    refs = reachable(graph, heap)
+    ids = alive(graph)
+    refs = follow_all(edit graph, heap, ids)
     graph.expect_intact(heap, refs)
-    ids = refs.keys().sorted()
-    oldest_first = ids.map(id => refs[id])
+    oldest_first = refs.keys().sorted().map(id => refs[id])
     expect heap.objects().filter(object => oldest_first.has(object)) == oldest_first
     expect heap.stats.bytes_allocated - heap.stats.bytes_freed == heap.objects().sum(object => {
       8 + 8 * heap.slot_count(object) + heap.bytes(object).size.round_up(8)

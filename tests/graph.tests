@@ -18,7 +18,16 @@ pub fn random_options(edit rng: Rng, is_tuned: Bool) -> Options {
   }
 }
 
-pub data Object { slots: List<Int?>, bytes: List<u8> }
+pub data Link { target: Int, is_weak: Bool }
+pub data Object { slots: List<Link?>, bytes: List<u8> }
+
+pub fn Object.ordinary_targets(self) -> List<Int> {
+  @slots.filter_map(slot => if slot is some(link) and not link.is_weak {
+    some(link.target)
+  } else {
+    none
+  })
+}
 
 pub fn Object.size(self) -> Int { 8 + 8 * @slots.size + @bytes.size.round_up(8) }
 
@@ -31,7 +40,8 @@ pub fn random_object(edit rng: Rng, block_size: Int) -> Object {
   Object { slots: List.filled(slot_count, none), bytes: rng.bytes(byte_count) }
 }
 
-pub data Graph { objects: List<Object> = [], roots: List<(Root, Int)> = [] }
+// `weak_share` is the share of its stores that are weak.
+pub data Graph { weak_share: F64, objects: List<Object> = [], roots: List<(Root, Int)> = [] }
 
 // Records an object that the heap has just allocated, holds it, and returns its id.
 pub fn Graph.adopt(edit self, edit heap: WindowHeap, made: Ref, take object: Object) -> Int {
@@ -50,11 +60,27 @@ pub fn Graph.change(edit self, edit heap: WindowHeap, refs: Map<Int, Ref>, edit 
     1..=5 => if not @objects[source].slots.is_empty() {
       slot = rng.below(@objects[source].slots.size)
       target = if rng.chance(0.2) { none } else { rng.choice(refs.keys()) }
-      @objects[source].slots[slot] = target
-      heap.set(refs[source], slot, target.map(id => refs[id]))
+      is_weak = rng.chance(@weak_share)
+      @objects[source].slots[slot] = target.map(id => Link { target: id, is_weak })
+      found = target.map(id => refs[id])
+      if is_weak {
+        heap.set_weak(refs[source], slot, found)
+      } else {
+        heap.set(refs[source], slot, found)
+      }
     }
     else => for _ in 0..2 {
       if not @roots.is_empty() { heap.release(@roots.remove(rng.below(@roots.size)).0) }
+    }
+  }
+}
+
+// Takes note that these objects have been freed.
+pub fn Graph.see_freed(edit self, ids: [Int]) {
+  if ids.is_empty() { return }
+  for edit object in @objects {
+    for edit slot in object.slots {
+      if slot is some(link) and link.is_weak and ids.has(link.target) { slot = none }
     }
   }
 }
@@ -65,6 +91,9 @@ pub fn Graph.expect_intact(self, heap: WindowHeap, refs: Map<Int, Ref>) {
   for id, found in refs {
     object = @objects[id]
     expect heap.bytes(found) == object.bytes and heap.slot_count(found) == object.slots.size
-    for slot, target in object.slots { expect heap.get(found, slot) == target.map(to => refs[to]) }
+    for slot, link in object.slots {
+      expect heap.get(found, slot) == link.map(to => refs[to.target])
+      expect heap.is_weak(found, slot) == (link?.is_weak else false)
+    }
   }
 }

@@ -34,18 +34,17 @@ fn PlainHeap.pack(edit self, graph: Graph, id: Int) {
 }
 
 // Collects the blocks from `start` up to `end`.
-fn PlainHeap.collect(edit self, graph: Graph, start: Int, end: Int) -> Collection {
+fn PlainHeap.collect(edit self, edit graph: Graph, start: Int, end: Int) -> Collection {
   window = @blocks[start..end].flatten()
   youngest: List<Int> = if end == 0 { [] } else { @blocks[end - 1] }
   var pending =
     graph.roots.map(((_, id)) => id) + @blocks.flatten().filter(id => not window.has(id))
   var kept = Set<Int>()
   while pending.pop() is some(id) {
-    if kept.add(id) {
-      pending.extend(graph.objects[id].slots.filter_map(target => target))
-    }
+    if kept.add(id) { pending.extend(graph.objects[id].ordinary_targets()) }
   }
 
+  graph.see_freed(window.filter(id => not kept.has(id)))
   younger = @blocks.split_off(end)
   @blocks.truncate(start)
   for id in window.filter(id => kept.has(id)) { @pack(graph, id) }
@@ -67,27 +66,27 @@ fn PlainHeap.collect(edit self, graph: Graph, start: Int, end: Int) -> Collectio
   collection
 }
 
-fn PlainHeap.collect_all(edit self, graph: Graph) -> ignorable Collection {
+fn PlainHeap.collect_all(edit self, edit graph: Graph) -> ignorable Collection {
   @stats.full_collections += 1
   @policy.needed.clear()
-  @collect(graph, 0, @blocks.size)
+  @collect(edit graph, 0, @blocks.size)
 }
 
 // It's left to the caller to have the policy start over.
-fn PlainHeap.collect_window(edit self, graph: Graph) -> Collection {
+fn PlainHeap.collect_window(edit self, edit graph: Graph) -> Collection {
   @stats.window_collections += 1
-  window = @collect(graph, @cursor, min(@cursor + @policy.width, @blocks.size))
+  window = @collect(edit graph, @cursor, min(@cursor + @policy.width, @blocks.size))
   @policy.see(@options, window)
   window
 }
 
 // Collects as an allocation does, and returns whether there's room.
-fn PlainHeap.make_room(edit self, graph: Graph, size: Int) -> Bool {
+fn PlainHeap.make_room(edit self, edit graph: Graph, size: Int) -> Bool {
   in_use = @blocks.size
   var covered = 0, is_lap_poor = false
   while not @has_room(graph, size) and covered < in_use and not is_lap_poor {
     takes_every_block = @cursor == 0 and @policy.width >= @blocks.size
-    window = @collect_window(graph)
+    window = @collect_window(edit graph)
     covered += window.block_count
     @policy.needed.push(window)
     if window.is_end_of_lap {
@@ -98,7 +97,7 @@ fn PlainHeap.make_room(edit self, graph: Graph, size: Int) -> Bool {
     if takes_every_block { return @has_room(graph, size) }
   }
 
-  if is_lap_poor or not @has_room(graph, size) { @collect_all(graph) }
+  if is_lap_poor or not @has_room(graph, size) { @collect_all(edit graph) }
   @has_room(graph, size)
 }
 
@@ -110,7 +109,7 @@ fn PlainHeap.references_to_remember(self, graph: Graph) -> Int {
   }
 
   turns.keys().sum(id => graph.objects[id].slots.count(slot => {
-    slot is some(target) and turns[target] < turns[id]
+    slot is some(link) and turns[link.target] < turns[id]
   }))
 }
 
@@ -144,10 +143,10 @@ fn PlainHeap.expect_moves(edit self, graph: Graph, heap: WindowHeap, before: Map
 }
 
 // Makes the same collection in both heaps, and checks what moved and what was reported.
-fn collect_both(edit heap: WindowHeap, edit plain: PlainHeap, graph: Graph, is_full: Bool) {
+fn collect_both(edit heap: WindowHeap, edit plain: PlainHeap, edit graph: Graph, is_full: Bool) {
   before = plain.addresses(heap)
   copied_before = heap.stats.bytes_copied
-  expected = if is_full { plain.collect_all(graph) } else { plain.collect_window(graph) }
+  expected = if is_full { plain.collect_all(edit graph) } else { plain.collect_window(edit graph) }
   if is_full {
     plain.policy = PlainPolicy { width: plain.policy.width }
   } else if expected.is_end_of_lap {
@@ -164,7 +163,7 @@ fn collect_both(edit heap: WindowHeap, edit plain: PlainHeap, graph: Graph, is_f
 fn allocate_both(edit heap: WindowHeap, edit plain: PlainHeap, edit graph: Graph, object: Object) {
   before = plain.addresses(heap)
   var by_hand = heap.snapshot()
-  if plain.make_room(graph, object.size()) {
+  if plain.make_room(edit graph, object.size()) {
     made = heap.allocate(object.slots.size, object.bytes.size)
     plain.stats.bytes_allocated += object.size()
     id = graph.adopt(edit heap, made, object)
@@ -188,15 +187,15 @@ fn allocate_both(edit heap: WindowHeap, edit plain: PlainHeap, edit graph: Graph
 test "collections come when the plain collector's do, and do just the same" (seed: u32) {
   var rng = random.new(seed)
   options = random_options(edit rng, each(true, false))
-  var heap = WindowHeap.new(options), graph = Graph {}
+  var heap = WindowHeap.new(options), graph = Graph { weak_share: each(0.0, 0.5) }
   var plain = PlainHeap { options, policy: PlainPolicy { width: options.window_width else 1 } }
 
   // In some runs the program asks for most of the windows, and in others the allocations need them.
   window_share = [0, 2, 8][rng.below(3)]
   for _ in 0..400 {
     match rng.below(100) {
-      0 => collect_both(edit heap, edit plain, graph, true)
-      roll if roll <= window_share => collect_both(edit heap, edit plain, graph, false)
+      0 => collect_both(edit heap, edit plain, edit graph, true)
+      roll if roll <= window_share => collect_both(edit heap, edit plain, edit graph, false)
       9..=45 => {
         object = random_object(edit rng, options.block_size)
         allocate_both(edit heap, edit plain, edit graph, object)
