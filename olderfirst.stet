@@ -18,12 +18,13 @@ import ./heap/roots
 import ./heap/space { Space, next_object, only_bytes_changed, taking_keeps_contents, words_of }
 import ./heap/stats as totals
 import ./heap/tuning { Tuner }
+import ./heap/watches { Watches }
 
 const min_block_size = chunk_words * word_size
 
-// Each heap, and each snapshot, counts its stamps and its roots' generations from a random number
-// below this. So a Ref or a Root from another heap is caught by the test that catches a stale one,
-// at no extra cost.
+// Each heap, and each snapshot, counts its stamps and its generations from a random number below
+// this. So a Ref, a Root or a Watch from another heap is caught by the test that catches a stale
+// one, at no extra cost.
 const origin_limit = 1 << 62
 
 pub data Options {
@@ -70,6 +71,10 @@ pub Ref is Equal
 // used after that, or with another heap, except a snapshot that was taken while it was held.
 pub type Root = roots.Root
 
+// Finds an object until that's freed, without keeping it alive. It lasts until it's released, and
+// panics where a Root would.
+pub type Watch = watches.Watch
+
 // What one collection did.
 pub type Collection = collector.Collection
 
@@ -81,6 +86,7 @@ type Width = fixed(Int) | tuned(Tuner)
 // It can't be copied, since a copy would accept this heap's Refs and Roots. Use `snapshot`.
 pub unique type WindowHeap {
   space: Space,
+  watches: Watches,
   collector: Collector,
   width: Width,
   // Counts only the windows that allocations have needed, since one that the program asks for may
@@ -132,14 +138,15 @@ pub fn WindowHeap.new(options: Options) -> WindowHeap fails InvalidOptions uses 
   origin = random_id(origin_limit)
   WindowHeap {
     space: Space.new(block_count, block_words, origin),
+    watches: Watches.new(block_count, origin),
     collector: Collector.new(block_count, block_words),
     width: if window_width is some(width) { :fixed(width) } else { :tuned(Tuner.new(block_count)) },
     stamp: origin,
   }
 }
 
-// Returns a second heap that's just like this one, and independent of it. The Roots that are held
-// now work in both. Any other Root, and any Ref, works only in the heap that gave it.
+// Returns a second heap that's just like this one, and independent of it. The Roots and Watches
+// that it has now work in both. Any other, and any Ref, works only in the heap that gave it.
 pub fn WindowHeap.snapshot(self) -> WindowHeap uses Random {
   claim result.is_like(self)
   claim if @is_sound() { result.is_sound() }
@@ -149,8 +156,11 @@ pub fn WindowHeap.snapshot(self) -> WindowHeap uses Random {
   origin = random_id(origin_limit)
   var space = copy @space
   space.roots.next_generation = origin
+  var forked = copy @watches
+  forked.next_generation = origin
   WindowHeap {
     space,
+    watches: forked,
     collector: @collector,
     width: @width,
     lap: @lap,
@@ -273,6 +283,18 @@ pub fn WindowHeap.release(edit self, root: Root) {
   @space.roots.release(@space.blocks, root)
 }
 
+// Keeps track of an object without keeping it alive.
+pub fn WindowHeap.watch(edit self, object: Ref) -> Watch {
+  @watches.add(@space.blocks, @address_of(object))
+}
+
+// Returns a watch's object, even a dead one, or none once that's freed. It panics if the watch has
+// been released.
+pub fn WindowHeap.follow(self, watch: Watch) -> Ref? { @ref_to(try @watches.target(watch)) }
+
+// Lets go of a watch. It panics if the watch has been released already.
+pub fn WindowHeap.release_watch(edit self, watch: Watch) { @watches.release(@space.blocks, watch) }
+
 pub fn WindowHeap.slot_count(self, object: Ref) -> Int {
   claim object.stamp == @stamp and result == @space.word(object.address).low
 
@@ -380,7 +402,7 @@ fn WindowHeap.collect(edit self, window: [BlockId], was: ProofOnly<WindowHeap>) 
     taking_keeps_contents(was.space, taken)
   }
 
-  collection = @collector.collect(edit @space, window)
+  collection = @collector.collect(edit @space, edit @watches, window)
   totals.add_collection(edit @stats, collection)
   prove every moves: Moves {
     if (old self).has_taken(was, window)

@@ -109,6 +109,7 @@ type Use =
   | set_weak
   | set_weak_target
   | is_weak
+  | watch
   | bytes
   | address
 
@@ -125,6 +126,7 @@ fn use_in_twin(heap: WindowHeap, use: Use, own: Ref, object: Ref, root: Root) {
     :set_weak => twin.set_weak(object, 0, own)
     :set_weak_target => twin.set_weak(own, 0, object)
     :is_weak => _ = twin.is_weak(object, 0)
+    :watch => _ = twin.watch(object)
     :bytes => _ = twin.bytes(object)
     :address => _ = twin.address(object)
   }
@@ -680,4 +682,41 @@ test "windows free a cycle that spans them if its reference to the older object 
   for _ in 0..2 { heap.collect_window() }
   expect heap.stats.bytes_freed == if is_weak { 1024 } else { 768 }
   if is_weak { expect heap.stats.bytes_copied == 0 }
+}
+
+// Expects two panics.
+fn WindowHeap.expect_refusal_of_watch(self, watch: Watch) {
+  expect tasks.isolated(() => @follow(watch)) fails tasks.StopReport { .. }
+  expect tasks.isolated(() => {
+    var twin = @twin()
+    twin.release_watch(watch)
+  }) fails tasks.StopReport { .. }
+}
+
+test "a watch finds a dead object, which can be saved, and finds nothing once that's freed" {
+  var heap = small_heap(4)
+  [a, b] = heap.add_records("AB") else panic("there are two")
+  heap.link(a, b)
+  watch = heap.watch(heap.object(a))
+  for root in [a, b] { heap.release(root) }
+
+  saved = heap.hold(try heap.follow(watch))
+  expect heap.collect_all().bytes_freed == 0
+  heap.release(saved)
+  expect heap.collect_all().bytes_freed == 256
+
+  _ = heap.add_records("CD")
+  expect heap.follow(watch) is none
+
+  heap.release_watch(watch)
+  sim.allow_panics(2)
+  heap.expect_refusal_of_watch(watch)
+}
+
+test "a Watch can't be used with another heap, even one that has had the same calls" {
+  var first = small_heap(1), second = small_heap(1)
+  foreign = first.watch(first.allocate(0, 0))
+  expect second.watch(second.allocate(0, 0)) != foreign
+  sim.allow_panics(2)
+  second.expect_refusal_of_watch(foreign)
 }

@@ -16,6 +16,7 @@ import ./moves {
 import ./remembered { must_remember }
 import ./roots { Roots }
 import ./space { Space, a_root_reaches, a_slot_reaches, window_references_are_remembered }
+import ./watches { Watches }
 
 // What one collection did.
 pub data Collection {
@@ -56,7 +57,12 @@ pub fn Collector.new(block_count: Size, block_words: Size) -> Collector {
 
 // Collects blocks that have been taken out of the age order, oldest first, and puts back those that
 // it fills with survivors.
-pub fn Collector.collect(edit self, edit space: Space, window: [BlockId]) -> Collection {
+pub fn Collector.collect(
+  edit self,
+  edit space: Space,
+  edit watches: Watches,
+  window: [BlockId],
+) -> Collection {
   spec was = old space
   spec is_valid = (old self).is_idle() and was.blocks.is_window(window) and was.has_sound_contents()
 
@@ -93,6 +99,7 @@ pub fn Collector.collect(edit self, edit space: Space, window: [BlockId]) -> Col
 
   copied = @slide_all(edit space, window, moves)
   prove if is_valid { moves.explains(space) }
+  @forward_all_watches(edit watches, space.blocks, window, moves)
   @clear(space.blocks, window)
 
   spec slid = space
@@ -699,4 +706,32 @@ fn Collector.correct(self, edit space: Space, slot: Address, moves: ProofOnly<Mo
   }
 
   space.remembered.consider(edit space.memory, space.blocks, slot, target)
+}
+
+// Points the watches into the window at their objects' new addresses, or empties them. Older blocks
+// have to go first, as they do for roots.
+fn Collector.forward_all_watches(
+  self,
+  edit watches: Watches,
+  blocks: Blocks,
+  window: [BlockId],
+  moves: ProofOnly<Moves>,
+) {
+  for block in window { @forward_watches(edit watches, blocks, block, moves) }
+}
+
+fn Collector.forward_watches(
+  self,
+  edit watches: Watches,
+  blocks: Blocks,
+  block: BlockId,
+  moves: ProofOnly<Moves>,
+) {
+  for index in watches.take_all(block) {
+    if @forwarded(blocks, watches.target_at(index), moves) is some(target) {
+      watches.point(blocks, index, target)
+    } else {
+      watches.empty(index)
+    }
+  }
 }

@@ -1,4 +1,4 @@
-// All that a collection reads and changes.
+// The objects, and all that decides which of them a collection keeps.
 
 part proofs/space
 

@@ -15,11 +15,20 @@ fn alive(graph: Graph) -> List<Int> {
   ids.keys().sorted()
 }
 
-// Follows the same references in the graph and in the heap, from the roots. Only a weak one to a
-// dead object may have been emptied.
+// Follows the same references in the graph and in the heap, from the roots and the watches. Only a
+// weak one to a dead object may have been emptied.
 fn follow_all(edit graph: Graph, heap: WindowHeap, live: [Int]) -> Map<Int, Ref> {
   var refs = Map<Int, Ref>(), freed = List<Int>()
   var pending = graph.roots.map(((root, id)) => (id, heap.object(root)))
+  for watched in graph.watches {
+    id = watched.target else continue
+    if heap.follow(watched.watch) is some(found) {
+      pending.push((id, found))
+    } else {
+      freed.push(id)
+    }
+  }
+
   while pending.pop() is some((id, object)) {
     if refs.has(id) { continue }
     refs[id] = object
@@ -28,12 +37,13 @@ fn follow_all(edit graph: Graph, heap: WindowHeap, live: [Int]) -> Map<Int, Ref>
       if heap.get(object, slot) is some(found) {
         pending.push((link.target, found))
       } else {
-        expect link.is_weak and not live.has(link.target)
+        expect link.is_weak
         freed.push(link.target)
       }
     }
   }
 
+  expect not freed.any(id => live.has(id))
   graph.see_freed(freed)
   refs
 }

@@ -1,7 +1,7 @@
 // What a program believes about its objects, with no collector at all. It makes random changes both
 // to itself and to a real heap. An object's id is its place in the order of allocation.
 
-import olderfirst { Options, Ref, Root, WindowHeap }
+import olderfirst { Options, Ref, Root, Watch, WindowHeap }
 import random { Rng }
 
 // Half of the heaps have a few of the smallest blocks, and so are soon full. The others have many
@@ -40,8 +40,17 @@ pub fn random_object(edit rng: Rng, block_size: Int) -> Object {
   Object { slots: List.filled(slot_count, none), bytes: rng.bytes(byte_count) }
 }
 
-// `weak_share` is the share of its stores that are weak.
-pub data Graph { weak_share: F64, objects: List<Object> = [], roots: List<(Root, Int)> = [] }
+// The target is none once it has been freed.
+pub data Watched { watch: Watch, target: Int? }
+
+// `weak_share` is the share of its stores that are weak, and of its changes that come with a change
+// to its watches. Those are in the order that they were made.
+pub data Graph {
+  weak_share: F64,
+  objects: List<Object> = [],
+  roots: List<(Root, Int)> = [],
+  watches: List<Watched> = [],
+}
 
 // Records an object that the heap has just allocated, holds it, and returns its id.
 pub fn Graph.adopt(edit self, edit heap: WindowHeap, made: Ref, take object: Object) -> Int {
@@ -55,6 +64,7 @@ pub fn Graph.adopt(edit self, edit heap: WindowHeap, made: Ref, take object: Obj
 // Changes a slot, or holds or releases a root. It picks among the objects in `refs`.
 pub fn Graph.change(edit self, edit heap: WindowHeap, refs: Map<Int, Ref>, edit rng: Rng) {
   source = rng.choice(refs.keys()) else return
+  if rng.chance(@weak_share) { @change_watches(edit heap, refs, edit rng) }
   match rng.below(10) {
     0 => @roots.push((heap.hold(refs[source]), source))
     1..=5 => if not @objects[source].slots.is_empty() {
@@ -75,6 +85,15 @@ pub fn Graph.change(edit self, edit heap: WindowHeap, refs: Map<Int, Ref>, edit 
   }
 }
 
+// Makes a watch, or releases one.
+fn Graph.change_watches(edit self, edit heap: WindowHeap, refs: Map<Int, Ref>, edit rng: Rng) {
+  if not @watches.is_empty() and rng.chance(0.3) {
+    heap.release_watch(@watches.remove(rng.below(@watches.size)).watch)
+  } else if rng.choice(refs.keys()) is some(target) {
+    @watches.push(Watched { watch: heap.watch(refs[target]), target })
+  }
+}
+
 // Takes note that these objects have been freed.
 pub fn Graph.see_freed(edit self, ids: [Int]) {
   if ids.is_empty() { return }
@@ -83,11 +102,22 @@ pub fn Graph.see_freed(edit self, ids: [Int]) {
       if slot is some(link) and link.is_weak and ids.has(link.target) { slot = none }
     }
   }
+
+  for id in ids {
+    for edit watched in @watches {
+      if watched.target == id { watched.target = none }
+    }
+  }
 }
 
-// Expects the heap to have these objects just as they were left, and each root to find its own.
+// Expects the heap to have these objects just as they were left, and each root and watch to find
+// its own.
 pub fn Graph.expect_intact(self, heap: WindowHeap, refs: Map<Int, Ref>) {
   for (root, id) in @roots { expect heap.object(root) == refs[id] }
+  for watched in @watches {
+    expect heap.follow(watched.watch) == watched.target.map(id => refs[id])
+  }
+
   for id, found in refs {
     object = @objects[id]
     expect heap.bytes(found) == object.bytes and heap.slot_count(found) == object.slots.size

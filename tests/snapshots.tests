@@ -1,13 +1,14 @@
-// Works on a family of heaps that are snapshots of one another, and then tries every Ref and Root
-// on every one of them. Each has to find its own parcel, or panic if it doesn't belong there.
+// Works on a family of heaps that are snapshots of one another, and then tries every Ref, Root and
+// Watch on every one of them. Each has to find its own parcel, or panic if it doesn't belong there.
 
-import olderfirst { Options, Ref, Root, WindowHeap }
+import olderfirst { Options, Ref, Root, Watch, WindowHeap }
 import random { Rng }
 import sim
 import tasks
 
-// What one call of `hold` was given and returned. A parcel's number is that of its first hold.
-data Hold { object: Ref, root: Root, parcel: Int }
+// What one call of `hold` was given and returned, and a watch that's made and released along with
+// the root. A parcel's number is that of its first hold.
+data Hold { object: Ref, root: Root, watch: Watch, parcel: Int }
 
 // The holds go by their numbers, since two Refs or Roots that shouldn't be equal might be.
 data Member {
@@ -24,7 +25,7 @@ fn Member.snapshot(self) -> Member {
 fn Member.hold(edit self, edit holds: List<Hold>, object: Ref, parcel: Int) {
   @good_roots.push(holds.size)
   @good_refs.push(holds.size)
-  holds.push(Hold { object, root: @heap.hold(object), parcel })
+  holds.push(Hold { object, root: @heap.hold(object), watch: @heap.watch(object), parcel })
 }
 
 fn Member.relabel(edit self, object: Ref, parcel: Int, edit rng: Rng) {
@@ -42,7 +43,7 @@ fn Member.change(edit self, edit holds: List<Hold>, edit rng: Rng) {
   }
 
   at = rng.below(@good_roots.size)
-  Hold { root, parcel, .. } = holds[@good_roots[at]]
+  Hold { root, watch, parcel, .. } = holds[@good_roots[at]]
   match rng.below(6) {
     0 => @hold(edit holds, @heap.object(root), parcel)
     1 => @relabel(@heap.object(root), parcel, edit rng)
@@ -52,6 +53,7 @@ fn Member.change(edit self, edit holds: List<Hold>, edit rng: Rng) {
     }
     else => {
       @heap.release(root)
+      @heap.release_watch(watch)
       _ = @good_roots.remove(at)
     }
   }
@@ -61,8 +63,10 @@ fn Member.expect_only_its_own(self, holds: [Hold]) {
   for number, hold in holds {
     if @good_roots.has(number) {
       expect @heap.bytes(@heap.object(hold.root)) == @labels[hold.parcel]
+      expect @heap.follow(hold.watch) == @heap.object(hold.root)
     } else {
       expect tasks.isolated(() => @heap.object(hold.root)) fails tasks.StopReport { .. }
+      expect tasks.isolated(() => @heap.follow(hold.watch)) fails tasks.StopReport { .. }
     }
 
     if @good_refs.has(number) {
@@ -73,7 +77,7 @@ fn Member.expect_only_its_own(self, holds: [Hold]) {
   }
 }
 
-test "in any family of snapshots, a Ref or a Root finds its own parcel or panics" (seed: u32) {
+test "in any family of snapshots, a Ref, Root or Watch finds its own parcel or panics" (seed: u32) {
   var rng = random.new(seed), holds = List<Hold>()
   options = Options { block_count: rng.between(1, 4), block_size: 512 }
   var family: List<Member> = [Member { heap: WindowHeap.new(options) }]
@@ -86,6 +90,6 @@ test "in any family of snapshots, a Ref or a Root finds its own parcel or panics
     }
   }
 
-  sim.allow_panics(2 * holds.size * family.size)
+  sim.allow_panics(3 * holds.size * family.size)
   for member in family { member.expect_only_its_own(holds) }
 }
