@@ -283,17 +283,23 @@ pub fn WindowHeap.release(edit self, root: Root) {
   @space.roots.release(@space.blocks, root)
 }
 
-// Keeps track of an object without keeping it alive.
-pub fn WindowHeap.watch(edit self, object: Ref) -> Watch {
-  @watches.add(@space.blocks, @address_of(object))
+// Keeps track of an object without keeping it alive. When it's freed, the watch leaves a notice
+// with this number.
+pub fn WindowHeap.watch(edit self, object: Ref, number: Int) -> Watch {
+  @watches.add(@space.blocks, @address_of(object), number)
 }
 
 // Returns a watch's object, even a dead one, or none once that's freed. It panics if the watch has
 // been released.
 pub fn WindowHeap.follow(self, watch: Watch) -> Ref? { @ref_to(try @watches.target(watch)) }
 
-// Lets go of a watch. It panics if the watch has been released already.
+// Lets go of a watch, and withdraws its notice if that's waiting. It panics if the watch has been
+// released already.
 pub fn WindowHeap.release_watch(edit self, watch: Watch) { @watches.release(@space.blocks, watch) }
+
+// Takes all the waiting notices, and returns their numbers. Earlier collections come first, then
+// older objects, and then the watches that were made first.
+pub fn WindowHeap.take_notices(edit self) -> List<Int> { @watches.take_notices() }
 
 pub fn WindowHeap.slot_count(self, object: Ref) -> Int {
   claim object.stamp == @stamp and result == @space.word(object.address).low

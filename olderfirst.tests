@@ -126,7 +126,7 @@ fn use_in_twin(heap: WindowHeap, use: Use, own: Ref, object: Ref, root: Root) {
     :set_weak => twin.set_weak(object, 0, own)
     :set_weak_target => twin.set_weak(own, 0, object)
     :is_weak => _ = twin.is_weak(object, 0)
-    :watch => _ = twin.watch(object)
+    :watch => _ = twin.watch(object, 1)
     :bytes => _ = twin.bytes(object)
     :address => _ = twin.address(object)
   }
@@ -697,13 +697,14 @@ test "a watch finds a dead object, which can be saved, and finds nothing once th
   var heap = small_heap(4)
   [a, b] = heap.add_records("AB") else panic("there are two")
   heap.link(a, b)
-  watch = heap.watch(heap.object(a))
+  watch = heap.watch(heap.object(a), 5)
   for root in [a, b] { heap.release(root) }
 
   saved = heap.hold(try heap.follow(watch))
-  expect heap.collect_all().bytes_freed == 0
+  expect heap.collect_all().bytes_freed == 0 and heap.take_notices().is_empty()
   heap.release(saved)
-  expect heap.collect_all().bytes_freed == 256
+  expect heap.collect_all().bytes_freed == 256 and heap.take_notices() == [5]
+  expect heap.take_notices().is_empty()
 
   _ = heap.add_records("CD")
   expect heap.follow(watch) is none
@@ -715,8 +716,83 @@ test "a watch finds a dead object, which can be saved, and finds nothing once th
 
 test "a Watch can't be used with another heap, even one that has had the same calls" {
   var first = small_heap(1), second = small_heap(1)
-  foreign = first.watch(first.allocate(0, 0))
-  expect second.watch(second.allocate(0, 0)) != foreign
+  foreign = first.watch(first.allocate(0, 0), 1)
+  expect second.watch(second.allocate(0, 0), 1) != foreign
   sim.allow_panics(2)
   second.expect_refusal_of_watch(foreign)
+}
+
+test "notices go by collection, then by age, then by watch, and releasing a watch withdraws its own" {
+  var heap = small_heap(4), by_number = Map<Int, Watch>()
+  held = heap.add_records("12345678")
+  for (number, at) in [(80, 7), (30, 2), (29, 1), (10, 0), (21, 1), (40, 3)] {
+    by_number[number] = heap.watch(heap.object(held[at]), number)
+  }
+
+  for root in held[1..] { heap.release(root) }
+  heap.collect_window()
+  heap.release_watch(by_number[40])
+  heap.release(held[0])
+  heap.collect_all()
+  expect heap.take_notices() == [29, 21, 30, 10, 80]
+}
+
+test "an allocation that's refused has still emptied weak slots, and left notices" {
+  var heap = small_heap(1)
+  held = heap.add_records("1234")
+  heap.link_weakly(held[3], held[0])
+  _ = heap.watch(heap.object(held[0]), 7)
+  heap.release(held[0])
+
+  expect heap.allocate(0, 248) fails :out_of_memory
+  expect heap.stats.bytes_freed == 128 and heap.slot_text(held[3]) == "empty"
+  expect heap.take_notices() == [7]
+  expect heap.allocate(1, 112) succeeds
+}
+
+test "a snapshot has the same watches and waiting notices, and each heap takes its own" {
+  var original = small_heap(4)
+  [a, b] = original.add_records("AB") else panic("there are two")
+  first = original.watch(original.object(a), 1)
+  second = original.watch(original.object(b), 2)
+  original.release(a)
+  original.collect_all()
+  var saved = original.snapshot()
+
+  original.release(b)
+  original.collect_all()
+  expect original.take_notices() == [1, 2]
+  expect saved.take_notices() == [1] and saved.follow(second) == saved.object(b)
+
+  original.release_watch(first)
+  expect saved.follow(first) is none
+
+  later = saved.watch(saved.object(b), 3)
+  sim.allow_panics(2)
+  original.expect_refusal_of_watch(later)
+}
+
+test "one object's notices keep their order when its watches were made in a line of snapshots" {
+  var heap = small_heap(1)
+  root = heap.add('a')
+  numbers = [7, Int.max_value(), 7, Int.min_value(), 0, -1, 3, 2, 1, 7]
+  for number in numbers {
+    _ = heap.watch(heap.object(root), number)
+    heap = heap.snapshot()
+  }
+
+  heap.release(root)
+  heap.collect_window()
+  expect heap.take_notices() == numbers
+}
+
+test "no call on weak slots, watches or notices collects, or ends a Ref's life" {
+  var heap = small_heap(1)
+  object = heap.allocate(1, 496)
+  heap.set_weak(object, 0, object)
+  watch = heap.watch(object, 1)
+  expect heap.is_weak(object, 0) and heap.follow(watch) == object
+  heap.release_watch(watch)
+  expect heap.take_notices().is_empty()
+  expect heap.get(object, 0) == object and heap.stats == Stats { bytes_allocated: 512 }
 }

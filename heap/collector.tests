@@ -39,14 +39,15 @@ test "a collection finds weak slots and watches by their lists, and doesn't look
   // A scan would find this slot and this watch, which are in no list.
   space.memory.set_target(slot_address(unlisted, 0), dead)
   space.memory.set_is_weak(slot_address(unlisted, 0), true)
-  unlisted_watch = watches.add(space.blocks, dead)
+  unlisted_watch = watches.add(space.blocks, dead, 1)
   _ = watches.take_all(space.blocks.containing(dead))
 
   space.write(slot_address(listed, 0), dead, is_weak: true)
-  listed_watch = watches.add(space.blocks, dead)
+  listed_watch = watches.add(space.blocks, dead, 2)
 
   _ = collector.collect(edit space, edit watches, space.blocks.take_window(1))
   expect space.memory.target(slot_address(listed, 0)) is none
   expect space.memory.target(slot_address(unlisted, 0)) == dead
   expect watches.target(listed_watch) is none and watches.target(unlisted_watch) == dead
+  expect watches.take_notices() == [2]
 }

@@ -76,6 +76,11 @@ test "nothing is lost or reordered, and an allocation is refused only if it can'
       8 + 8 * heap.slot_count(object) + heap.bytes(object).size.round_up(8)
     })
 
+    // This test can't tell which collection freed what, so it leaves their order to another.
+    if rng.chance(0.05) {
+      expect heap.take_notices().sorted() == graph.take_notices().sorted()
+    }
+
     if not rng.chance(allocation_share) {
       graph.change(edit heap, refs, edit rng)
       continue

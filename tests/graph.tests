@@ -41,7 +41,7 @@ pub fn random_object(edit rng: Rng, block_size: Int) -> Object {
 }
 
 // The target is none once it has been freed.
-pub data Watched { watch: Watch, target: Int? }
+pub data Watched { watch: Watch, number: Int, target: Int? }
 
 // `weak_share` is the share of its stores that are weak, and of its changes that come with a change
 // to its watches. Those are in the order that they were made.
@@ -50,6 +50,7 @@ pub data Graph {
   objects: List<Object> = [],
   roots: List<(Root, Int)> = [],
   watches: List<Watched> = [],
+  notices: List<Watched> = [],
 }
 
 // Records an object that the heap has just allocated, holds it, and returns its id.
@@ -88,13 +89,16 @@ pub fn Graph.change(edit self, edit heap: WindowHeap, refs: Map<Int, Ref>, edit 
 // Makes a watch, or releases one.
 fn Graph.change_watches(edit self, edit heap: WindowHeap, refs: Map<Int, Ref>, edit rng: Rng) {
   if not @watches.is_empty() and rng.chance(0.3) {
-    heap.release_watch(@watches.remove(rng.below(@watches.size)).watch)
+    released = @watches.remove(rng.below(@watches.size)).watch
+    heap.release_watch(released)
+    @notices.retain(notice => notice.watch != released)
   } else if rng.choice(refs.keys()) is some(target) {
-    @watches.push(Watched { watch: heap.watch(refs[target]), target })
+    number = rng.between(-50, 50)
+    @watches.push(Watched { watch: heap.watch(refs[target], number), number, target })
   }
 }
 
-// Takes note that these objects have been freed.
+// Takes note that these objects have been freed, in this order.
 pub fn Graph.see_freed(edit self, ids: [Int]) {
   if ids.is_empty() { return }
   for edit object in @objects {
@@ -105,10 +109,15 @@ pub fn Graph.see_freed(edit self, ids: [Int]) {
 
   for id in ids {
     for edit watched in @watches {
-      if watched.target == id { watched.target = none }
+      if watched.target == id {
+        watched.target = none
+        @notices.push(watched)
+      }
     }
   }
 }
+
+pub fn Graph.take_notices(edit self) -> List<Int> { @notices.take().map(notice => notice.number) }
 
 // Expects the heap to have these objects just as they were left, and each root and watch to find
 // its own.

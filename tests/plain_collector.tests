@@ -207,6 +207,7 @@ test "collections come when the plain collector's do, and do just the same" (see
     if rng.chance(0.02) { heap = heap.snapshot() }
 
     graph.expect_intact(heap, plain.refs(heap))
+    if rng.chance(0.05) { expect heap.take_notices() == graph.take_notices() }
     expect heap.remembered_count() == plain.references_to_remember(graph)
     expect heap.window_width() == plain.policy.width
     expect Stats { ..heap.stats, bytes_copied: 0 } == plain.stats

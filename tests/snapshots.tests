@@ -25,7 +25,7 @@ fn Member.snapshot(self) -> Member {
 fn Member.hold(edit self, edit holds: List<Hold>, object: Ref, parcel: Int) {
   @good_roots.push(holds.size)
   @good_refs.push(holds.size)
-  holds.push(Hold { object, root: @heap.hold(object), watch: @heap.watch(object), parcel })
+  holds.push(Hold { object, root: @heap.hold(object), watch: @heap.watch(object, parcel), parcel })
 }
 
 fn Member.relabel(edit self, object: Ref, parcel: Int, edit rng: Rng) {
