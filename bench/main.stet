@@ -1,6 +1,8 @@
-// Compares window widths on several workloads. The optional argument is the heap's size in MiB.
+// Compares window widths on several workloads. The optional argument is their heap's size in MiB.
+// Then it compares the ways for a scan to refer back to its parcel.
 
 import olderfirst { Options, WindowHeap }
+import ./scans { BackReference }
 import ./workload { Workload, parcel_size, workloads }
 
 const block_size = 32 * 1024
@@ -12,7 +14,19 @@ fn measure(workload: Workload, options: Options) -> Text {
   var heap = WindowHeap.new(options)
   start = Clock.monotonic()
   workload.run(edit heap, capacity, turnover)
-  nanoseconds = (Clock.monotonic() - start).micros() * 1000 / (turnover * capacity / parcel_size)
+  describe(heap, Clock.monotonic() - start, turnover * capacity / parcel_size)
+}
+
+fn measure_scans(back: BackReference) -> Text {
+  var heap = WindowHeap.new(scans.options)
+  start = Clock.monotonic()
+  _ = scans.stream(edit heap, back)
+  costs = describe(heap, Clock.monotonic() - start, scans.parcel_count)
+  "{costs.pad_start(16)}, with {heap.stats.full_collections} full collections"
+}
+
+fn describe(heap: WindowHeap, time: Duration, parcel_count: Int) -> Text {
+  nanoseconds = time.micros() * 1000 / parcel_count
   cost = heap.stats.copied_per_freed() else panic("the heap has filled many times")
   "{cost.to_fixed(3)} {"{nanoseconds}".pad_start(4)} ns"
 }
@@ -36,6 +50,8 @@ fn main() -> u8 {
       measure(workload, Options { block_count, block_size, window_width })
     }))
   }
+
+  for back in BackReference.all { print_row("{back.name} scan slots", [measure_scans(back)]) }
 
   0
 }

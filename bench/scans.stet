@@ -1,0 +1,44 @@
+// Streams parcels that are each scanned four times in transit. A parcel refers to its scans, which
+// are much younger, and they may refer back to it.
+
+import olderfirst { Options, Root, WindowHeap }
+
+pub const options = Options { block_count: 2048 }
+pub const parcel_count = 2_621_440
+
+// With their scans, this many parcels take 60% of the heap.
+const most_in_transit = 209_715
+const scans_per_parcel = 4
+const arrivals_between_scans = most_in_transit / (scans_per_parcel + 1)
+
+// What a scan has in its slot.
+pub type BackReference = empty | ordinary | weak
+
+// Returns the parcels that are still in transit, oldest first.
+pub fn stream(edit heap: WindowHeap, back: BackReference) -> Deque<Root> {
+  var in_transit = Deque<Root>()
+  for _ in 0..parcel_count {
+    in_transit.push_back(heap.hold(heap.allocate(scans_per_parcel, 88)))
+    if in_transit.size > most_in_transit and in_transit.pop_front() is some(delivered) {
+      heap.release(delivered)
+    }
+
+    for slot in 0..scans_per_parcel {
+      parcel = in_transit.get(in_transit.size - 1 - (slot + 1) * arrivals_between_scans) else break
+      add_scan(edit heap, parcel, slot, back)
+    }
+  }
+
+  in_transit
+}
+
+fn add_scan(edit heap: WindowHeap, root: Root, slot: Int, back: BackReference) {
+  scan = heap.allocate(1, 16)
+  parcel = heap.object(root)
+  heap.set(parcel, slot, scan)
+  match back {
+    :empty => {}
+    :ordinary => heap.set(scan, 0, parcel)
+    :weak => heap.set_weak(scan, 0, parcel)
+  }
+}
