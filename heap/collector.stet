@@ -694,7 +694,8 @@ fn Collector.correct(self, edit space: Space, slot: Address, moves: ProofOnly<Mo
   spec previous = (old space).word(slot).target()
 
   claim identical(space.blocks, old space.blocks) and identical(space.roots, old space.roots)
-  claim if @is_sliding(moves, space.blocks) and (previous < 0 or moves.keeps(previous)) {
+  claim if @is_sliding(moves, space.blocks)
+      and (previous < 0 or moves.is_inside(previous) or moves.keeps(previous)) {
     has_corrected(old space, space, slot, moves.of(previous))
   }
 

@@ -41,6 +41,11 @@ pub spec data Word { low: Int, high: Int, offset: Int, is_weak: Bool }
 // What a slot refers to, or -1 if it's empty.
 pub spec fn Word.target(self) -> Int { @low - 1 }
 
+// What a slot keeps alive, or -1 if it's empty or weak.
+pub spec fn Word.ordinary_target(self) -> Int {
+  if @is_weak { -1 } else { @target() }
+}
+
 spec fn byte_at(bytes: [u8], at: Int) -> Int { bytes.get(at) else 0 }
 
 spec fn half_at(bytes: [u8], at: Int) -> Int {

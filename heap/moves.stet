@@ -9,7 +9,7 @@ pub spec data Moves { was: Space, destinations: List<Int> }
 
 // A word's new address, or -1 if it isn't kept.
 pub spec fn Moves.of(self, at: Int) -> Int {
-  if at < max_words { @destinations.get(at) else -1 } else { -1 }
+  if at < max_words and @destinations.get(at) is some(to) and to >= 0 { to } else { -1 }
 }
 
 // A word that goes to this address, if any does.
@@ -31,7 +31,8 @@ pub spec fn Moves.is_inside(self, at: Int) -> Bool {
   @was.blocks.is_taken(@was.blocks.block_of(at))
 }
 
-// Rule 1, in part: whole objects are kept, and so is all that a root or a kept object refers to.
+// Rule 1, in part: whole objects are kept, and so is all that a root or a kept object's ordinary
+// slot refers to.
 pub spec fn Moves.loses_nothing(self) -> Bool {
   (every at: Address {
     if @was.blocks.is_used(at) { @keeps(at) == @keeps(@was.owner(at)) }
@@ -40,7 +41,7 @@ pub spec fn Moves.loses_nothing(self) -> Bool {
       if @was.roots.is_held(index) { @keeps(@was.roots.target_of(index)) }
     })
     and every at: Address {
-      target = @was.word(at).target()
+      target = @was.word(at).ordinary_target()
       if @keeps(at) and @was.is_slot(at) and target >= 0 { @keeps(target) }
     }
 }
@@ -99,6 +100,7 @@ pub spec fn Moves.is_good(self, blocks: Blocks) -> Bool {
 }
 
 // Rule 1, in part: each word that's kept is as it was, except that references follow their targets.
+// Rule 9 too: a slot whose target isn't kept is emptied, since -1 stands for both.
 pub spec fn Moves.is_carried_out(self, space: Space) -> Bool {
   space.roots.has_same_roots(@was.roots)
     and (every index: u32 {
@@ -111,7 +113,9 @@ pub spec fn Moves.is_carried_out(self, space: Space) -> Bool {
       after = space.word(@of(at))
       if @keeps(at) {
         if @was.is_slot(at) {
-          after.offset == before.offset and after.target() == @of(before.target())
+          after.offset == before.offset
+            and after.is_weak == before.is_weak
+            and after.target() == @of(before.target())
         } else {
           after == before
         }

@@ -47,6 +47,11 @@ pub type Watches {
   pub next_generation: Int,
 }
 
+// Whether these are the watches `was`, but for the generation that the next one will get.
+pub spec fn Watches.is_fork_of(self, was: Watches) -> Bool {
+  identical(self, Watches { ..was, next_generation: @next_generation })
+}
+
 pub fn Watches.new(block_count: Size, first_generation: Int) -> Watches {
   Watches { by_block: Referrers.new(block_count), next_generation: first_generation }
 }

@@ -15,17 +15,21 @@ spec fn WindowHeap.has_same_options(self, was: WindowHeap) -> Bool {
     and (was.width is not :fixed(width) or (@width is :fixed(now) and now == width))
 }
 
-// Whether two heaps differ only in the numbers that they'll put in new Refs and Roots.
+// Whether two heaps differ only in the numbers that they'll put in new Refs, Roots and Watches.
 spec fn WindowHeap.is_like(self, other: WindowHeap) -> Bool {
-  identical(self, WindowHeap { ..other, space: @space, stamp: @stamp })
+  identical(self, WindowHeap { ..other, space: @space, watches: @watches, stamp: @stamp })
     and identical(@space, Space { ..other.space, roots: @space.roots })
     and @space.roots.is_fork_of(other.space.roots)
+    and @watches.is_fork_of(other.watches)
 }
 
 // Whether those numbers start from one that this call has drawn at random.
 spec fn WindowHeap.counts_from_a_new_origin(self) -> Bool {
   any random_id(limit) returned drawn {
-    limit == 1 << 62 and @stamp == drawn and @space.roots.next_generation == drawn
+    limit == 1 << 62
+      and @stamp == drawn
+      and @space.roots.next_generation == drawn
+      and @watches.next_generation == drawn
   }
 }
 

@@ -37,9 +37,9 @@ spec fn Collector.knows_window(self, space: Space) -> Bool {
   }
 }
 
-// Whether this word's target is marked, if it's a slot that refers into the window.
+// Whether this word's target is marked, if it's an ordinary slot that refers into the window.
 spec fn Collector.has_followed(self, space: Space, at: Int) -> Bool {
-  target = space.word(at).target()
+  target = space.word(at).ordinary_target()
   not (space.is_slot(at) and target >= 0 and is_inside(space, target)) or @has_mark(target)
 }
 
@@ -82,10 +82,13 @@ spec fn Collector.has_reached_roots(self, space: Space, block: Int) -> Bool {
   }
 }
 
-// Whether the first so many of a block's remembered slots have been followed, if they're outside.
+// Whether the first so many of a block's remembered slots have been followed, if they're outside
+// and ordinary.
 spec fn Collector.has_reached_remembered(self, space: Space, block: Int, count: Int) -> Bool {
   every position, slot in space.remembered.list(block) {
-    if position < count and not is_inside(space, slot) { @has_mark(space.word(slot).target()) }
+    if position < count and not is_inside(space, slot) and not space.word(slot).is_weak {
+      @has_mark(space.word(slot).target())
+    }
   }
 }
 
@@ -98,8 +101,8 @@ spec fn survives(chunks: [u64], space: Space, at: Int) -> Bool {
   space.blocks.is_used(at) and (not is_inside(space, at) or is_marked(chunks, at))
 }
 
-// Whether whole objects in the window are marked, and all that a root or a survivor refers to
-// survives.
+// Whether whole objects in the window are marked, and all that a root or a survivor's ordinary slot
+// refers to survives.
 spec fn marks_survivors(chunks: [u64], space: Space) -> Bool {
   (every at: Address {
     if is_marked(chunks, at) {
@@ -113,7 +116,7 @@ spec fn marks_survivors(chunks: [u64], space: Space) -> Bool {
       if space.roots.is_held(index) { survives(chunks, space, space.roots.target_of(index)) }
     })
     and every at: Address {
-      target = space.word(at).target()
+      target = space.word(at).ordinary_target()
       if survives(chunks, space, at) and space.is_slot(at) and target >= 0 {
         survives(chunks, space, target)
       }

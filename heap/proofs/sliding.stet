@@ -63,6 +63,7 @@ spec fn Progress.has_words(self, moves: Moves, memory: Memory) -> Bool {
     if moves.keeps(at) {
       if moves.was.is_slot(at) {
         now.offset == was.offset
+          and now.is_weak == was.is_weak
           and now.target()
             == if @has_corrected(moves, at) { moves.of(was.target()) } else { was.target() }
       } else {
@@ -78,7 +79,7 @@ spec fn Progress.is_due(self, moves: Moves, blocks: Blocks, at: Int) -> Bool {
   moves.keeps(at)
     and moves.was.is_slot(at)
     and @has_corrected(moves, at)
-    and target >= 0
+    and moves.keeps(target)
     and blocks.turn_of(moves.of(target)) < blocks.turn_of(moves.of(at))
 }
 
@@ -388,7 +389,7 @@ proof fn listed_slot_is_intact(moves: Moves, space: Space, block: BlockId, done:
     and target >= 0
     and was.blocks.block_of(target) == block
   claim if not moves.is_inside(slot) {
-    space.word(slot).target() == target and moves.keeps(target) and moves.of(slot) == slot
+    space.word(slot).target() == target and moves.of(slot) == slot
   }
 }
 
@@ -434,7 +435,7 @@ proof fn forwards_a_slot(
   }
 
   prove later.has_words(moves, after.memory)
-  if not moves.is_inside(slot) {
+  if not moves.is_inside(slot) and moves.keeps(target) {
     prove after.blocks.is_behind(after.blocks.block_of(moves.of(target)))
     prove if was.blocks.is_behind(was.blocks.block_of(slot)) {
       was.blocks.is_older(slot, target) and after.blocks.is_older(slot, moves.of(target))
@@ -626,8 +627,7 @@ proof fn moved_slot_is_intact(
   require Progress.moving(was.blocks, block, moved, slot).is_reached(moves, space)
 
   claim space.word(moves.of(slot)).target() == target
-  claim target < 0
-    or (moves.keeps(target) and (moves.is_inside(target) or moves.of(target) == target))
+  claim target < 0 or moves.is_inside(target) or moves.of(target) == target
 }
 
 spec fn is_moved_slot(moves: Moves, block: Int, moved: Int, slot: Int) -> Bool {
@@ -647,6 +647,7 @@ spec fn has_corrected(before: Space, after: Space, slot: Int, target: Int) -> Bo
   after.memory.is_same_outside(before.memory, slot, slot + 1)
     and after.word(slot).target() == target
     and after.word(slot).offset == before.word(slot).offset
+    and after.word(slot).is_weak == before.word(slot).is_weak
     and (every other: BlockId {
       (is_remembered and other == into)
         or after.remembered.list(other) == before.remembered.list(other)

@@ -72,7 +72,7 @@ pub spec fn Space.has_sound_contents(self) -> Bool {
 
 pub spec fn Space.is_sound(self) -> Bool { @blocks.is_sound() and @has_sound_contents() }
 
-// A way for a program to get to an object: from a root, and then through slots.
+// A way to keep an object alive: from a root, and then through ordinary slots.
 pub spec type Route = root(u32) | slot(Route, Int)
 
 // The object at the end of a route, or -1 if there's none.
@@ -82,7 +82,7 @@ pub spec fn Space.follow(self, route: Route) -> Int {
     :slot(start, index) => {
       object = @follow(start)
       if object >= 0 and 0 <= index < @word(object).low {
-        @word(object + 1 + index).target()
+        @word(object + 1 + index).ordinary_target()
       } else {
         -1
       }
@@ -159,6 +159,7 @@ pub spec fn Space.is_same_but_for(self, was: Space, changed: Int) -> Bool {
     @word(at).offset == was.word(at).offset
       and (at == changed
         or (@word(at).low == was.word(at).low
+          and @word(at).is_weak == was.word(at).is_weak
           and (was.is_slot(at) or @word(at).high == was.word(at).high)))
   }
 }
@@ -214,13 +215,15 @@ pub proof fn a_root_reaches(space: Space, index: u32) {
 pub proof fn a_slot_reaches(space: Space, object: Int, index: Int) {
   require space.is_reachable(object),
     0 <= index < space.word(object).low,
-    space.word(object + 1 + index).target() >= 0
-  claim space.is_reachable(space.word(object + 1 + index).target())
+    space.word(object + 1 + index).ordinary_target() >= 0
+  claim space.is_reachable(space.word(object + 1 + index).ordinary_target())
 
   prove every route: Route {
-    if space.follow(route) == object { space.is_reachable(space.word(object + 1 + index).target()) }
+    if space.follow(route) == object {
+      space.is_reachable(space.word(object + 1 + index).ordinary_target())
+    }
   } by {
-    prove space.follow(:slot(route, index)) == space.word(object + 1 + index).target()
+    prove space.follow(:slot(route, index)) == space.word(object + 1 + index).ordinary_target()
   }
 }
 
