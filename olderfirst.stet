@@ -13,12 +13,12 @@ import ./heap/marks { chunk_words }
 import ./heap/memory {
   Address, Shape, max_block_size, max_words, object_words, slot_address, word_size,
 }
-import ./heap/moves { Moves, a_collection_does_no_harm }
+import ./heap/moves { Moves, a_collection_does_no_harm, are_watching }
 import ./heap/roots
 import ./heap/space { Space, next_object, only_bytes_changed, taking_keeps_contents, words_of }
 import ./heap/stats as totals
 import ./heap/tuning { Tuner }
-import ./heap/watches { Watches }
+import ./heap/watches { Status, Watches }
 
 const min_block_size = chunk_words * word_size
 
@@ -97,15 +97,17 @@ pub unique type WindowHeap {
   // too long fails the first time, and not only when the heap happens to be full.
   stamp: Int,
 }
-  // The other four keep it sound too, if they're given its own Refs.
-  claim every pub method except [hold, set, set_weak, bytes] {
+  // The other five keep it sound too, if they're given its own Refs.
+  claim every pub method except [hold, watch, set, set_weak, bytes] {
     if (old self).is_sound() { @is_sound() }
   }
   // It keeps the size that it was given, and the width if that was fixed.
   claim every pub method except [bytes] { @has_same_options(old self) }
   // It never goes back to a stamp or a generation that it has used.
   claim every pub method except [bytes] {
-    @stamp >= old @stamp and @space.roots.next_generation >= old @space.roots.next_generation
+    @stamp >= old @stamp
+      and @space.roots.next_generation >= old @space.roots.next_generation
+      and @watches.next_generation >= old @watches.next_generation
   }
 
 pub fn WindowHeap.new(options: Options) -> WindowHeap fails InvalidOptions uses Random {
@@ -151,6 +153,7 @@ pub fn WindowHeap.snapshot(self) -> WindowHeap uses Random {
   claim result.is_like(self)
   claim if @is_sound() { result.is_sound() }
   claim every root: Root { result.space.roots.find(root) == @space.roots.find(root) }
+  claim every watch: Watch { result.watches.find(watch) == @watches.find(watch) }
   claim result.counts_from_a_new_origin()
 
   origin = random_id(origin_limit)
@@ -286,20 +289,58 @@ pub fn WindowHeap.release(edit self, root: Root) {
 // Keeps track of an object without keeping it alive. When it's freed, the watch leaves a notice
 // with this number.
 pub fn WindowHeap.watch(edit self, object: Ref, number: Int) -> Watch {
+  spec was = old self
+
+  claim identical(self, WindowHeap { ..was, watches: @watches })
+  claim watches.generation_of(result) == was.watches.next_generation
+    and @watches.next_generation > was.watches.next_generation
+  claim if was.is_sound() and was.has(object) {
+    @is_sound()
+      and was.watches.find(result) is none
+      and @watches.find(result) == Status { target: object.address, number, is_waiting: false }
+      and @watches.is_same_but_for(was.watches, result)
+  }
+
   @watches.add(@space.blocks, @address_of(object), number)
 }
 
 // Returns a watch's object, even a dead one, or none once that's freed. It panics if the watch has
 // been released.
-pub fn WindowHeap.follow(self, watch: Watch) -> Ref? { @ref_to(try @watches.target(watch)) }
+pub fn WindowHeap.follow(self, watch: Watch) -> Ref? {
+  claim @watches.find(watch) is some(status) and status.target == (result?.address else -1)
+  claim if @is_sound() and result is some(object) { @has(object) }
+
+  @ref_to(try @watches.target(watch))
+}
 
 // Lets go of a watch, and withdraws its notice if that's waiting. It panics if the watch has been
 // released already.
-pub fn WindowHeap.release_watch(edit self, watch: Watch) { @watches.release(@space.blocks, watch) }
+pub fn WindowHeap.release_watch(edit self, watch: Watch) {
+  spec was = old self
+
+  claim identical(self, WindowHeap { ..was, watches: @watches })
+  claim was.watches.find(watch) is not none and @watches.find(watch) is none
+  claim if was.is_sound() {
+    not @watches.is_waiting(watch.index) and @watches.is_same_but_for(was.watches, watch)
+  }
+
+  @watches.release(@space.blocks, watch)
+}
 
 // Takes all the waiting notices, and returns their numbers. Earlier collections come first, then
 // older objects, and then the watches that were made first.
-pub fn WindowHeap.take_notices(edit self) -> List<Int> { @watches.take_notices() }
+pub fn WindowHeap.take_notices(edit self) -> List<Int> {
+  spec was = old self
+
+  claim identical(self, WindowHeap { ..was, watches: @watches })
+  claim if was.is_sound() { is_permutation(result, was.watches.waiting_numbers()) }
+  claim every watch: Watch {
+    @watches.find(watch)
+      == was.watches.find(watch).map(status => Status { ..status, is_waiting: false })
+  }
+
+  @watches.take_notices()
+}
 
 pub fn WindowHeap.slot_count(self, object: Ref) -> Int {
   claim object.stamp == @stamp and result == @space.word(object.address).low

@@ -11,7 +11,8 @@ import ./marks {
 }
 import ./memory { Address, Memory, Word, max_words, slot_address, word_size }
 import ./moves {
-  Moves, is_settled, moved_objects_are_sound, sources_are_unique, starting_over_keeps_all,
+  Moves, are_watching, is_settled, moved_objects_are_sound, sources_are_unique,
+  starting_over_keeps_all,
 }
 import ./remembered { must_remember }
 import ./roots { Roots }
@@ -64,7 +65,10 @@ pub fn Collector.collect(
   window: [BlockId],
 ) -> Collection {
   spec was = old space
-  spec is_valid = (old self).is_idle() and was.blocks.is_window(window) and was.has_sound_contents()
+  spec is_valid = (old self).is_idle()
+    and was.blocks.is_window(window)
+    and was.has_sound_contents()
+    and are_watching(old watches, was)
 
   claim result.block_count == window.size and space.blocks.width() == was.blocks.width()
   claim result.is_end_of_lap == (was.blocks.ahead.size == 0)
@@ -74,11 +78,15 @@ pub fn Collector.collect(
     space.blocks.ahead.items() == was.blocks.ahead.items()
   }
 
-  claim if is_valid { @is_idle() and space.is_sound() }
+  claim if is_valid {
+    @is_idle() and space.is_sound() and are_watching(watches, space)
+  }
+
   claim if is_valid {
     any moves: Moves {
       identical(moves.was, was)
         and moves.explains(space)
+        and moves.explains_watches(old watches, watches)
         and result.bytes_copied == 8 * moves.words_copied()
     }
   }
@@ -718,7 +726,25 @@ fn Collector.forward_all_watches(
   window: [BlockId],
   moves: ProofOnly<Moves>,
 ) {
-  for block in window { @forward_watches(edit watches, blocks, block, moves) }
+  spec was = old watches
+  spec is_valid = @is_sliding(moves, blocks)
+    and moves.was.blocks.is_window(window)
+    and are_watching(was, moves.was)
+
+  claim watches.next_generation == was.next_generation
+  claim if is_valid {
+    watches.is_sound(blocks.width()) and moves.explains_watches(was, watches)
+  }
+
+  for done, block in window {
+    invariant if is_valid { has_swept(moves, was, watches, window[..done]) }
+
+    spec before = watches
+    @forward_watches(edit watches, blocks, block, moves)
+    proof if is_valid {
+      sweeps_a_block(moves, blocks, was, before, watches, window, done)
+    }
+  }
 }
 
 fn Collector.forward_watches(
@@ -728,7 +754,26 @@ fn Collector.forward_watches(
   block: BlockId,
   moves: ProofOnly<Moves>,
 ) {
-  for index in watches.take_all(block) {
+  spec was = old watches
+  spec width = blocks.width()
+  spec is_valid =
+    @is_sliding(moves, blocks) and moves.was.blocks.is_taken(block) and was.is_sound(width)
+
+  claim watches.next_generation == was.next_generation
+  claim if is_valid { has_swept(moves, was, watches, [block]) }
+
+  indexes = watches.take_all(block)
+  for done, index in indexes {
+    invariant if is_valid {
+      watches.has_given_notice(was) and watches.is_consistent(width) and every other: u32 {
+        target = was.target_of(other)
+        watches.target_of(other)
+            == (if indexes[..done].has(other) { moves.of(target) } else { target })
+          and (watches.target_of(other) < 0
+            or watches.is_listed(width, other) != indexes[done..].has(other))
+      }
+    }
+
     if @forwarded(blocks, watches.target_at(index), moves) is some(target) {
       watches.point(blocks, index, target)
     } else {

@@ -3,6 +3,7 @@
 import ./blocks { BlockId, Blocks }
 import ./memory { Address, max_words, same_words_same_bytes }
 import ./space { Route, Space, a_route_ends_at_an_object, words_of }
+import ./watches { Watches }
 
 // The space as a collection found it, with the window taken, and where each of its words goes.
 pub spec data Moves { was: Space, destinations: List<Int> }
@@ -133,6 +134,19 @@ pub spec fn Moves.is_thorough(self) -> Bool {
 // Whether these moves keep the rules, and lead to this space.
 pub spec fn Moves.explains(self, space: Space) -> Bool {
   @is_good(space.blocks) and @is_carried_out(space) and @is_thorough()
+}
+
+// Whether the watches are listed properly, and each that isn't empty has one of these objects.
+pub spec fn are_watching(watches: Watches, space: Space) -> Bool {
+  watches.is_sound(space.blocks.width()) and every index: u32 {
+    if watches.target_of(index) >= 0 { space.is_object(watches.target_of(index)) }
+  }
+}
+
+// Rules 9 and 11: each watch follows its object, or is emptied and gives notice if that isn't kept.
+pub spec fn Moves.explains_watches(self, before: Watches, after: Watches) -> Bool {
+  after.has_given_notice(before)
+    and every index: u32 { after.target_of(index) == @of(before.target_of(index)) }
 }
 
 pub spec fn Moves.copies(self, at: Int) -> Bool { @keeps(at) and @of(at) != at }

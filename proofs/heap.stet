@@ -5,6 +5,7 @@ part of olderfirst
 // What holds between calls.
 spec fn WindowHeap.is_sound(self) -> Bool {
   @space.is_sound()
+    and are_watching(@watches, @space)
     and @collector.is_idle()
     and @stats.bytes_allocated - @stats.bytes_freed == 8 * @space.blocks.words_in_use()
 }
@@ -88,6 +89,7 @@ spec fn WindowHeap.has_taken(self, was: WindowHeap, window: [BlockId]) -> Bool {
   identical(@space, Space { ..was.space, blocks: @space.blocks })
     and @space.blocks.has_same_objects(was.space.blocks)
     and (not was.is_sound() or @space.blocks.is_window(window))
+    and identical(@watches, was.watches)
     and identical(@collector, was.collector)
     and @has_same_options(was)
     and @stamp == was.stamp
@@ -106,6 +108,7 @@ spec fn WindowHeap.has_collected(
   report: Collection,
 ) -> Bool {
   @stamp > was.stamp
+    and @watches.next_generation == was.watches.next_generation
     and @has_same_options(was)
     and @stats.bytes_allocated == was.stats.bytes_allocated
     and @stats.bytes_copied == was.stats.bytes_copied + report.bytes_copied
@@ -119,6 +122,7 @@ spec fn WindowHeap.has_collected(
         and any moves: Moves {
           moves.starts_from(was.space, window)
             and moves.explains(@space)
+            and moves.explains_watches(was.watches, @watches)
             and report.bytes_copied == 8 * moves.words_copied()
         }))
 }

@@ -743,3 +743,38 @@ proof fn sliding_is_done(moves: Moves, space: Space, window: [BlockId]) {
 
   prove space.remembers_exactly()
 }
+
+// Whether just the watches into these blocks have followed their objects, or been emptied.
+spec fn has_swept(moves: Moves, before: Watches, after: Watches, swept: [BlockId]) -> Bool {
+  blocks = moves.was.blocks
+  after.has_given_notice(before) and after.is_sound(blocks.width()) and every index: u32 {
+    target = before.target_of(index)
+    is_swept = target >= 0 and swept.has(u32.wrap(blocks.block_of(target)))
+    after.target_of(index) == if is_swept { moves.of(target) } else { target }
+  }
+}
+
+// A watch isn't forwarded twice, since no survivor goes to a younger block of the window.
+proof fn sweeps_a_block(
+  moves: Moves,
+  blocks: Blocks,
+  first: Watches,
+  before: Watches,
+  after: Watches,
+  window: [BlockId],
+  done: Int,
+) {
+  spec was = moves.was.blocks
+
+  require is_ready(moves, blocks), was.is_window(window), 0 <= done < window.size
+  require has_swept(moves, first, before, window[..done]),
+    has_swept(moves, before, after, [window[done]])
+
+  claim has_swept(moves, first, after, window[..done + 1])
+
+  prove every at: Address {
+    if moves.keeps(at) and window[..done].has(u32.wrap(was.block_of(at))) {
+      was.block_of(moves.of(at)) != window[done]
+    }
+  }
+}
