@@ -13,7 +13,7 @@ import ./heap/marks { chunk_words }
 import ./heap/memory {
   Address, Shape, max_block_size, max_words, object_words, slot_address, word_size,
 }
-import ./heap/moves { Moves, a_collection_does_no_harm, are_watching }
+import ./heap/moves { Moves, a_collection_does_no_harm, are_watching, weak_references_keep_nothing }
 import ./heap/roots
 import ./heap/space { Space, next_object, only_bytes_changed, taking_keeps_contents, words_of }
 import ./heap/stats as totals
@@ -457,10 +457,12 @@ fn WindowHeap.collect(edit self, window: [BlockId], was: ProofOnly<WindowHeap>) 
         and identical(moves.was, taken)
         and moves.explains(@space) {
       @space.looks_like(was.space)
+        and moves.keeps_just_what_it_must()
         and (not taken.blocks.are_all_taken() or @space.has_nothing_dead())
     }
   } by {
     a_collection_does_no_harm(moves, was.space, @space, window)
+    weak_references_keep_nothing(moves, @space)
   }
 
   collection

@@ -16,7 +16,10 @@ import ./moves {
 }
 import ./remembered { must_remember }
 import ./roots { Roots }
-import ./space { Space, a_root_reaches, a_slot_reaches, window_references_are_remembered }
+import ./space {
+  Space, a_root_reaches, a_slot_keeps, a_slot_outside_keeps, a_slot_reaches,
+  window_references_are_remembered,
+}
 import ./watches { Watches }
 
 // What one collection did.
@@ -230,6 +233,7 @@ fn Collector.reach_remembered(edit self, space: Space, block: BlockId) {
     }
 
     if not @is_in_window[space.blocks.containing(slot)] and not space.memory.is_weak(slot) {
+      proof if is_valid { a_slot_outside_keeps(space, slot) }
       @reach(remembered_target(space.memory, slot))
     }
   }
@@ -260,6 +264,7 @@ fn Collector.scan(edit self, space: Space, object: Address) {
     slot = slot_address(object, index)
     target = space.memory.target(slot) else continue
     if space.memory.is_weak(slot) { continue }
+    proof if is_valid { a_slot_keeps(space, object, index) }
     proof if is_valid and space.is_reachable(object) { a_slot_reaches(space, object, index) }
     if @is_in_window[space.blocks.containing(target)] { @reach(target) }
   }

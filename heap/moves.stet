@@ -2,7 +2,7 @@
 
 import ./blocks { BlockId, Blocks }
 import ./memory { Address, max_words, same_words_same_bytes }
-import ./space { Route, Space, a_route_ends_at_an_object, words_of }
+import ./space { Reason, Route, Space, a_route_ends_at_an_object, words_of }
 import ./watches { Watches }
 
 // The space as a collection found it, with the window taken, and where each of its words goes.
@@ -131,9 +131,25 @@ pub spec fn Moves.is_thorough(self) -> Bool {
   }
 }
 
+// Rule 10, in part: nothing in the window is kept without a reason.
+pub spec fn Moves.keeps_nothing_extra(self) -> Bool {
+  every at: Address {
+    if @keeps(at) and @is_inside(at) { @was.must_keep(@was.owner(at)) }
+  }
+}
+
+// Rule 10: what's kept doesn't depend on weak slots or watches.
+pub spec fn Moves.keeps_just_what_it_must(self) -> Bool {
+  opaque
+
+  every object: Address {
+    if @was.is_object(object) { @keeps(object) == @was.must_keep(object) }
+  }
+}
+
 // Whether these moves keep the rules, and lead to this space.
 pub spec fn Moves.explains(self, space: Space) -> Bool {
-  @is_good(space.blocks) and @is_carried_out(space) and @is_thorough()
+  @is_good(space.blocks) and @is_carried_out(space) and @is_thorough() and @keeps_nothing_extra()
 }
 
 // Whether the watches are listed properly, and each that isn't empty has one of these objects.
@@ -260,6 +276,40 @@ proof fn a_route_follows_its_object(moves: Moves, space: Space, route: Route) {
         was.is_slot(slot) and moves.keeps(slot) and moves.of(slot) == moves.of(object) + 1 + index
       }
     }
+  }
+}
+
+proof fn a_reason_keeps_its_object(moves: Moves, reason: Reason) {
+  spec was = moves.was
+  spec object = was.kept_by(reason)
+
+  require was.blocks.is_ordered(),
+    was.has_sound_contents(),
+    moves.loses_nothing(),
+    moves.leaves_outside_alone()
+
+  claim object == -1 or (was.is_object(object) and moves.keeps(object))
+
+  if reason is :slot(start, _) {
+    a_reason_keeps_its_object(moves, start)
+    if was.kept_by(start) >= 0 { words_of(was, was.kept_by(start)) }
+  }
+}
+
+pub proof fn weak_references_keep_nothing(moves: Moves, after: Space) {
+  require moves.was.blocks.is_ordered(), moves.was.has_sound_contents(), moves.explains(after)
+  claim moves.keeps_just_what_it_must()
+
+  prove every reason: Reason {
+    moves.was.kept_by(reason) == -1 or moves.keeps(moves.was.kept_by(reason))
+  } by {
+    a_reason_keeps_its_object(moves, reason)
+  }
+
+  prove every object: Address {
+    if moves.was.is_object(object) and not moves.is_inside(object) { moves.was.must_keep(object) }
+  } by {
+    prove moves.was.kept_by(:outside(object)) == object
   }
 }
 

@@ -122,6 +122,7 @@ spec fn WindowHeap.has_collected(
         and any moves: Moves {
           moves.starts_from(was.space, window)
             and moves.explains(@space)
+            and moves.keeps_just_what_it_must()
             and moves.explains_watches(was.watches, @watches)
             and report.bytes_copied == 8 * moves.words_copied()
         }))

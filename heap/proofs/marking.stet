@@ -43,10 +43,11 @@ spec fn Collector.has_followed(self, space: Space, at: Int) -> Bool {
   not (space.is_slot(at) and target >= 0 and is_inside(space, target)) or @has_mark(target)
 }
 
-// A full collection marks only what can be reached.
+// A collection marks only what it must keep, and a full one only what can be reached.
 spec fn may_mark(space: Space, object: Int) -> Bool {
   space.is_object(object)
     and is_inside(space, object)
+    and space.must_keep(object)
     and (not space.blocks.are_all_taken() or space.is_reachable(object))
 }
 

@@ -174,7 +174,7 @@ proof fn planning_is_done(moves: Moves, chunks: [u64], blocks: Blocks, window: [
   require is_marked_for(moves.was, chunks, window),
     is_planned(moves, chunks, blocks),
     blocks.is_sound()
-  claim is_ready(moves, blocks)
+  claim is_ready(moves, blocks) and moves.is_thorough() and moves.keeps_nothing_extra()
   claim every at: Address { moves.keeps(at) == survives(chunks, moves.was, at) }
 
   prove every at: Address { moves.keeps(at) == survives(chunks, moves.was, at) }

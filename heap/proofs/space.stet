@@ -96,6 +96,37 @@ pub spec fn Space.is_reachable(self, object: Int) -> Bool {
   object >= 0 and any route: Route { @follow(route) == object }
 }
 
+// A reason for a window to keep an object. It's like a route, but may also start at any object
+// that's outside the window.
+pub spec type Reason = root(u32) | outside(Int) | slot(Reason, Int)
+
+// The object that a reason is for, or -1 if there's none.
+pub spec fn Space.kept_by(self, reason: Reason) -> Int {
+  match reason {
+    :root(index) => if @roots.is_held(index) { @roots.target_of(index) } else { -1 }
+    :outside(at) => if @is_object(at) and not @blocks.is_taken(@blocks.block_of(at)) {
+      at
+    } else {
+      -1
+    }
+    :slot(start, index) => {
+      object = @kept_by(start)
+      if object >= 0 and 0 <= index < @word(object).low {
+        @word(object + 1 + index).ordinary_target()
+      } else {
+        -1
+      }
+    }
+  }
+}
+
+// Rule 10: this looks at no watch, and can't tell a weak slot from an empty one.
+pub spec fn Space.must_keep(self, object: Int) -> Bool {
+  opaque
+
+  object >= 0 and any reason: Reason { @kept_by(reason) == object }
+}
+
 pub spec fn Space.has_nothing_dead(self) -> Bool {
   every object: Address {
     if @is_object(object) { @is_reachable(object) }
@@ -208,7 +239,9 @@ proof fn a_write_keeps_objects(was: Space, now: Space, slot: Address) {
 pub proof fn a_root_reaches(space: Space, index: u32) {
   require space.roots.is_held(index)
   claim space.is_reachable(space.roots.target_of(index))
+  claim space.must_keep(space.roots.target_of(index))
 
+  prove space.kept_by(:root(index)) == space.roots.target_of(index)
   prove space.follow(:root(index)) == space.roots.target_of(index)
 }
 
@@ -225,6 +258,33 @@ pub proof fn a_slot_reaches(space: Space, object: Int, index: Int) {
   } by {
     prove space.follow(:slot(route, index)) == space.word(object + 1 + index).ordinary_target()
   }
+}
+
+pub proof fn a_slot_keeps(space: Space, object: Int, index: Int) {
+  spec target = space.word(object + 1 + index).ordinary_target()
+
+  require space.must_keep(object), 0 <= index < space.word(object).low, target >= 0
+
+  claim space.must_keep(target)
+
+  prove every reason: Reason {
+    if space.kept_by(reason) == object { space.must_keep(target) }
+  } by {
+    prove space.kept_by(:slot(reason, index)) == target
+  }
+}
+
+pub proof fn a_slot_outside_keeps(space: Space, slot: Address) {
+  spec target = space.word(slot).ordinary_target()
+  spec owner = space.owner(slot)
+
+  require space.has_whole_objects(), space.is_slot(slot), target >= 0
+  require not space.blocks.is_taken(space.blocks.block_of(slot))
+
+  claim space.must_keep(target)
+
+  prove space.kept_by(:outside(owner)) == owner
+  a_slot_keeps(space, owner, slot - owner - 1)
 }
 
 // Rule 4: each slot outside the window that refers into it is in the list of its target's block.
