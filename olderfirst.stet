@@ -18,6 +18,7 @@ import ./heap/roots
 import ./heap/space { Space, next_object, only_bytes_changed, taking_keeps_contents, words_of }
 import ./heap/stats as totals
 import ./heap/tuning { Tuner }
+import ./heap/views { View, a_collection_carries_on, growing_carries_on }
 import ./heap/watches { Status, Watches }
 
 const min_block_size = chunk_words * word_size
@@ -185,6 +186,7 @@ pub fn WindowHeap.allocate(edit self, slot_count: Size, byte_count: Size) -> Ref
   claim @stats.bytes_allocated == old @stats.bytes_allocated + if succeeds { size } else { 0 }
   claim @stamp > old @stamp
   claim if (old self).is_sound() { @space.looks_like(old @space) }
+  claim if (old self).is_sound() { @view().carries_on_from((old self).view()) }
   claim if (old self).is_sound() and succeeds {
     @has(result) and @space.is_youngest(result.address) and @space.is_blank(result.address, Shape {
       slot_count: u32(slot_count),
@@ -202,7 +204,11 @@ pub fn WindowHeap.allocate(edit self, slot_count: Size, byte_count: Size) -> Ref
 }
 
 inline fn WindowHeap.allocate_if_room(edit self, shape: Shape) -> Address? {
+  spec was = old self
+  spec is_valid = was.is_sound() and shape.words() <= was.space.blocks.width()
+
   address = try @space.allocate(shape)
+  proof if is_valid { growing_carries_on(was.view(), @view(), address) }
   @stats.bytes_allocated += shape.words() * word_size
   address
 }
@@ -218,6 +224,7 @@ fn WindowHeap.collect_and_allocate(edit self, shape: Shape) -> Address fails Ref
   claim @stamp >= was.stamp and @has_same_options(was)
   claim @stats.bytes_allocated == was.stats.bytes_allocated + if succeeds { 8 * size } else { 0 }
   claim if is_valid { @is_sound() and @space.looks_like(was.space) }
+  claim if is_valid { @view().carries_on_from(was.view()) }
   claim if is_valid and succeeds {
     @space.is_youngest(result) and @space.is_blank(result, shape)
   }
@@ -228,6 +235,7 @@ fn WindowHeap.collect_and_allocate(edit self, shape: Shape) -> Address fails Ref
   while unvisited > 0 {
     invariant @stamp >= was.stamp and @stats.bytes_allocated == was.stats.bytes_allocated
     invariant if is_valid { @is_sound() and @space.looks_like(was.space) }
+    invariant if is_valid { @view().carries_on_from(was.view()) }
 
     in_use = @space.blocks.count_in_use()
     window = @collect_next_window()
@@ -455,13 +463,16 @@ fn WindowHeap.collect(edit self, window: [BlockId], was: ProofOnly<WindowHeap>) 
     if (old self).has_taken(was, window)
         and was.is_sound()
         and identical(moves.was, taken)
-        and moves.explains(@space) {
+        and moves.explains(@space)
+        and moves.explains_watches(was.watches, @watches) {
       @space.looks_like(was.space)
+        and @view().carries_on_from(was.view())
         and moves.keeps_just_what_it_must()
         and (not taken.blocks.are_all_taken() or @space.has_nothing_dead())
     }
   } by {
     a_collection_does_no_harm(moves, was.space, @space, window)
+    a_collection_carries_on(was.view(), @view(), moves, window)
     weak_references_keep_nothing(moves, @space)
   }
 

@@ -313,7 +313,7 @@ pub proof fn weak_references_keep_nothing(moves: Moves, after: Space) {
   }
 }
 
-proof fn a_survivor_keeps_its_bytes(moves: Moves, space: Space, object: Address) {
+pub proof fn a_survivor_keeps_its_bytes(moves: Moves, space: Space, object: Address) {
   spec was = moves.was
 
   require was.blocks.is_ordered(),

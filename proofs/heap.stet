@@ -10,6 +10,8 @@ spec fn WindowHeap.is_sound(self) -> Bool {
     and @stats.bytes_allocated - @stats.bytes_freed == 8 * @space.blocks.words_in_use()
 }
 
+spec fn WindowHeap.view(self) -> View { View { space: @space, watches: @watches } }
+
 spec fn WindowHeap.has_same_options(self, was: WindowHeap) -> Bool {
   @space.blocks.width() == was.space.blocks.width()
     and @space.blocks.count() == was.space.blocks.count()
@@ -117,6 +119,7 @@ spec fn WindowHeap.has_collected(
     and (not was.is_sound()
       or (@is_sound()
         and @space.looks_like(was.space)
+        and @view().carries_on_from(was.view())
         and report.bytes_survived + report.bytes_freed
           == 8 * window.sum(block => was.space.blocks.used_in(block))
         and any moves: Moves {

@@ -1,0 +1,172 @@
+// What a program sees of its weak references, across any number of collections and allocations.
+// This is only for claims, and none of it runs.
+
+import ./blocks { BlockId }
+import ./memory { Address, max_words, same_words_same_bytes }
+import ./moves { Moves, a_survivor_keeps_its_bytes, are_watching, sources_are_unique }
+import ./space { Space, words_of }
+import ./watches { Watches }
+
+pub spec data View { space: Space, watches: Watches }
+
+// Any way for a program to get to an object: from a root or a watch, and then through slots of
+// either kind.
+pub spec type Trail = root(u32) | watch(u32) | slot(Trail, Int)
+
+// The object at the end of a trail, or -1 if there's none.
+pub spec fn View.follow(self, trail: Trail) -> Int {
+  match trail {
+    :root(index) => if @space.roots.is_held(index) { @space.roots.target_of(index) } else { -1 }
+    :watch(index) => @watches.target_of(index)
+    :slot(start, index) => {
+      object = @follow(start)
+      if object >= 0 and 0 <= index < @space.word(object).low {
+        @space.word(object + 1 + index).target()
+      } else {
+        -1
+      }
+    }
+  }
+}
+
+// Whether a trail gets as far as its last reference, though that may be empty.
+pub spec fn View.gets_to_last(self, trail: Trail) -> Bool {
+  trail is not :slot(start, _) or @follow(start) >= 0
+}
+
+pub spec fn View.ends_with_weak_slot(self, trail: Trail) -> Bool {
+  trail is :slot(start, index) and @space.word(@follow(start) + 1 + index).is_weak
+}
+
+// Whether a trail finds nothing, or else the same header and bytes as it did, in the same way.
+pub spec fn View.finds_same_or_nothing(self, was: View, trail: Trail) -> Bool {
+  before = was.follow(trail)
+  after = @follow(trail)
+  after < 0
+    or (before >= 0
+      and @space.word(after) == was.space.word(before)
+      and @space.memory.bytes_of(after) == was.space.memory.bytes_of(before)
+      and @ends_with_weak_slot(trail) == was.ends_with_weak_slot(trail))
+}
+
+// Rules 9 and 11, as a program sees them. While there's any trail to an object, just the references
+// that found it before find it now.
+pub spec fn View.carries_on_from(self, was: View) -> Bool {
+  opaque
+
+  @watches.has_given_notice(was.watches)
+    and (every trail: Trail { @finds_same_or_nothing(was, trail) })
+    and every first: Trail {
+      every second: Trail {
+        if @follow(first) >= 0 and @gets_to_last(second) {
+          (@follow(second) == @follow(first)) == (was.follow(second) == was.follow(first))
+        }
+      }
+    }
+}
+
+pub proof fn carries_on_in_turn(first: View, second: View, third: View) {
+  about second.carries_on_from(first), third.carries_on_from(second)
+  claim if second.carries_on_from(first) and third.carries_on_from(second) {
+    third.carries_on_from(first)
+  }
+}
+
+proof fn a_trail_ends_at_an_object(view: View, trail: Trail) {
+  spec object = view.follow(trail)
+
+  require view.space.is_sound(), are_watching(view.watches, view.space)
+
+  claim object == -1 or (object < max_words and view.space.is_object(object))
+
+  if trail is :slot(start, _) { a_trail_ends_at_an_object(view, start) }
+}
+
+spec fn has_grown(was: View, now: View, object: Int) -> Bool {
+  was.space.is_sound()
+    and are_watching(was.watches, was.space)
+    and now.space.has_grown_from(was.space, object)
+    and identical(now.space.roots, was.space.roots)
+    and identical(now.watches, was.watches)
+}
+
+proof fn growing_keeps_a_trail(was: View, now: View, object: Address, trail: Trail) {
+  require has_grown(was, now, object)
+  claim now.follow(trail) == was.follow(trail) and now.finds_same_or_nothing(was, trail)
+
+  if trail is :slot(start, _) {
+    growing_keeps_a_trail(was, now, object, start)
+    a_trail_ends_at_an_object(was, start)
+    if was.follow(start) >= 0 { words_of(was.space, was.follow(start)) }
+  }
+
+  found = was.follow(trail)
+  a_trail_ends_at_an_object(was, trail)
+  if found >= 0 {
+    words_of(was.space, found)
+    same_words_same_bytes(was.space.memory, found, now.space.memory, found)
+  }
+}
+
+pub proof fn growing_carries_on(was: View, now: View, object: Address) {
+  require has_grown(was, now, object)
+  claim now.carries_on_from(was)
+
+  prove every trail: Trail {
+    now.follow(trail) == was.follow(trail) and now.finds_same_or_nothing(was, trail)
+  } by {
+    growing_keeps_a_trail(was, now, object, trail)
+  }
+}
+
+spec fn has_moved(was: View, now: View, moves: Moves, window: [BlockId]) -> Bool {
+  was.space.is_sound()
+    and are_watching(was.watches, was.space)
+    and moves.starts_from(was.space, window)
+    and moves.was.has_sound_contents()
+    and moves.explains(now.space)
+    and moves.explains_watches(was.watches, now.watches)
+}
+
+spec fn follows_moves(was: View, now: View, moves: Moves, trail: Trail) -> Bool {
+  now.follow(trail) == (if now.gets_to_last(trail) { moves.of(was.follow(trail)) } else { -1 })
+    and now.finds_same_or_nothing(was, trail)
+}
+
+proof fn a_trail_follows_its_object(
+  was: View,
+  now: View,
+  moves: Moves,
+  window: [BlockId],
+  trail: Trail,
+) {
+  require has_moved(was, now, moves, window)
+  claim follows_moves(was, now, moves, trail)
+
+  if trail is :slot(start, index) {
+    a_trail_follows_its_object(was, now, moves, window, start)
+    a_trail_ends_at_an_object(was, start)
+    object = was.follow(start)
+    prove if moves.keeps(object) and 0 <= index < moves.was.word(object).low {
+      slot = object + 1 + index
+      moves.was.is_slot(slot)
+        and moves.keeps(slot)
+        and moves.of(slot) == moves.of(object) + 1 + index
+    }
+  }
+
+  a_trail_ends_at_an_object(was, trail)
+  if moves.keeps(was.follow(trail)) {
+    a_survivor_keeps_its_bytes(moves, now.space, was.follow(trail))
+  }
+}
+
+pub proof fn a_collection_carries_on(was: View, now: View, moves: Moves, window: [BlockId]) {
+  require has_moved(was, now, moves, window), now.space.is_sound()
+  claim now.carries_on_from(was)
+
+  sources_are_unique(moves, now.space.blocks)
+  prove every trail: Trail { follows_moves(was, now, moves, trail) } by {
+    a_trail_follows_its_object(was, now, moves, window, trail)
+  }
+}
