@@ -207,6 +207,8 @@ inline fn WindowHeap.allocate_if_room(edit self, shape: Shape) -> Address? {
   spec was = old self
   spec is_valid = was.is_sound() and shape.words() <= was.space.blocks.width()
 
+  claim if is_valid { @is_sound() }
+
   address = try @space.allocate(shape)
   proof if is_valid { growing_carries_on(was.view(), @view(), address) }
   @stats.bytes_allocated += shape.words() * word_size
@@ -416,7 +418,14 @@ fn WindowHeap.collect_next_window(edit self) -> Collection {
   }
 
   @stats.window_collections += 1
-  collection = @collect(@space.blocks.take_window(@window_width()), proof_only(old self))
+  window = @space.blocks.take_window(@window_width())
+
+  // Without this, the search takes many times as long.
+  prove if (old self).is_sound() and window.size == (old self).all_blocks().size {
+    @space.blocks.are_all_taken()
+  }
+
+  collection = @collect(window, proof_only(old self))
   if edit @width is :tuned(tuner) { tuner.observe(collection) }
   collection
 }
@@ -446,7 +455,7 @@ fn WindowHeap.collect_all_blocks(edit self) -> Collection {
 fn WindowHeap.collect(edit self, window: [BlockId], was: ProofOnly<WindowHeap>) -> Collection {
   spec taken = old @space
 
-  claim @has_moved_on(taken.blocks.ahead.items(), result)
+  claim @has_moved_on(taken.blocks.ahead.items(), result) and result.block_count == window.size
   claim if (old self).has_taken(was, window) { @has_collected(was, window, result) }
   claim if (old self).has_taken(was, window) and was.is_sound() and taken.blocks.are_all_taken() {
     @space.has_nothing_dead()

@@ -108,6 +108,11 @@ pub fn Collector.collect(
     @plan_all(space.memory, edit space.blocks, window, edit moves)
   proof if is_valid { planning_is_done(moves, @marks.chunks, space.blocks, window) }
 
+  // Planning has settled what's freed, and nothing after it changes that.
+  prove if is_valid {
+    space.blocks.words_in_use() == was.blocks.words_in_use() - used + survived
+  }
+
   copied = @slide_all(edit space, window, moves)
   prove if is_valid { moves.explains(space) }
   @forward_all_watches(edit watches, space.blocks, window, moves)

@@ -290,10 +290,7 @@ proof fn a_reason_keeps_its_object(moves: Moves, reason: Reason) {
 
   claim object == -1 or (was.is_object(object) and moves.keeps(object))
 
-  if reason is :slot(start, _) {
-    a_reason_keeps_its_object(moves, start)
-    if was.kept_by(start) >= 0 { words_of(was, was.kept_by(start)) }
-  }
+  if reason is :slot(start, _) { a_reason_keeps_its_object(moves, start) }
 }
 
 pub proof fn weak_references_keep_nothing(moves: Moves, after: Space) {
@@ -377,6 +374,7 @@ pub proof fn a_collection_does_no_harm(
   prove every object: Address {
     if was.blocks.are_all_taken() and after.is_object(object) { after.is_reachable(object) }
   } by {
+    // Each object that's left came from one that could be reached.
     source = moves.source(object)
     prove moves.of(source) == object and was.is_object(source) and was.is_reachable(source)
   }

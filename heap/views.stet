@@ -155,7 +155,6 @@ proof fn a_trail_follows_its_object(
     }
   }
 
-  a_trail_ends_at_an_object(was, trail)
   if moves.keeps(was.follow(trail)) {
     a_survivor_keeps_its_bytes(moves, now.space, was.follow(trail))
   }

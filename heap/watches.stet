@@ -238,7 +238,6 @@ pub fn Watches.take_notices(edit self) -> List<Int> {
   }
 
   notices.sort()
-  proof permutation_map(notices, unsorted, notice => notice.number)
   notices.map(notice => notice.number)
 }
 
