@@ -46,6 +46,37 @@ Objects move, so there are two ways to refer to one. A `Ref` is free, but lasts 
 allocation or collection. A `Root` lasts until you release it. Using either too late panics, and so
 does using either with another heap, or using a slot that an object doesn't have.
 
+To refer to an object without keeping it alive, store it in a slot with `set_weak`, or make a
+`Watch` for it. Either one finds the object wherever it moves, until the collection that frees it,
+and finds nothing after that. A watch then leaves a notice with the number that you gave it, so you
+can prune an index without searching it.
+
+```stet
+import local/olderfirst { Ref, Watch, WindowHeap }
+
+// Finds a parcel's record by its number, without keeping the record alive.
+type Index { watches: Map<Int, Watch> = Map() }
+
+fn Index.add(edit self, edit heap: WindowHeap, number: Int, record: Ref) {
+  // Releasing an earlier watch withdraws its notice, which would otherwise prune this one.
+  if @watches.put(number, heap.watch(record, number)) is some(earlier) {
+    heap.release_watch(earlier)
+  }
+}
+
+// This may find a record that's dead, but not yet freed. Holding it saves it.
+fn Index.find(self, heap: WindowHeap, number: Int) -> Ref? { heap.follow(try @watches.get(number)) }
+
+fn Index.prune(edit self, edit heap: WindowHeap) {
+  for number in heap.take_notices() {
+    heap.release_watch(@watches.swap_remove(number) else panic("only this index makes watches"))
+  }
+}
+```
+
+A watch lasts until you release it, even after its object has gone. Using it after that, or with
+another heap, panics.
+
 To try something two ways from the same start, take a snapshot. It's the only way to duplicate a
 heap, and it takes as much memory as the original.
 
@@ -62,16 +93,20 @@ heap, and it takes as much memory as the original.
 
 A `Root` that's held when the snapshot is taken works in both heaps, and each releases it for
 itself. One that's made later works only in the heap that made it. So does any `Ref`, even an older
-one, which stays good in the original. The same goes for snapshots of snapshots.
+one, which stays good in the original. The same goes for snapshots of snapshots. A `Watch` follows
+the same rules as a `Root`, and each heap takes its own notices.
 
 | Call | What it does |
 |-|-|
 | `WindowHeap.new(options)` | Makes a heap of `block_count` blocks, under 32 GiB in all. `block_size` is 32 KiB unless you set it. Setting `window_width` turns tuning off. |
-| `snapshot()` | Returns an independent heap with the same options, objects, addresses, totals, window position and tuning. The same calls on both give the same results. |
+| `snapshot()` | Returns an independent heap with the same options, objects, addresses, weak slots, watches, waiting notices, totals, window position and tuning. The same calls on both give the same results. |
 | `allocate(slot_count, byte_count)` | Returns a new object, and collects first if it has to. It fails with `:too_large` if the object is larger than a block, or with `:out_of_memory`. |
 | `get(object, slot)`, `set(object, slot, target)`, `slot_count(object)` | Read and write references. An empty slot is `none`. |
+| `set_weak(object, slot, target)`, `is_weak(object, slot)` | Store a weak reference, and ask whether a slot has one. `get` reads it like any other, and `set` makes the slot ordinary again. |
 | `bytes(object)` | Lends the object's bytes, to read or to change in place. |
 | `hold(object)`, `object(root)`, `release(root)` | Make, follow and drop a root. |
+| `watch(object, number)`, `follow(watch)`, `release_watch(watch)` | Make, follow and drop a watch. An object may have several, and numbers may repeat. Releasing one withdraws its notice, if that's waiting. |
+| `take_notices()` | Takes all the waiting notices, and returns their numbers. |
 | `collect_window()`, `collect_all()` | Collect now, and return what survived, was copied and was freed. |
 | `stats`, `stats.copied_per_freed()` | The totals so far, and the bytes copied per byte freed. |
 | `objects()`, `address(object)`, `window_width()`, `remembered_count()` | Look inside the heap. |
@@ -80,7 +115,8 @@ To get the most from it:
 - **Make the heap larger than all that you allocate in one lifetime,** including what dies early.
   Otherwise the window reaches records before they have died.
 - **Refer from older objects to younger ones** where you can. A window takes everything outside it
-  to be alive, so a dead young object keeps an older one for another lap.
+  to be alive, so a dead young object keeps an older one for another lap. Make a reference back to
+  an older object weak, if something else keeps that one alive for as long as you need it.
 - **Expect some long pauses.** One allocation may have to collect many windows of live data, or the
   whole heap, before it finds room.
 
@@ -111,8 +147,19 @@ block copies no more than it does.
 
 The last column is a window as wide as the heap.
 
-With blocks of 32 KiB, a heap's tables take about 3% more memory. It also takes about 20 bytes for
-each root and 4 for each remembered reference, in lists that keep some spare room.
+It then streams 2.6 million parcels through a tuned heap of 64 MiB, with 60% of it in transit. Each
+parcel refers to four scans, which are made over the course of its life. The times are for all five
+objects.
+
+| Each scan refers back to its parcel | Tuned window | Full collections |
+|-|-|-|
+| Not at all | 0.000, 380 ns | 0 |
+| Ordinarily | 1.502, 1600 ns | 23 |
+| Weakly | 0.000, 420 ns | 0 |
+
+With blocks of 32 KiB, a heap's tables take about 3% more memory, and another 1.6% once you've used
+`set_weak`. It also takes about 20 bytes for each root, 45 for each watch, 55 for each waiting
+notice and 4 for each remembered reference, in lists that keep some spare room.
 
 ## What's proved, and what's tested
 
@@ -120,32 +167,48 @@ These are proved for a heap of any size, after any calls, as long as each `Ref` 
 its own and still good. The numbers are those of the rules in NOTES.md.
 
 1. **Nothing that you can reach is lost or changed.** After a collection or an allocation, even one
-   that's refused, each route from a root through slots finds an object with the same number of
-   slots and the same bytes. Routes that met at one object still do, and no others. A new object is
-   blank. Setting a slot, writing bytes, and holding or releasing a root change nothing else that
-   you can read.
+   that's refused, each route from a root through ordinary slots finds an object with the same
+   number of slots and the same bytes. Routes that met at one object still do, and no others. A new
+   object is blank. Setting a slot in either way, writing bytes, making or releasing a root or a
+   watch, and taking notices change nothing else that you can read.
 2. **Survivors keep their age order.** A new object is the youngest, and `objects()` lists them all
    in that order.
 3. **A collection frees and moves nothing outside its window,** which is the next run of blocks in
    age order. The window then moves on, or starts over if it has reached the young end.
-4. **Every reference into the window is remembered.** Between calls, a slot is remembered exactly
-   when its target's block will be collected before its own.
+4. **Every reference into the window is remembered.** Between calls, a slot of either kind is
+   remembered exactly when its target's block will be collected before its own. Each block lists
+   just the watches into it.
 5. **An allocation is refused as out of memory only when nothing dead is left.** It has collected
    every block at once, by a full collection or by one window. Every object that's left can be
-   reached, no block is free, and the youngest block has no room for it.
+   reached from a root through ordinary slots, no block is free, and the youngest block has no room
+   for it.
 6. **The totals are exact.** A collection reports as copied the bytes whose address changed, as
    freed those that are no longer in use, and as survived the rest of its window. It adds the same
    to `stats`. An allocation adds its object's size, or nothing if it's refused.
+
+So are the rules for weak references:
+- **A weak slot or a watch finds its own object until that's freed, and nothing after** (rule 9).
+  Each collection points it at its object's new address, or empties it if that's freed, and leaves
+  an empty one empty. A slot that keeps its target stays as weak as it was. After an allocation,
+  even one that's refused, an object that you can still get to in any way has the same bytes, and of
+  the references that you can still get to, just those that found it before find it now.
+- **Weak references keep nothing alive** (rule 10). In its window, a collection keeps exactly what
+  a root holds, and what ordinary slots lead to from there or from an object outside the window.
+- **A watch gives exactly one notice if its object is freed** (rule 11). A notice starts to wait
+  just when its watch is emptied, and waits until you take it or release the watch. `take_notices()`
+  returns each waiting watch's number once, and leaves none waiting. Their order is only tested.
 
 So are these:
 - Options are accepted exactly when they're within their limits, and an allocation is refused as too
   large exactly when the object is larger than a block.
 - Once an allocation has collected every block at once, it collects nothing more.
 - A heap has the blocks that you asked for, and keeps the window's width if you fixed it.
-- A `Root` is accepted only if it matches one that the heap holds. A heap numbers its `Ref`s and
-  `Root`s upward from a random number that was drawn for it, and never goes back.
+- A `Root` or a `Watch` is accepted only if it matches one that the heap has and hasn't released. A
+  heap numbers them, and its `Ref`s, upward from a random number that was drawn for it, and never
+  goes back.
 - A snapshot is the same as its original in everything but that number, which it draws afresh. So
-  the same `Root`s are held in both, and find objects at the same addresses.
+  both have the same `Root`s and `Watch`es, which find objects at the same addresses, and the same
+  waiting notices.
 - Given a window's survival, the tuner sets the width as NOTES.md says. It's from one block to a
   quarter of the heap (or is one block, in a heap of fewer than four).
 - Given a lap's windows, the lap is found poor exactly when they kept more than twice what they
@@ -156,17 +219,18 @@ and that two heaps share no memory. So nothing that you do to one changes anothe
 
 The proofs are about calls that return. They don't say that a call ends, or that it won't panic.
 Indexes and arithmetic are checked at run time where they aren't proved, and so is each `Ref`,
-`Root` and slot number. Another heap's `Ref` or `Root` is told apart by a random number, so it has
-about one chance in 2^62 of getting through. That goes for snapshots too.
+`Root`, `Watch` and slot number. Another heap's `Ref`, `Root` or `Watch` is told apart by a random
+number, so it has about one chance in 2^62 of getting through. That goes for snapshots too.
 
 These are only tested:
-- Valid calls don't panic, and a stale or foreign `Ref` or `Root` does (rule 7). That's tested on
-  random families of up to five snapshots too.
+- Valid calls don't panic, and a stale or foreign `Ref`, `Root` or `Watch` does (rule 7). That's
+  tested on random families of up to five snapshots too.
 - The same calls on a heap and its snapshot give the same results.
 - Survivors are packed tightly, so an allocation is refused only if the reachable objects and the
   new one can't fit in age order.
-- A window frees all that nothing outside it leads to.
-- A collection doesn't scan outside its window. That test damages the rest of the heap.
+- Notices come in the order that NOTES.md gives.
+- A collection doesn't scan outside its window, or look for weak slots or watches that aren't in its
+  lists. Those tests damage the rest of the heap.
 - The survival percentages are right, they reach the tuner, and so does a call of `collect_all()`.
 - An allocation runs just the windows and full collections that NOTES.md calls for, and changes the
   bytes copied and survived by just what they report.
@@ -176,8 +240,9 @@ These are only tested:
 
 Most of that is tested on random programs, with up to 48 blocks of up to 8 KiB. Each collection is
 compared with a plain collector that scans the whole heap, and what can be reached is compared with
-a graph that's never collected. The scripts in test/ go up to 200,000 blocks, blocks of 64 MiB, and
-a heap of 625 MiB.
+a graph that's never collected. The scripts in test/ go up to 200,000 blocks, blocks of 64 MiB, a
+heap of 625 MiB, and two million weak slots and watches.
 
 To read the proofs, start with the claims in olderfirst.stet. Their terms are in proofs/heap.stet,
-heap/proofs/space.stet and heap/moves.stet. `stet doc FILE --code` prints a file without its proofs.
+heap/proofs/space.stet, heap/moves.stet, heap/watches.stet and heap/views.stet.
+`stet doc FILE --code` prints a file without its proofs.
