@@ -1,5 +1,12 @@
 # Notes
 
+## Open question
+Should duplicating a dead object keep it alive for the call? The ticket takes any good `Ref`, but
+none of its cases needs a collection while the original is dead. I decided that it doesn't, since
+the call is an allocation like any other, and keeping the original could have it refused while
+something dead was left (rule 5). The last three lines below say what happens instead. None of them
+makes a difference if you can reach the original.
+
 ## Rules that must always hold
 1. An object that I can reach, by a Root and ordinary references, is never lost. Its bytes and
    references stay as I left them, except that a weak slot is emptied when its target is freed. Any
@@ -21,6 +28,9 @@
     empty.
 11. A watch gives exactly one notice if its object is freed, unless I release it before taking that,
     and otherwise none.
+12. A duplicate starts with the same bytes and references as its original. If the call's own
+    collections free a weak slot's target, that slot is empty in both (rules 9 and 10).
+13. After that, writing to either one's bytes or slots leaves the other's as they were.
 
 ## Other rules that a user would notice
 - An object takes 8 bytes, 8 more for each slot, and its own bytes rounded up to a multiple of 8.
@@ -61,3 +71,10 @@
 - Weak slots are in the remembered count, on the same terms as ordinary ones. Watches aren't.
 - Notices from earlier collections come first. Within one collection older objects come first, and
   one object's watches come in the order that I made them, even if a snapshot came between them.
+- Duplicating a dead object doesn't save it. The call's collections may free it and give its watches
+  their notices, and the duplicate is still made, perhaps in the room that it left.
+- Those collections do keep all that the original's ordinary slots lead to, since the duplicate will
+  refer to it. That may include the original.
+- If the duplicate doesn't fit beside all that, it's refused. If any of that is dead, one more full
+  collection clears it first (rule 5), so the heap may have room after the refusal. That's the only
+  time that an allocation collects again after it has taken in every block.
