@@ -8,6 +8,7 @@ part proofs/heap
 import clock { random_id }
 import ./heap/blocks { BlockId }
 import ./heap/collector { Collector }
+import ./heap/draft { Draft }
 import ./heap/lap { Lap }
 import ./heap/marks { chunk_words }
 import ./heap/memory {
@@ -98,8 +99,8 @@ pub unique type WindowHeap {
   // too long fails the first time, and not only when the heap happens to be full.
   stamp: Int,
 }
-  // The other five keep it sound too, if they're given its own Refs.
-  claim every pub method except [hold, watch, set, set_weak, bytes] {
+  // The other six keep it sound too, if they're given its own Refs.
+  claim every pub method except [duplicate, hold, watch, set, set_weak, bytes] {
     if (old self).is_sound() { @is_sound() }
   }
   // It keeps the size that it was given, and the width if that was fixed.
@@ -254,6 +255,25 @@ fn WindowHeap.collect_and_allocate(edit self, shape: Shape) -> Address fails Ref
   // part of.
   _ = @collect_all_blocks()
   @allocate_if_room(shape) else fail :out_of_memory
+}
+
+// Makes the heap's youngest object, with the same bytes as this one, and slots that refer to the
+// same objects in the same ways. Nothing holds it, watches it or refers to it.
+//
+// It's an allocation, so it may collect. That keeps what the original's ordinary slots lead to, but
+// hold the original itself if you still need it.
+pub fn WindowHeap.duplicate(edit self, object: Ref) -> Ref fails Refusal {
+  original = @address_of(object)
+  shape = @space.memory.shape(original)
+  draft = Draft.new(edit @space, edit @watches, original)
+  made = @allocate(shape.slot_count, shape.byte_count) catch refusal {
+    draft.release(edit @space, edit @watches)
+    fail refusal
+  }
+
+  draft.fill(edit @space, @watches, made.address)
+  draft.release(edit @space, edit @watches)
+  made
 }
 
 // Keeps an object alive, with all that its ordinary slots lead to, until the root is released.

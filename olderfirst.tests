@@ -112,6 +112,7 @@ type Use =
   | watch
   | bytes
   | address
+  | duplicate
 
 fn use_in_twin(heap: WindowHeap, use: Use, own: Ref, object: Ref, root: Root) {
   var twin = heap.twin()
@@ -129,6 +130,7 @@ fn use_in_twin(heap: WindowHeap, use: Use, own: Ref, object: Ref, root: Root) {
     :watch => _ = twin.watch(object, 1)
     :bytes => _ = twin.bytes(object)
     :address => _ = twin.address(object)
+    :duplicate => _ = twin.duplicate(object)
   }
 }
 
@@ -795,4 +797,33 @@ test "no call on weak slots, watches or notices collects, or ends a Ref's life" 
   heap.release_watch(watch)
   expect heap.take_notices().is_empty()
   expect heap.get(object, 0) == object and heap.stats == Stats { bytes_allocated: 512 }
+}
+
+test "a Ref that has been duplicated can't be used again, even if that was refused" {
+  var heap = small_heap(1)
+  (byte_count, is_refused) = each((104, false), (488, true))
+  given = heap.allocate(2, byte_count)
+  root = heap.hold(given)
+  expect (heap.duplicate(given) fails :out_of_memory) == is_refused
+
+  use = each(Use.get, Use.bytes, Use.duplicate)
+  own = heap.object(root)
+  sim.allow_panics(1)
+  expect tasks.isolated(() => use_in_twin(heap, use, own, given, root)) fails tasks.StopReport {
+    ..,
+  }
+}
+
+test "a Ref can't be duplicated in a snapshot of its heap, or the other way around" {
+  var heap = small_heap(4)
+  root = heap.hold(heap.allocate(2, 104))
+  saved = heap.snapshot()
+  (own, foreign) = (heap.object(root), saved.object(root))
+  sim.allow_panics(2)
+  expect tasks.isolated(
+    () => use_in_twin(heap, :duplicate, own, foreign, root)
+  ) fails tasks.StopReport { .. }
+  expect tasks.isolated(
+    () => use_in_twin(saved, :duplicate, foreign, own, root)
+  ) fails tasks.StopReport { .. }
 }
