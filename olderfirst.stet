@@ -15,6 +15,7 @@ import ./heap/memory {
   Address, Shape, max_block_size, max_words, object_words, slot_address, word_size,
 }
 import ./heap/moves { Moves, a_collection_does_no_harm, are_watching, weak_references_keep_nothing }
+import ./heap/reach { are_reachable }
 import ./heap/roots
 import ./heap/space { Space, next_object, only_bytes_changed, taking_keeps_contents, words_of }
 import ./heap/stats as totals
@@ -267,7 +268,11 @@ pub fn WindowHeap.duplicate(edit self, object: Ref) -> Ref fails Refusal {
   shape = @space.memory.shape(original)
   draft = Draft.new(edit @space, edit @watches, original)
   made = @allocate(shape.slot_count, shape.byte_count) catch refusal {
+    targets = draft.ordinary_targets(@space)
     draft.release(edit @space, edit @watches)
+
+    // The draft may have kept dead objects, and a refusal mustn't leave any.
+    if not are_reachable(@space, targets) { _ = @collect_all_blocks() }
     fail refusal
   }
 

@@ -47,6 +47,16 @@ pub fn Draft.fill(self, edit space: Space, watches: Watches, object: Address) {
   space.memory.payload(object).copy_from(@bytes)
 }
 
+// The objects that it holds.
+pub fn Draft.ordinary_targets(self, space: Space) -> List<Address> {
+  var targets = List<Address>()
+  for link in @links {
+    if link is :ordinary(root) { targets.push(space.roots.target(root)) }
+  }
+
+  targets
+}
+
 pub fn Draft.release(self, edit space: Space, edit watches: Watches) {
   for link in @links {
     match link {

@@ -150,3 +150,27 @@ test "a dead original outlasts the collection if its ordinary slots lead back to
   expect names(heap) == "ABA" and slots(heap, made) == "B, weak A"
   expect heap.get(made, 1) == heap.objects()[0]
 }
+
+test "a refused duplicate leaves nothing dead, not even what it would have referred to" {
+  var heap = small_heap(1)
+  [a, b, c, d] = add_records(edit heap, "ABCD") else panic("there are four")
+  heap.set(a, 0, b)
+  heap.set(b, 0, a)
+  heap.set_weak(c, 0, b)
+  for record in [c, d] { _ = heap.hold(record) }
+  _ = heap.watch(b, 5)
+
+  expect heap.duplicate(a) fails :out_of_memory
+  expect names(heap) == "CD" and heap.take_notices() == [5]
+  expect heap.stats.window_collections == 1 and heap.stats.full_collections == 1
+}
+
+test "a refused duplicate collects no more than an allocation, if its targets are alive" {
+  var heap = small_heap(1)
+  [a, b, c, d] = add_records(edit heap, "ABCD") else panic("there are four")
+  for (source, target) in [(d, c), (c, a), (a, b), (b, a)] { heap.set(source, 0, target) }
+  _ = heap.hold(d)
+
+  expect heap.duplicate(a) fails :out_of_memory
+  expect heap.stats == Stats { window_collections: 1, bytes_allocated: 512, bytes_survived: 512 }
+}
