@@ -1,19 +1,9 @@
 // Lets allocations collect by themselves, and looks only for what would hurt the program: an object
 // that's lost, changed or out of order, a refusal while there's room, or totals that are wrong.
 
-import olderfirst { Ref, WindowHeap }
+import olderfirst { Options, Ref, WindowHeap }
 import random
 import ./graph { Graph, random_object, random_options }
-
-// The ids that roots and ordinary references lead to, oldest first.
-fn alive(graph: Graph) -> List<Int> {
-  var ids = Set<Int>(), pending = graph.roots.map(((_, id)) => id)
-  while pending.pop() is some(id) {
-    if ids.add(id) { pending.extend(graph.objects[id].ordinary_targets()) }
-  }
-
-  ids.keys().sorted()
-}
 
 // Follows the same references in the graph and in the heap, from the roots and the watches. Only a
 // weak one to a dead object may have been emptied.
@@ -59,6 +49,19 @@ fn blocks_needed(sizes: [Int], block_size: Int) -> Int {
   count
 }
 
+// The original may be dead. The duplicate needs room beside what's alive and what it will refer to.
+fn duplicate(edit heap: WindowHeap, edit graph: Graph, options: Options, id: Int, original: Ref) {
+  needed = graph.reached(graph.objects[id].ordinary_targets())
+  sizes = (needed + [id]).map(kept => graph.objects[kept].size())
+  if blocks_needed(sizes, options.block_size) <= options.block_count {
+    made = heap.duplicate(original)
+    _ = graph.adopt_duplicate(edit heap, made, id)
+  } else {
+    expect heap.duplicate(original) fails :out_of_memory
+    expect heap.objects().size == graph.reached().size
+  }
+}
+
 test "nothing is lost or reordered, and an allocation is refused only if it can't fit" (seed: u32) {
   var rng = random.new(seed)
   options = random_options(edit rng, each(true, false))
@@ -66,8 +69,9 @@ test "nothing is lost or reordered, and an allocation is refused only if it can'
 
   // Some runs are short of room most of the time, and some never are.
   allocation_share = 0.3 + 0.25 * rng.float()
+  duplicate_share = each(0.0, 0.4)
   for _ in 0..600 {
-    ids = alive(graph)
+    ids = graph.reached()
     refs = follow_all(edit graph, heap, ids)
     graph.expect_intact(heap, refs)
     oldest_first = refs.keys().sorted().map(id => refs[id])
@@ -83,6 +87,11 @@ test "nothing is lost or reordered, and an allocation is refused only if it can'
 
     if not rng.chance(allocation_share) {
       graph.change(edit heap, refs, edit rng)
+      continue
+    }
+
+    if rng.chance(duplicate_share) and rng.choice(refs.keys()) is some(id) {
+      duplicate(edit heap, edit graph, options, id, refs[id])
       continue
     }
 

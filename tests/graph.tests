@@ -53,10 +53,29 @@ pub data Graph {
   notices: List<Watched> = [],
 }
 
+// The ids that ordinary references lead to from the roots and from `others`, oldest first.
+pub fn Graph.reached(self, others: [Int] = []) -> List<Int> {
+  var ids = Set<Int>(), pending = @roots.map(((_, id)) => id) + others
+  while pending.pop() is some(id) {
+    if ids.add(id) { pending.extend(@objects[id].ordinary_targets()) }
+  }
+
+  ids.keys().sorted()
+}
+
 // Records an object that the heap has just allocated, holds it, and returns its id.
 pub fn Graph.adopt(edit self, edit heap: WindowHeap, made: Ref, take object: Object) -> Int {
   expect heap.bytes(made).all(byte => byte == 0)
   heap.bytes(made).copy_from(object.bytes)
+  @hold_new(edit heap, made, object)
+}
+
+// The same for a duplicate, which is like its original as the call's collections left that.
+pub fn Graph.adopt_duplicate(edit self, edit heap: WindowHeap, made: Ref, original: Int) -> Int {
+  @hold_new(edit heap, made, @objects[original])
+}
+
+fn Graph.hold_new(edit self, edit heap: WindowHeap, made: Ref, take object: Object) -> Int {
   @roots.push((heap.hold(made), @objects.size))
   @objects.push(object)
   @objects.size - 1

@@ -16,6 +16,8 @@ data PlainHeap {
   stats: Stats = Stats {},
   // The ids in all the windows since this was last emptied.
   visited: List<Int> = [],
+  // What a duplicate that's being made will refer to in the ordinary way.
+  wanted: List<Int> = [],
 }
 
 fn size_of(graph: Graph, ids: [Int]) -> Int { ids.sum(id => graph.objects[id].size()) }
@@ -38,7 +40,7 @@ fn PlainHeap.collect(edit self, edit graph: Graph, start: Int, end: Int) -> Coll
   window = @blocks[start..end].flatten()
   youngest: List<Int> = if end == 0 { [] } else { @blocks[end - 1] }
   var pending =
-    graph.roots.map(((_, id)) => id) + @blocks.flatten().filter(id => not window.has(id))
+    graph.roots.map(((_, id)) => id) + @wanted + @blocks.flatten().filter(id => not window.has(id))
   var kept = Set<Int>()
   while pending.pop() is some(id) {
     if kept.add(id) { pending.extend(graph.objects[id].ordinary_targets()) }
@@ -176,12 +178,43 @@ fn allocate_both(edit heap: WindowHeap, edit plain: PlainHeap, edit graph: Graph
   // asking for the same ones.
   moved = plain.expect_moves(graph, heap, before)
   expect moved <= heap.stats.bytes_copied - by_hand.stats.bytes_copied
-  while by_hand.stats.window_collections < heap.stats.window_collections {
-    by_hand.collect_window()
+  repeat_collections(edit by_hand, heap.stats)
+  expect heap.stats.bytes_copied == by_hand.stats.bytes_copied
+}
+
+// The original may be any object that hasn't been collected.
+fn duplicate_both(edit heap: WindowHeap, edit plain: PlainHeap, edit graph: Graph, original: Int) {
+  before = plain.addresses(heap)
+  object = plain.refs(heap)[original]
+  size = graph.objects[original].size()
+  targets = graph.objects[original].ordinary_targets()
+  var by_hand = heap.snapshot()
+  twins = plain.refs(by_hand)
+  held = targets.map(id => by_hand.hold(twins[id]))
+
+  plain.wanted = targets
+  has_room = plain.make_room(edit graph, size)
+  plain.wanted.clear()
+  repeat_collections(edit by_hand, plain.stats)
+  if has_room {
+    made = heap.duplicate(object)
+    plain.stats.bytes_allocated += size
+    id = graph.adopt_duplicate(edit heap, made, original)
+    plain.pack(graph, id)
+  } else {
+    expect heap.duplicate(object) fails :out_of_memory
+    if plain.blocks.flatten() != graph.reached() { plain.collect_all(edit graph) }
   }
 
-  if by_hand.stats.full_collections < heap.stats.full_collections { by_hand.collect_all() }
+  for root in held { by_hand.release(root) }
+  repeat_collections(edit by_hand, plain.stats)
   expect heap.stats.bytes_copied == by_hand.stats.bytes_copied
+  _ = plain.expect_moves(graph, heap, before)
+}
+
+fn repeat_collections(edit heap: WindowHeap, goal: Stats) {
+  while heap.stats.window_collections < goal.window_collections { heap.collect_window() }
+  if heap.stats.full_collections < goal.full_collections { heap.collect_all() }
 }
 
 test "collections come when the plain collector's do, and do just the same" (seed: u32) {
@@ -192,11 +225,14 @@ test "collections come when the plain collector's do, and do just the same" (see
 
   // In some runs the program asks for most of the windows, and in others the allocations need them.
   window_share = [0, 2, 8][rng.below(3)]
+  duplicate_share = each(0.0, 0.4)
   for _ in 0..400 {
     match rng.below(100) {
       0 => collect_both(edit heap, edit plain, edit graph, true)
       roll if roll <= window_share => collect_both(edit heap, edit plain, edit graph, false)
-      9..=45 => {
+      9..=45 => if rng.chance(duplicate_share) and rng.choice(plain.blocks.flatten()) is some(id) {
+        duplicate_both(edit heap, edit plain, edit graph, id)
+      } else {
         object = random_object(edit rng, options.block_size)
         allocate_both(edit heap, edit plain, edit graph, object)
       }
