@@ -266,6 +266,14 @@ fn WindowHeap.collect_and_allocate(edit self, shape: Shape) -> Address fails Ref
 pub fn WindowHeap.duplicate(edit self, object: Ref) -> Ref fails Refusal {
   original = @address_of(object)
   shape = @space.memory.shape(original)
+  made = @allocate_if_room(shape) else return @collect_and_duplicate(original, shape)
+  @stamp += 1
+  @space.copy_contents(original, made)
+  @ref_to(made)
+}
+
+fn WindowHeap.collect_and_duplicate(edit self, original: Address, shape: Shape) -> Ref
+    fails Refusal {
   draft = Draft.new(edit @space, edit @watches, original)
   made = @allocate(shape.slot_count, shape.byte_count) catch refusal {
     targets = draft.ordinary_targets(@space)

@@ -158,6 +158,13 @@ pub fn Memory.payload(self, object: Address) -> edit [u8] {
   @bytes[start..start + shape.byte_count]
 }
 
+// Copies an object's own bytes to another, which has the same shape.
+pub fn Memory.copy_payload(edit self, from: Address, to: Address) {
+  shape = @shape(from)
+  first = 1 + shape.slot_count
+  @bytes.copy_items((from + first) * word_size, (to + first) * word_size, shape.byte_count)
+}
+
 // Clears the words of a new object.
 pub fn Memory.zero(edit self, start: Int, words: Int) {
   claim every at: Address {

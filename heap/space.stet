@@ -3,7 +3,7 @@
 part proofs/space
 
 import ./blocks { BlockId, Blocks }
-import ./memory { Address, Memory, Shape, Word, max_words, same_words_same_bytes }
+import ./memory { Address, Memory, Shape, Word, max_words, same_words_same_bytes, slot_address }
 import ./remembered { Remembered, must_remember }
 import ./roots { Roots }
 
@@ -69,4 +69,15 @@ pub fn Space.write(edit self, slot: Address, target: Address?, is_weak: Bool) {
     prove @has_no_dangling_references()
     prove @remembers_exactly()
   }
+}
+
+// Gives a blank object the references and the bytes of another, which has the same shape.
+pub fn Space.copy_contents(edit self, from: Address, to: Address) {
+  // Each slot is stored for itself, since it may have to be remembered where the other needn't be.
+  for index in 0..@memory.shape(from).slot_count {
+    source = slot_address(from, index)
+    @write(slot_address(to, index), @memory.target(source), @memory.is_weak(source))
+  }
+
+  @memory.copy_payload(from, to)
 }

@@ -174,3 +174,17 @@ test "a refused duplicate collects no more than an allocation, if its targets ar
   expect heap.duplicate(a) fails :out_of_memory
   expect heap.stats == Stats { window_collections: 1, bytes_allocated: 512, bytes_survived: 512 }
 }
+
+test "a duplicate's slots are remembered, though its original's needn't be" {
+  var heap = small_heap(4)
+  [_, a, b, c] = add_records(edit heap, "XABC") else panic("there are four")
+  heap.set(a, 0, b)
+  heap.set_weak(a, 1, c)
+  _ = heap.hold(c)
+  expect heap.remembered_count() == 0
+
+  d = heap.hold(heap.duplicate(a))
+  expect heap.remembered_count() == 2
+  heap.collect_window()
+  expect names(heap) == "BCA" and slots(heap, heap.object(d)) == "B, weak C"
+}
