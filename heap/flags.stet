@@ -13,7 +13,11 @@ pub spec fn Flags.has(self, word: Int) -> Bool {
   word >= 0 and has_bit(@chunks.get(word / 64) else 0, word % 64)
 }
 
-pub fn Flags.new(words: Size) -> Flags { Flags { words } }
+pub fn Flags.new(words: Size) -> Flags {
+  claim every at: Size { not result.has(at) }
+
+  Flags { words }
+}
 
 pub fn Flags.get(self, word: Size) -> Bool {
   claim result == @has(word)

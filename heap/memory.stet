@@ -38,6 +38,9 @@ pub type Memory {
 // A word as proofs see it: its two halves, its place in its object, and its flag.
 pub spec data Word { low: Int, high: Int, offset: Int, is_weak: Bool }
 
+// A header's counts of slots and of bytes.
+pub spec fn Word.shape(self) -> (Int, Int) { (@low, @high) }
+
 // What a slot refers to, or -1 if it's empty.
 pub spec fn Word.target(self) -> Int { @low - 1 }
 
@@ -73,6 +76,13 @@ pub spec fn Memory.word(self, at: Int) -> Word {
 // Whether only the words from `start` up to `end` may differ.
 pub spec fn Memory.is_same_outside(self, other: Memory, start: Int, end: Int) -> Bool {
   every at: Address { start <= at < end or @word(at) == other.word(at) }
+}
+
+// Whether only an object's own bytes, and their padding, may differ.
+pub spec fn Memory.is_same_but_for_bytes(self, other: Memory, object: Int) -> Bool {
+  start = object + 1 + other.word(object).low
+  @is_same_outside(other, start, start + (other.word(object).high + 7) / 8)
+    and every at: Address { @word(at).offset == other.word(at).offset }
 }
 
 // An object's own bytes.
@@ -158,8 +168,20 @@ pub fn Memory.payload(self, object: Address) -> edit [u8] {
   @bytes[start..start + shape.byte_count]
 }
 
+pub fn Memory.set_payload(edit self, object: Address, bytes: [u8]) {
+  claim @is_same_but_for_bytes(old self, object) and @bytes_of(object) == bytes
+
+  @payload(object).copy_from(bytes)
+}
+
 // Copies an object's own bytes to another, which has the same shape.
 pub fn Memory.copy_payload(edit self, from: Address, to: Address) {
+  spec was = old self
+
+  claim if was.word(from).shape() == was.word(to).shape() {
+    @is_same_but_for_bytes(was, to) and @bytes_of(to) == was.bytes_of(from)
+  }
+
   shape = @shape(from)
   first = 1 + shape.slot_count
   @bytes.copy_items((from + first) * word_size, (to + first) * word_size, shape.byte_count)

@@ -73,11 +73,40 @@ pub fn Space.write(edit self, slot: Address, target: Address?, is_weak: Bool) {
 
 // Gives a blank object the references and the bytes of another, which has the same shape.
 pub fn Space.copy_contents(edit self, from: Address, to: Address) {
+  spec was = old self
+  spec is_valid = was.is_sound()
+    and was.is_object(from)
+    and was.is_object(to)
+    and from != to
+    and was.word(from).shape() == was.word(to).shape()
+
+  claim identical(@roots, was.roots) and identical(@blocks, was.blocks)
+  claim if is_valid {
+    @is_sound() and @is_same_but_for_object(was, to) and @has_same_contents(to, was, from)
+  }
+
+  proof if is_valid {
+    words_of(was, from)
+    words_of(was, to)
+  }
+
   // Each slot is stored for itself, since it may have to be remembered where the other needn't be.
   for index in 0..@memory.shape(from).slot_count {
+    invariant identical(@roots, was.roots) and identical(@blocks, was.blocks)
+    invariant if is_valid {
+      @is_sound()
+        and @is_same_but_for_object(was, to)
+        and every done in 0..index { @has_same_slot(to + 1 + done, was, from + 1 + done) }
+    }
+
     source = slot_address(from, index)
     @write(slot_address(to, index), @memory.target(source), @memory.is_weak(source))
   }
 
+  spec linked = self
   @memory.copy_payload(from, to)
+  proof if is_valid {
+    another_object_is_untouched(was, linked, to, from)
+    only_bytes_changed(linked, self, to)
+  }
 }

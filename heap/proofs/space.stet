@@ -195,6 +195,45 @@ pub spec fn Space.is_same_but_for(self, was: Space, changed: Int) -> Bool {
   }
 }
 
+// The same, except in one object's slots and bytes.
+pub spec fn Space.is_same_but_for_object(self, was: Space, object: Int) -> Bool {
+  identical(@blocks, was.blocks) and every at: Address {
+    @word(at).offset == was.word(at).offset
+      and (object < at < object + was.size_of(object)
+        or (@word(at).low == was.word(at).low
+          and @word(at).is_weak == was.word(at).is_weak
+          and (was.is_slot(at) or @word(at).high == was.word(at).high)))
+  }
+}
+
+// Whether a slot has the target that another had, and is as weak unless it's empty.
+pub spec fn Space.has_same_slot(self, slot: Int, was: Space, other: Int) -> Bool {
+  @word(slot).target() == was.word(other).target()
+    and (@word(slot).target() < 0 or @word(slot).is_weak == was.word(other).is_weak)
+}
+
+// Whether an object has the shape, the bytes and the slots that another had.
+pub spec fn Space.has_same_contents(self, object: Int, was: Space, other: Int) -> Bool {
+  @word(object).shape() == was.word(other).shape()
+    and @memory.bytes_of(object) == was.memory.bytes_of(other)
+    and every index in 0..was.word(other).low {
+      @has_same_slot(object + 1 + index, was, other + 1 + index)
+    }
+}
+
+pub proof fn another_object_is_untouched(was: Space, now: Space, changed: Int, object: Int) {
+  require was.is_sound(), now.is_same_but_for_object(was, changed)
+  require changed < 0 or was.is_object(changed), was.is_object(object), object != changed
+  claim now.word(object) == was.word(object) and now.has_same_contents(object, was, object)
+  claim every at in object..object + was.size_of(object) {
+    now.word(at).is_weak == was.word(at).is_weak
+  }
+
+  words_of(was, object)
+  if changed >= 0 { words_of(was, changed) }
+  same_words_same_bytes(was.memory, object, now.memory, object)
+}
+
 proof fn new_object_is_sound(was: Space, now: Space, object: Address, shape: Shape) {
   require was.is_sound(), now.blocks.is_sound(), now.blocks.width() == was.blocks.width()
   require identical(now.roots, was.roots), identical(now.remembered, was.remembered)
