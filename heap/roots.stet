@@ -47,6 +47,17 @@ pub spec fn Roots.is_fork_of(self, was: Roots) -> Bool {
   identical(self, Roots { ..was, next_generation: @next_generation })
 }
 
+// Whether each of these roots is the same among the others.
+pub spec fn Roots.is_part_of(self, other: Roots) -> Bool {
+  every index: u32 {
+    if @is_held(index) {
+      other.is_held(index)
+        and other.target_of(index) == @target_of(index)
+        and other.entries[index].generation == @entries[index].generation
+    }
+  }
+}
+
 pub spec fn Roots.is_listed(self, width: Int, index: u32) -> Bool {
   @entries.get(index) is some(entry)
     and @by_block.list(block_at(width, entry.target)).get(entry.position) == index
@@ -107,6 +118,7 @@ pub fn Roots.hold(edit self, blocks: Blocks, target: Address) -> Root {
     @is_sound(blocks.width())
       and @find(result) == target
       and not was.is_held(result.index)
+      and was.is_part_of(self)
       and (every index: u32 {
         index == result.index
           or (@is_held(index) == was.is_held(index) and @target_of(index) == was.target_of(index))
@@ -147,6 +159,7 @@ pub fn Roots.release(edit self, blocks: Blocks, root: Root) {
     @is_sound(blocks.width())
       and was.find(root) is not none
       and @find(root) is none
+      and @is_part_of(was)
       and (every index: u32 {
         @is_held(index) == (was.is_held(index) and index != root.index)
           and (index == root.index or @target_of(index) == was.target_of(index))

@@ -9,6 +9,13 @@ import ./watches { Watches }
 
 pub spec data View { space: Space, watches: Watches }
 
+pub spec fn View.is_sound(self) -> Bool { @space.is_sound() and are_watching(@watches, @space) }
+
+// Whether each of its roots and watches is the same in the other, which may have more.
+pub spec fn View.has_some_handles_of(self, other: View) -> Bool {
+  @space.roots.is_part_of(other.space.roots) and @watches.is_part_of(other.watches)
+}
+
 // Any way for a program to get to an object: from a root or a watch, and then through slots of
 // either kind.
 pub spec type Trail = root(u32) | watch(u32) | slot(Trail, Int)

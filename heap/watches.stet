@@ -115,6 +115,19 @@ pub spec fn Watches.is_fork_of(self, was: Watches) -> Bool {
   identical(self, Watches { ..was, next_generation: @next_generation })
 }
 
+// Whether each of these watches is the same among the others.
+pub spec fn Watches.is_part_of(self, other: Watches) -> Bool {
+  every index: u32 {
+    if @is_held(index) {
+      other.is_held(index)
+        and other.target_of(index) == @target_of(index)
+        and other.number_of(index) == @number_of(index)
+        and other.is_waiting(index) == @is_waiting(index)
+        and other.entries[index].generation == @entries[index].generation
+    }
+  }
+}
+
 pub spec fn Watches.is_listed(self, width: Int, index: u32) -> Bool {
   @entries.get(index) is some(entry)
     and @by_block.list(block_at(width, entry.target)).get(entry.position) == index
@@ -168,6 +181,12 @@ pub fn Watches.add(edit self, blocks: Blocks, target: Address, number: Int) -> W
       and @is_same_but_for(was, result)
   }
 
+  claim if was.is_sound(blocks.width()) {
+    was.is_part_of(self) and every index: u32 {
+      was.is_held(index) == (@is_held(index) and index != result.index)
+    }
+  }
+
   index = @vacant.pop() else {
     @entries.push(Entry {})
     u32(@entries.size - 1)
@@ -201,6 +220,10 @@ pub fn Watches.release(edit self, blocks: Blocks, watch: Watch) {
   claim was.find(watch) is not none and @find(watch) is none
   claim if was.is_sound(blocks.width()) {
     @is_sound(blocks.width()) and not @is_waiting(watch.index) and @is_same_but_for(was, watch)
+  }
+
+  claim @is_part_of(was) and every index: u32 {
+    @is_held(index) == (was.is_held(index) and index != watch.index)
   }
 
   if @target(watch) is some(target) {
