@@ -8,7 +8,9 @@ part proofs/heap
 import clock { random_id }
 import ./heap/blocks { BlockId }
 import ./heap/collector { Collector }
-import ./heap/draft { Draft }
+import ./heap/draft {
+  Draft, a_draft_kept_nothing_dead, a_draft_makes_a_duplicate, a_refused_draft_does_no_harm,
+}
 import ./heap/lap { Lap }
 import ./heap/marks { chunk_words }
 import ./heap/memory {
@@ -20,7 +22,9 @@ import ./heap/roots
 import ./heap/space { Space, next_object, only_bytes_changed, taking_keeps_contents, words_of }
 import ./heap/stats as totals
 import ./heap/tuning { Tuner }
-import ./heap/views { View, a_collection_carries_on, growing_carries_on }
+import ./heap/views {
+  Stages, View, a_collection_carries_on, a_copy_is_a_duplicate, growing_carries_on,
+}
 import ./heap/watches { Status, Watches }
 
 const min_block_size = chunk_words * word_size
@@ -196,6 +200,7 @@ pub fn WindowHeap.allocate(edit self, slot_count: Size, byte_count: Size) -> Ref
     })
   }
 
+  claim if (old self).is_sound() and succeeds { @view().is_unreferenced(result.address) }
   claim if (old self).is_sound() and fails :out_of_memory { @is_too_full_for(size / 8) }
 
   @stamp += 1
@@ -210,6 +215,11 @@ inline fn WindowHeap.allocate_if_room(edit self, shape: Shape) -> Address? {
   spec is_valid = was.is_sound() and shape.words() <= was.space.blocks.width()
 
   claim if is_valid { @is_sound() }
+  claim if is_valid and result is some(made) {
+    @space.has_grown_from(was.space, made)
+      and @view().is_unreferenced(made)
+      and @view().carries_on_from(was.view())
+  }
 
   address = try @space.allocate(shape)
   proof if is_valid { growing_carries_on(was.view(), @view(), address) }
@@ -230,7 +240,9 @@ fn WindowHeap.collect_and_allocate(edit self, shape: Shape) -> Address fails Ref
   claim if is_valid { @is_sound() and @space.looks_like(was.space) }
   claim if is_valid { @view().carries_on_from(was.view()) }
   claim if is_valid and succeeds {
-    @space.is_youngest(result) and @space.is_blank(result, shape)
+    @space.is_youngest(result)
+      and @space.is_blank(result, shape)
+      and @view().is_unreferenced(result)
   }
 
   claim if is_valid and fails { @is_too_full_for(size) }
@@ -264,28 +276,82 @@ fn WindowHeap.collect_and_allocate(edit self, shape: Shape) -> Address fails Ref
 // It's an allocation, so it may collect. That keeps what the original's ordinary slots lead to, but
 // hold the original itself if you still need it.
 pub fn WindowHeap.duplicate(edit self, object: Ref) -> Ref fails Refusal {
+  spec was = old self
+  spec size = was.space.size_of(object.address)
+  spec is_valid = was.is_sound() and was.has(object)
+
+  claim object.stamp == was.stamp and @stamp > was.stamp
+  claim @stats.bytes_allocated == was.stats.bytes_allocated + if succeeds { 8 * size } else { 0 }
+  claim if was.space.blocks.has_room(size) {
+    succeeds and @stats == Stats { ..was.stats, bytes_allocated: @stats.bytes_allocated }
+  }
+
+  claim if is_valid { @is_sound() and @view().is_unharmed_since(was.view()) }
+  claim if is_valid and succeeds { @has_duplicated(was, object.address, result) }
+  claim if is_valid and fails {
+    fails :out_of_memory and has_collected_every_block() and @space.has_nothing_dead()
+  }
+
   original = @address_of(object)
   shape = @space.memory.shape(original)
-  made = @allocate_if_room(shape) else return @collect_and_duplicate(original, shape)
+  made = @allocate_if_room(shape) else return @collect_and_duplicate(original)
+  spec grown = @view()
   @stamp += 1
   @space.copy_contents(original, made)
+  proof if is_valid {
+    a_copy_is_a_duplicate(was.view(), grown, @view(), original, made)
+  }
+
   @ref_to(made)
 }
 
-fn WindowHeap.collect_and_duplicate(edit self, original: Address, shape: Shape) -> Ref
-    fails Refusal {
+// Keeps a draft of the duplicate while it collects, since that may move the original or free it.
+fn WindowHeap.collect_and_duplicate(edit self, original: Address) -> Ref fails Refusal {
+  spec was = old self
+  spec size = was.space.size_of(original)
+  spec is_valid = was.is_sound() and was.space.is_object(original)
+
+  claim @stamp > was.stamp and @has_same_options(was)
+  claim @space.roots.next_generation >= was.space.roots.next_generation
+    and @watches.next_generation >= was.watches.next_generation
+  claim @stats.bytes_allocated == was.stats.bytes_allocated + if succeeds { 8 * size } else { 0 }
+  claim if is_valid { @is_sound() and @view().is_unharmed_since(was.view()) }
+  claim if is_valid and succeeds { @has_duplicated(was, original, result) }
+  claim if is_valid and fails {
+    fails :out_of_memory and has_collected_every_block() and @space.has_nothing_dead()
+  }
+
+  shape = @space.memory.shape(original)
   draft = Draft.new(edit @space, edit @watches, original)
+  spec before = @view()
   made = @allocate(shape.slot_count, shape.byte_count) catch refusal {
+    spec refused = @view()
     targets = draft.ordinary_targets(@space)
     draft.release(edit @space, edit @watches)
+    proof if is_valid {
+      stages = Stages { was: was.view(), before, after: refused, now: @view(), made: -1 }
+      a_refused_draft_does_no_harm(draft, stages)
+    }
 
     // The draft may have kept dead objects, and a refusal mustn't leave any.
-    if not are_reachable(@space, targets) { _ = @collect_all_blocks() }
+    if are_reachable(@space, targets) {
+      proof if is_valid { a_draft_kept_nothing_dead(draft, @view(), refused, targets) }
+    } else {
+      _ = @collect_all_blocks()
+    }
+
     fail refusal
   }
 
+  spec after = @view()
   draft.fill(edit @space, @watches, made.address)
+  spec filled = @view()
   draft.release(edit @space, edit @watches)
+  proof if is_valid {
+    stages = Stages { was: was.view(), before, after, now: @view(), made: made.address }
+    a_draft_makes_a_duplicate(draft, stages, filled, original)
+  }
+
   made
 }
 

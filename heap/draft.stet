@@ -7,8 +7,11 @@ part proofs/draft
 
 import ./memory { Address, Word, slot_address }
 import ./roots { Root }
-import ./space { Space, only_bytes_changed, words_of }
-import ./views { View }
+import ./space { Space, a_root_reaches, only_bytes_changed, words_of }
+import ./views {
+  Stages, Trail, View, a_call_does_no_harm, a_filled_object_is_new, a_handle_carries_a_reference,
+  nothing_has_died,
+}
 import ./watches { Watch, Watches }
 
 // Stands in for a slot.
@@ -108,11 +111,11 @@ pub fn Draft.fill(self, edit space: Space, watches: Watches, object: Address) {
 
 // The objects that it holds.
 pub fn Draft.ordinary_targets(self, space: Space) -> List<Address> {
-  claim if space.is_sound() { @holds_only(space, @links.size, result) }
+  claim if space.is_sound() { @holds_only(space, result) }
 
   var targets = List<Address>()
   for done, link in @links {
-    invariant if space.is_sound() { @holds_only(space, done, targets) }
+    invariant if space.is_sound() { hold_only(@links[..done], space, targets) }
 
     if link is :ordinary(root) { targets.push(space.roots.target(root)) }
   }

@@ -103,6 +103,11 @@ pub spec fn Roots.has_same_roots(self, was: Roots) -> Bool {
     and every index, entry in @entries { entry.generation == was.entries[index].generation }
 }
 
+// Whether the same roots are held, though others may have come and gone.
+pub spec fn Roots.holds_same(self, was: Roots) -> Bool {
+  every root: Root { (@find(root) is none) == (was.find(root) is none) }
+}
+
 pub fn Roots.new(block_count: Size, first_generation: Int) -> Roots {
   claim every width: Int { result.is_sound(width) }
   claim every index: u32 { not result.is_held(index) }

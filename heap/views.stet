@@ -1,10 +1,14 @@
 // What a program sees of its weak references, across any number of collections and allocations.
 // This is only for claims, and none of it runs.
 
+part proofs/duplicates
+
 import ./blocks { BlockId }
 import ./memory { Address, max_words, same_words_same_bytes }
 import ./moves { Moves, a_survivor_keeps_its_bytes, are_watching, sources_are_unique }
-import ./space { Space, words_of }
+import ./space {
+  Route, Space, a_route_ends_at_an_object, a_slot_reaches, another_object_is_untouched, words_of,
+}
 import ./watches { Watches }
 
 pub spec data View { space: Space, watches: Watches }
@@ -14,6 +18,19 @@ pub spec fn View.is_sound(self) -> Bool { @space.is_sound() and are_watching(@wa
 // Whether each of its roots and watches is the same in the other, which may have more.
 pub spec fn View.has_some_handles_of(self, other: View) -> Bool {
   @space.roots.is_part_of(other.space.roots) and @watches.is_part_of(other.watches)
+}
+
+// Whether no root, watch or slot refers to an object.
+pub spec fn View.is_unreferenced(self, object: Int) -> Bool {
+  opaque
+
+  (every index: u32 {
+    (not @space.roots.is_held(index) or @space.roots.target_of(index) != object)
+      and @watches.target_of(index) != object
+  })
+    and every at: Address {
+      if @space.is_slot(at) { @space.word(at).target() != object }
+    }
 }
 
 // Any way for a program to get to an object: from a root or a watch, and then through slots of
@@ -56,20 +73,22 @@ pub spec fn View.finds_same_or_nothing(self, was: View, trail: Trail) -> Bool {
       and @ends_with_weak_slot(trail) == was.ends_with_weak_slot(trail))
 }
 
-// Rules 9 and 11, as a program sees them. While there's any trail to an object, just the references
-// that found it before find it now.
+// Rules 9 and 11, as a program sees them.
 pub spec fn View.carries_on_from(self, was: View) -> Bool {
   opaque
 
-  @watches.has_given_notice(was.watches)
-    and (every trail: Trail { @finds_same_or_nothing(was, trail) })
-    and every first: Trail {
-      every second: Trail {
-        if @follow(first) >= 0 and @gets_to_last(second) {
-          (@follow(second) == @follow(first)) == (was.follow(second) == was.follow(first))
-        }
+  @watches.has_given_notice(was.watches) and @has_same_trails(was)
+}
+
+// While there's any trail to an object, just the references that found it before find it now.
+pub spec fn View.has_same_trails(self, was: View) -> Bool {
+  (every trail: Trail { @finds_same_or_nothing(was, trail) }) and every first: Trail {
+    every second: Trail {
+      if @follow(first) >= 0 and @gets_to_last(second) {
+        (@follow(second) == @follow(first)) == (was.follow(second) == was.follow(first))
       }
     }
+  }
 }
 
 pub proof fn carries_on_in_turn(first: View, second: View, third: View) {

@@ -110,6 +110,20 @@ pub spec fn Watches.has_given_notice(self, was: Watches) -> Bool {
   }
 }
 
+// The same, though other watches may have come and gone.
+pub spec fn Watches.follows_on_from(self, was: Watches) -> Bool {
+  every watch: Watch {
+    if was.find(watch) is some(before) {
+      @find(watch) is some(after)
+        and after.number == before.number
+        and (before.target >= 0 or after.target < 0)
+        and after.is_waiting == (before.is_waiting or (before.target >= 0 and after.target < 0))
+    } else {
+      @find(watch) is none
+    }
+  }
+}
+
 // Whether these are the watches `was`, but for the generation that the next one will get.
 pub spec fn Watches.is_fork_of(self, was: Watches) -> Bool {
   identical(self, Watches { ..was, next_generation: @next_generation })

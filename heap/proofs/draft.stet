@@ -6,6 +6,14 @@ spec fn Link.has_root(self, index: u32) -> Bool { self is :ordinary(root) and ro
 
 spec fn Link.has_watch(self, index: u32) -> Bool { self is :weak(watch) and watch.index == index }
 
+spec fn Link.handle(self) -> Trail? {
+  match self {
+    :empty => none
+    :ordinary(root) => Trail.root(root.index)
+    :weak(watch) => Trail.watch(watch.index)
+  }
+}
+
 // Whether a link finds what a slot with this word does, and in the same way.
 spec fn Link.matches(self, view: View, word: Word) -> Bool {
   match self {
@@ -28,21 +36,116 @@ spec fn are_added(links: [Link], plain: View, linked: View) -> Bool {
 }
 
 pub spec fn Draft.is_added(self, plain: View, linked: View) -> Bool {
+  opaque
+
   are_added(@links, plain, linked)
 }
 
 // Whether it has the bytes and the references that this object has.
 pub spec fn Draft.matches(self, view: View, object: Int) -> Bool {
+  opaque
+
   @bytes == view.space.memory.bytes_of(object)
     and @links.size == view.space.word(object).low
     and every index, link in @links { link.matches(view, view.space.word(object + 1 + index)) }
 }
 
-// Whether its first few links hold nothing but these objects.
-pub spec fn Draft.holds_only(self, space: Space, count: Int, objects: [Address]) -> Bool {
-  every at, link in @links {
-    if at < count and link is :ordinary(root) {
+pub spec fn Draft.holds_only(self, space: Space, objects: [Address]) -> Bool {
+  opaque
+
+  hold_only(@links, space, objects)
+}
+
+// Whether these links hold nothing but these objects.
+spec fn hold_only(links: [Link], space: Space, objects: [Address]) -> Bool {
+  every link in links {
+    if link is :ordinary(root) {
       any object in objects { object == space.roots.target_of(root.index) }
     }
   }
+}
+
+// Whether a draft was made, and then an allocation ran.
+spec fn Draft.has_waited(self, stages: Stages) -> Bool {
+  @is_added(stages.was, stages.before)
+    and identical(stages.before.space, Space {
+      ..stages.was.space,
+      roots: stages.before.space.roots,
+    })
+    and stages.before.is_sound()
+    and stages.after.is_sound()
+    and stages.after.space.looks_like(stages.before.space)
+    and stages.after.carries_on_from(stages.before)
+}
+
+// Whether `now` is `linked` with the draft released.
+spec fn Draft.is_released(self, now: View, linked: View) -> Bool {
+  @is_added(now, linked) and identical(now.space, Space { ..linked.space, roots: now.space.roots })
+}
+
+pub proof fn a_refused_draft_does_no_harm(draft: Draft, stages: Stages) {
+  require draft.has_waited(stages), draft.is_released(stages.now, stages.after), stages.made == -1
+  claim stages.now.is_unharmed_since(stages.was)
+
+  a_call_does_no_harm(stages)
+}
+
+pub proof fn a_draft_makes_a_duplicate(
+  draft: Draft,
+  stages: Stages,
+  filled: View,
+  original: Address,
+) {
+  spec was = stages.was
+  spec after = stages.after
+  spec now = stages.now
+  spec made = stages.made
+
+  require draft.has_waited(stages), draft.matches(stages.before, original), after.is_new(made)
+  require after.space.word(made).shape() == was.space.word(original).shape()
+  require identical(filled.space.roots, after.space.roots), identical(filled.watches, after.watches)
+  require filled.space.is_same_but_for_object(after.space, made), draft.matches(filled, made)
+  require draft.is_released(now, filled), now.is_sound()
+
+  claim now.is_unharmed_since(was) and now.is_new(made) and now.is_duplicate(made, was, original)
+
+  prove stages.is_true()
+  a_call_does_no_harm(stages)
+  prove every index in 0..was.space.word(original).low {
+    now.has_same_reference(made + 1 + index, was, original + 1 + index)
+      and if draft.links[index].handle() is some(handle) {
+        stages.before.follow(handle) == was.target(original, index)
+          and after.follow(handle) == now.target(made, index)
+      } else {
+        was.target(original, index) == -1 and now.target(made, index) == -1
+      }
+  } by {
+    if draft.links[index].handle() is some(handle) {
+      a_handle_carries_a_reference(stages, handle, made + 1 + index, original + 1 + index)
+    }
+  }
+
+  a_filled_object_is_new(after, now, made)
+}
+
+pub proof fn a_draft_kept_nothing_dead(
+  draft: Draft,
+  plain: View,
+  linked: View,
+  targets: [Address],
+) {
+  require draft.is_released(plain, linked), draft.holds_only(linked.space, targets)
+  require linked.space.has_nothing_dead()
+  require every object in targets { plain.space.is_reachable(object) }
+  claim plain.space.has_nothing_dead()
+
+  prove every index: u32 {
+    if plain.space.roots.is_held(index) {
+      plain.space.is_reachable(plain.space.roots.target_of(index))
+    }
+  } by {
+    a_root_reaches(plain.space, index)
+  }
+
+  nothing_has_died(plain, linked)
 }

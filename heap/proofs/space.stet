@@ -133,24 +133,28 @@ pub spec fn Space.has_nothing_dead(self) -> Bool {
   }
 }
 
-// Rules 1 and 2, as a program sees them. Each route that led to an object still does, and no other.
-// It finds the same number of slots and the same bytes, and no two objects have changed places in
-// the age order. So two routes that led to one object still do.
+// Rules 1 and 2, as a program sees them.
 pub spec fn Space.looks_like(self, was: Space) -> Bool {
   opaque
 
-  @roots.has_same_roots(was.roots)
-    and (every route: Route {
-      before = was.follow(route)
-      after = @follow(route)
-      if before < 0 {
-        after < 0
-      } else {
-        after >= 0
-          and @word(after) == was.word(before)
-          and @memory.bytes_of(after) == was.memory.bytes_of(before)
-      }
-    })
+  @roots.has_same_roots(was.roots) and @has_same_routes(was)
+}
+
+// Each route that led to an object still does, and no other. It finds the same number of slots and
+// the same bytes, and no two objects have changed places in the age order. So two routes that led
+// to one object still do.
+pub spec fn Space.has_same_routes(self, was: Space) -> Bool {
+  (every route: Route {
+    before = was.follow(route)
+    after = @follow(route)
+    if before < 0 {
+      after < 0
+    } else {
+      after >= 0
+        and @word(after) == was.word(before)
+        and @memory.bytes_of(after) == was.memory.bytes_of(before)
+    }
+  })
     and every first: Route {
       every second: Route {
         if was.follow(first) >= 0 and was.follow(second) >= 0 {
