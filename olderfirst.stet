@@ -19,7 +19,10 @@ import ./heap/memory {
 import ./heap/moves { Moves, a_collection_does_no_harm, are_watching, weak_references_keep_nothing }
 import ./heap/reach { are_reachable }
 import ./heap/roots
-import ./heap/space { Space, next_object, only_bytes_changed, taking_keeps_contents, words_of }
+import ./heap/space {
+  Space, another_object_is_untouched, next_object, only_bytes_changed, taking_keeps_contents,
+  words_of,
+}
 import ./heap/stats as totals
 import ./heap/tuning { Tuner }
 import ./heap/views {

@@ -171,3 +171,31 @@ fn WindowHeap.write_bytes(edit self, object: Ref, bytes: [u8]) {
     only_bytes_changed(was.space, @space, object.address)
   }
 }
+
+type Write = bytes(List<u8>) | set(Int) | set_weak(Int)
+
+// Rule 13. Whatever is written to one object's bytes and slots, any other keeps its own. Nothing
+// calls this either.
+fn WindowHeap.write_beside(edit self, other: Ref, object: Ref, write: Write, target: Ref?) {
+  spec was = old self
+  spec is_valid = was.is_sound()
+    and was.has(object)
+    and was.has(other)
+    and other != object
+    and (target is not some(found) or was.has(found))
+
+  claim if is_valid {
+    @space.has_same_contents(other.address, was.space, other.address)
+  }
+
+  proof if is_valid { words_of(was.space, object.address) }
+  match write {
+    :bytes(bytes) => @bytes(object).copy_from(bytes)
+    :set(slot) => @set(object, slot, target)
+    :set_weak(slot) => @set_weak(object, slot, target)
+  }
+
+  proof if is_valid {
+    another_object_is_untouched(was.space, @space, object.address, other.address)
+  }
+}
