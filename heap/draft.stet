@@ -36,8 +36,6 @@ pub fn Draft.new(edit space: Space, edit watches: Watches, original: Address) ->
   var links = List<Link>()
   for index in 0..space.memory.shape(original).slot_count {
     invariant identical(space, Space { ..was.space, roots: space.roots }) and links.size == index
-    invariant space.roots.next_generation >= was.space.roots.next_generation
-      and watches.next_generation >= was.watches.next_generation
     invariant if is_valid {
       now = View { space, watches }
       now.is_sound()
@@ -88,7 +86,6 @@ pub fn Draft.fill(self, edit space: Space, watches: Watches, object: Address) {
 
   proof if is_valid { words_of(was, object) }
   for index, link in @links {
-    invariant identical(space.roots, was.roots) and identical(space.blocks, was.blocks)
     invariant if is_valid {
       space.is_sound() and space.is_same_but_for_object(was, object) and every at, other in @links {
         word = space.word(object + 1 + at)
@@ -114,9 +111,7 @@ pub fn Draft.ordinary_targets(self, space: Space) -> List<Address> {
   claim if space.is_sound() { @holds_only(space, result) }
 
   var targets = List<Address>()
-  for done, link in @links {
-    invariant if space.is_sound() { hold_only(@links[..done], space, targets) }
-
+  for link in @links {
     if link is :ordinary(root) { targets.push(space.roots.target(root)) }
   }
 
@@ -135,9 +130,6 @@ pub fn Draft.release(self, edit space: Space, edit watches: Watches) {
   }
 
   for done, link in @links {
-    invariant identical(space, Space { ..was.space, roots: space.roots })
-    invariant space.roots.next_generation == was.space.roots.next_generation
-      and watches.next_generation == was.watches.next_generation
     invariant if was.is_sound() {
       now = View { space, watches }
       now.is_sound() and are_added(@links[..done], now, was)

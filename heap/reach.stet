@@ -15,11 +15,7 @@ pub fn are_reachable(space: Space, objects: [Address]) -> Bool {
   block_count = space.blocks.count_in_use() + space.blocks.free.size
   var search = Search { found: Flags.new(block_count * space.blocks.block_words()) }
   for block in space.blocks.oldest_first() {
-    invariant if space.is_sound() { search.is_true(space) }
-
     for index in space.roots.into(block) {
-      invariant if space.is_sound() { search.is_true(space) }
-
       proof if space.is_sound() { a_root_reaches(space, index) }
       search.find(space.roots.target_at(index))
     }
@@ -56,8 +52,6 @@ fn Search.scan(edit self, space: Space, object: Address) {
   claim if is_valid { @is_true(space) }
 
   for index in 0..space.memory.shape(object).slot_count {
-    invariant if is_valid { @is_true(space) }
-
     slot = slot_address(object, index)
     if space.memory.target(slot) is some(target) and not space.memory.is_weak(slot) {
       proof if is_valid { a_slot_reaches(space, object, index) }

@@ -92,7 +92,6 @@ pub fn Space.copy_contents(edit self, from: Address, to: Address) {
 
   // Each slot is stored for itself, since it may have to be remembered where the other needn't be.
   for index in 0..@memory.shape(from).slot_count {
-    invariant identical(@roots, was.roots) and identical(@blocks, was.blocks)
     invariant if is_valid {
       @is_sound()
         and @is_same_but_for_object(was, to)

@@ -50,15 +50,11 @@ pub spec fn Draft.matches(self, view: View, object: Int) -> Bool {
     and every index, link in @links { link.matches(view, view.space.word(object + 1 + index)) }
 }
 
+// Whether its roots hold nothing but these objects.
 pub spec fn Draft.holds_only(self, space: Space, objects: [Address]) -> Bool {
   opaque
 
-  hold_only(@links, space, objects)
-}
-
-// Whether these links hold nothing but these objects.
-spec fn hold_only(links: [Link], space: Space, objects: [Address]) -> Bool {
-  every link in links {
+  every link in @links {
     if link is :ordinary(root) {
       any object in objects { object == space.roots.target_of(root.index) }
     }

@@ -143,7 +143,6 @@ proof fn a_part_has_a_route(plain: View, linked: View, made: Int, route: Route) 
     }
   }
 
-  a_route_ends_at_an_object(linked.space, route)
   if linked.space.follow(route) >= 0 {
     another_object_is_untouched(linked.space, plain.space, made, linked.space.follow(route))
   }
@@ -153,6 +152,7 @@ proof fn a_part_has_a_route(plain: View, linked: View, made: Int, route: Route) 
 // the call's own roots and watches, if it needs any.
 pub spec data Stages { was: View, before: View, after: View, now: View, made: Int }
 
+// Whether they fit together like that. `made` is -1 if the allocation was refused.
 pub spec fn Stages.is_true(self) -> Bool {
   is_part_of(@was, @before, -1)
     and is_part_of(@now, @after, @made)
@@ -216,7 +216,6 @@ pub proof fn a_handle_carries_a_reference(stages: Stages, handle: Trail, slot: I
   prove stages.after.finds_same_or_nothing(stages.before, handle)
   found = stages.after.follow(handle)
   if found >= 0 {
-    a_trail_ends_at_an_object(stages.before, handle)
     a_trail_ends_at_an_object(stages.after, handle)
     another_object_is_untouched(stages.before.space, was.space, -1, stages.before.follow(handle))
     another_object_is_untouched(stages.after.space, now.space, stages.made, found)
