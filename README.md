@@ -77,6 +77,14 @@ fn Index.prune(edit self, edit heap: WindowHeap) {
 A watch lasts until you release it, even after its object has gone. Using it after that, or with
 another heap, panics.
 
+To start a record just like another, duplicate it. That's an allocation, so it ends the life of the
+`Ref` that you give it, and may free an original that you can't reach. The duplicate is still made,
+and all that its ordinary slots lead to is kept for it.
+
+```stet
+  resent = heap.hold(heap.duplicate(heap.object(parcel)))
+```
+
 To try something two ways from the same start, take a snapshot. It's the only way to duplicate a
 heap, and it takes as much memory as the original.
 
@@ -101,6 +109,7 @@ the same rules as a `Root`, and each heap takes its own notices.
 | `WindowHeap.new(options)` | Makes a heap of `block_count` blocks, under 32 GiB in all. `block_size` is 32 KiB unless you set it. Setting `window_width` turns tuning off. |
 | `snapshot()` | Returns an independent heap with the same options, objects, addresses, weak slots, watches, waiting notices, totals, window position and tuning. The same calls on both give the same results. |
 | `allocate(slot_count, byte_count)` | Returns a new object, and collects first if it has to. It fails with `:too_large` if the object is larger than a block, or with `:out_of_memory`. |
+| `duplicate(object)` | Allocates an object with the same bytes, whose slots refer to the same objects and are weak where the original's are. Nothing holds it, watches it or refers to it. It can fail with `:out_of_memory`. |
 | `get(object, slot)`, `set(object, slot, target)`, `slot_count(object)` | Read and write references. An empty slot is `none`. |
 | `set_weak(object, slot, target)`, `is_weak(object, slot)` | Store a weak reference, and ask whether a slot has one. `get` reads it like any other, and `set` makes the slot ordinary again. |
 | `bytes(object)` | Lends the object's bytes, to read or to change in place. |
@@ -159,7 +168,10 @@ objects.
 
 With blocks of 32 KiB, a heap's tables take about 3% more memory, and another 1.6% once you've used
 `set_weak`. It also takes about 20 bytes for each root, 45 for each watch, 55 for each waiting
-notice and 4 for each remembered reference, in lists that keep some spare room.
+notice and 4 for each remembered reference, in lists that keep some spare room. A `duplicate` that
+has to collect also takes a copy of the original's bytes until it returns, with about 25 bytes for
+each slot and a root or a watch for each reference. If it's refused, it goes over the live objects
+once more, to see whether it kept any dead ones.
 
 ## What's proved, and what's tested
 
@@ -168,9 +180,9 @@ its own and still good. The numbers are those of the rules in NOTES.md.
 
 1. **Nothing that you can reach is lost or changed.** After a collection or an allocation, even one
    that's refused, each route from a root through ordinary slots finds an object with the same
-   number of slots and the same bytes. Routes that met at one object still do, and no others. A new
-   object is blank. Setting a slot in either way, writing bytes, making or releasing a root or a
-   watch, and taking notices change nothing else that you can read.
+   number of slots and the same bytes. Routes that met at one object still do, and no others. An
+   object from `allocate` is blank. Setting a slot in either way, writing bytes, making or releasing
+   a root or a watch, and taking notices change nothing else that you can read.
 2. **Survivors keep their age order.** A new object is the youngest, and `objects()` lists them all
    in that order.
 3. **A collection frees and moves nothing outside its window,** which is the next run of blocks in
@@ -180,8 +192,8 @@ its own and still good. The numbers are those of the rules in NOTES.md.
    just the watches into it.
 5. **An allocation is refused as out of memory only when nothing dead is left.** It has collected
    every block at once, by a full collection or by one window. Every object that's left can be
-   reached from a root through ordinary slots, no block is free, and the youngest block has no room
-   for it.
+   reached from a root through ordinary slots, and if the call was `allocate`, no block is free and
+   the youngest has no room for it.
 6. **The totals are exact.** A collection reports as copied the bytes whose address changed, as
    freed those that are no longer in use, and as survived the rest of its window. It adds the same
    to `stats`. An allocation adds its object's size, or nothing if it's refused.
@@ -198,10 +210,21 @@ So are the rules for weak references:
   just when its watch is emptied, and waits until you take it or release the watch. `take_notices()`
   returns each waiting watch's number once, and leaves none waiting. Their order is only tested.
 
+A call of `duplicate` is an allocation in all of that. These are proved of it too:
+- **A duplicate starts with the same bytes and references as its original** (rule 12). It has as
+  many slots, and an empty one stays empty. Each other slot is as weak as the original's was, and
+  finds an object with the same bytes, which just the same references find, of those that you can
+  still get to. A weak slot may be empty instead, but only if no way to its object is left.
+- **Writing to one object's bytes or slots leaves any other's as they were** (rule 13), and a
+  duplicate is a new object.
+- No root, watch or slot refers to a new duplicate, and you have just the roots and watches that you
+  had, whether or not it's refused.
+- If there's room for it, it's made, and only the bytes allocated change in the totals.
+
 So are these:
 - Options are accepted exactly when they're within their limits, and an allocation is refused as too
   large exactly when the object is larger than a block.
-- Once an allocation has collected every block at once, it collects nothing more.
+- Once `allocate` has collected every block at once, it collects nothing more.
 - A heap has the blocks that you asked for, and keeps the window's width if you fixed it.
 - A `Root` or a `Watch` is accepted only if it matches one that the heap has and hasn't released. A
   heap numbers them, and its `Ref`s, upward from a random number that was drawn for it, and never
@@ -227,13 +250,14 @@ These are only tested:
   tested on random families of up to five snapshots too.
 - The same calls on a heap and its snapshot give the same results.
 - Survivors are packed tightly, so an allocation is refused only if the reachable objects and the
-  new one can't fit in age order.
+  new one can't fit in age order. A duplicate also needs room for what its ordinary slots lead to.
 - Notices come in the order that NOTES.md gives.
 - A collection doesn't scan outside its window, or look for weak slots or watches that aren't in its
   lists. Those tests damage the rest of the heap.
 - The survival percentages are right, they reach the tuner, and so does a call of `collect_all()`.
 - An allocation runs just the windows and full collections that NOTES.md calls for, and changes the
-  bytes copied and survived by just what they report.
+  bytes copied and survived by just what they report. That includes what a duplicate's collections
+  keep, and when a refused one collects again.
 - When data dies in order and leaves two blocks to spare, a tuned window settles where nothing is
   alive. That's tested on up to 80 blocks, with parcels of one size.
 - `copied_per_freed()`, `remembered_count()`, `address()` and the counts of collections.
@@ -241,8 +265,8 @@ These are only tested:
 Most of that is tested on random programs, with up to 48 blocks of up to 8 KiB. Each collection is
 compared with a plain collector that scans the whole heap, and what can be reached is compared with
 a graph that's never collected. The scripts in test/ go up to 200,000 blocks, blocks of 64 MiB, a
-heap of 625 MiB, and two million weak slots and watches.
+heap of 625 MiB, two million weak slots and watches, and duplicates of 64 MiB.
 
 To read the proofs, start with the claims in olderfirst.stet. Their terms are in proofs/heap.stet,
-heap/proofs/space.stet, heap/moves.stet, heap/watches.stet and heap/views.stet.
-`stet doc FILE --code` prints a file without its proofs.
+heap/proofs/space.stet, heap/moves.stet, heap/watches.stet, heap/views.stet and
+heap/proofs/duplicates.stet. `stet doc FILE --code` prints a file without its proofs.
