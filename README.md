@@ -210,7 +210,8 @@ So are the rules for weak references:
   just when its watch is emptied, and waits until you take it or release the watch. `take_notices()`
   returns each waiting watch's number once, and leaves none waiting. Their order is only tested.
 
-A call of `duplicate` is an allocation in all of that. These are proved of it too:
+A call of `duplicate` is an allocation in all of that. While it collects, it has a root of its own
+for each ordinary reference in the original, and a watch for each weak one. These are proved of it:
 - **A duplicate starts with the same bytes and references as its original** (rule 12). It has as
   many slots, and an empty one stays empty. Each other slot is as weak as the original's was, and
   finds an object with the same bytes, which just the same references find, of those that you can
