@@ -20,3 +20,37 @@ over, and `set` changing the totals. The fifth, an allocation that miscounts wha
 caught by a test.
 
 **For the owner.** The two open questions at the top of NOTES.md.
+
+## 2027-01-07: second independent review, after snapshots, weak references and `duplicate`
+**No bug found.**
+
+**Tried,** from a separate program that imports the package:
+- 20,000 random programs of 800 steps, against a model written for this review. They duplicate live
+  and dead objects in heaps of 1 to 9 blocks, among weak slots, watches and snapshots. Each of their
+  2 million refusals was one that NOTES.md calls for.
+- Ten kinds of queue, from 10% to 97% live and in 8 to 8,000 blocks, tuned and with a window of one
+  block. Two kinds make each parcel by duplicating. The tuned window never copied more than 0.2 bytes
+  per byte freed beyond what one block did.
+- Duplicates of 4 million slots, all to one target or all to different ones, and 4 million watches
+  on one object. Times grow in step with size, and the notices come in order.
+- Duplicates above 16 GiB, stale and foreign handles, extreme options and sizes, the README's index
+  with a million duplicates, and the demo and the bench, which copy what the README says.
+
+**For the owner to decide.** The first two follow from the open question in NOTES.md. Holding the
+original avoids both.
+1. A refused `duplicate` can lose the record, and then give a reason that isn't so. In one block of
+   512 bytes, hold three records of 128. Make a fourth that refers to itself, as in the ticket's
+   case 3, and duplicate it without holding it. The call says "the heap has no room for the object,
+   even with nothing dead left in it". The original is gone, and `allocate(2, 104)` then succeeds
+   without collecting. Should the message say that the duplicate's targets need room too?
+2. A duplicate of an unheld record depends on how full the heap is. Make that slot weak. With two
+   records held, the duplicate's slot finds the original, as the ticket says. With three, it's empty.
+3. A `duplicate` that has to collect never gives back the memory for its roots and watches, though
+   the README reads as if it does when it returns. In two blocks of 64 MiB, hold an object of 8
+   million weak slots that refer to itself, fill the other block with a dead object, and duplicate
+   the first. After releasing it and collecting everything, the program has 495 MiB, against 137 if
+   the call didn't have to collect (307 against 135 with ordinary slots). A snapshot doubles that.
+   With the default block size it's too small to matter.
+4. A queue needs about two blocks to spare, and the README's advice on sizing doesn't say so. With
+   each parcel referring to the next, 64 blocks copy 0.02 bytes per byte freed when 90% is live, and
+   23 when 97% is. Eight blocks copy 10 at 90%. A window of one block does no better there.
