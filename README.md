@@ -180,63 +180,72 @@ its own and still good. The numbers are those of the rules in NOTES.md.
 
 1. **Nothing that you can reach is lost or changed.** After a collection or an allocation, even one
    that's refused, each route from a root through ordinary slots finds an object with the same
-   number of slots and the same bytes. Routes that met at one object still do, and no others. An
-   object from `allocate` is blank. Setting a slot in either way, writing bytes, making or releasing
-   a root or a watch, and taking notices change nothing else that you can read.
+   number of slots and the same bytes. Two routes lead to the same object just if they did before.
+   An object from `allocate` is blank. Setting a slot in either way, writing bytes, making or
+   releasing a root or a watch, and taking notices change nothing else that you can read.
 2. **Survivors keep their age order.** A new object is the youngest, and `objects()` lists them all
    in that order.
-3. **A collection frees and moves nothing outside its window,** which is the next run of blocks in
-   age order. The window then moves on, or starts over if it has reached the young end.
+3. **A collection doesn't free or move anything outside its window,** which is the next run of
+   blocks in age order. The window then moves on, or starts over if it has reached the young end.
 4. **Every reference into the window is remembered.** Between calls, a slot of either kind is
-   remembered exactly when its target's block will be collected before its own. Each block lists
-   just the watches into it.
+   remembered exactly when its target's block will be collected before its own. Each block also has
+   an exact list of the watches on its objects.
 5. **An allocation is refused as out of memory only when nothing dead is left.** It has collected
    every block at once, by a full collection or by one window. Every object that's left can be
-   reached from a root through ordinary slots, and if the call was `allocate`, no block is free and
-   the youngest has no room for it.
-6. **The totals are exact.** A collection reports as copied the bytes whose address changed, as
-   freed those that are no longer in use, and as survived the rest of its window. It adds the same
-   to `stats`. An allocation adds its object's size, or nothing if it's refused.
+   reached from a root through ordinary slots. If the call was `allocate`, no block is free and the
+   youngest has no room for the object. That isn't proved of `duplicate`, which can be refused and
+   leave room if its original was dead (see NOTES.md).
+6. **The bytes that a collection reports are exact.** It reports as copied the bytes whose address
+   changed, as freed those that are no longer in use, and as survived the rest of its window. It
+   adds the same to `stats`. An allocation adds its object's size to the bytes allocated, or nothing
+   if it's refused.
 
 So are the rules for weak references:
 - **A weak slot or a watch finds its own object until that's freed, and nothing after** (rule 9).
   Each collection points it at its object's new address, or empties it if that's freed, and leaves
-  an empty one empty. A slot that keeps its target stays as weak as it was. After an allocation,
-  even one that's refused, an object that you can still get to in any way has the same bytes, and of
-  the references that you can still get to, just those that found it before find it now.
+  an empty one empty. A slot that keeps its target stays as weak as it was. An allocation, even one
+  that's refused, doesn't change an object's bytes or which references find it, as long as a root or
+  a watch still leads to it, through slots of either kind.
 - **Weak references keep nothing alive** (rule 10). In its window, a collection keeps exactly what
   a root holds, and what ordinary slots lead to from there or from an object outside the window.
 - **A watch gives exactly one notice if its object is freed** (rule 11). A notice starts to wait
   just when its watch is emptied, and waits until you take it or release the watch. `take_notices()`
   returns each waiting watch's number once, and leaves none waiting. Their order is only tested.
 
-A call of `duplicate` is an allocation in all of that. While it collects, it has a root of its own
-for each ordinary reference in the original, and a watch for each weak one. These are proved of it:
+A call of `duplicate` counts as an allocation in all of that, except that its collections also keep
+what the original's ordinary slots lead to. These are proved of it too:
 - **A duplicate starts with the same bytes and references as its original** (rule 12). It has as
-  many slots, and an empty one stays empty. Each other slot is as weak as the original's was, and
-  finds an object with the same bytes, which just the same references find, of those that you can
-  still get to. A weak slot may be empty instead, but only if no way to its object is left.
+  many slots, and an empty one stays empty. Each other slot finds the object that the original's
+  did, and is weak just if that one was. A weak slot may be empty instead, but only if no root or
+  watch leads to its object any more.
 - **Writing to one object's bytes or slots leaves any other's as they were** (rule 13), and a
   duplicate is a new object.
 - No root, watch or slot refers to a new duplicate, and you have just the roots and watches that you
   had, whether or not it's refused.
 - If there's room for it, it's made, and only the bytes allocated change in the totals.
 
-So are these:
+**Those proofs leave a gap around dead objects.** Each collection is proved for every object, but a
+whole call of `allocate` or `duplicate` only for those that a root or a watch still leads to. The
+others are the dead ones that you'd find by `objects()`, and may include an original that you
+haven't held. It's only tested that the call leaves them unharmed unless it frees them, and that it
+empties a weak slot or a watch only when it really frees the object. If a duplicate refers to one of
+them, it's proved to find the right bytes and number of slots there, and the rest is only tested.
+
+These are also proved:
 - Options are accepted exactly when they're within their limits, and an allocation is refused as too
   large exactly when the object is larger than a block.
 - Once `allocate` has collected every block at once, it collects nothing more.
 - A heap has the blocks that you asked for, and keeps the window's width if you fixed it.
-- A `Root` or a `Watch` is accepted only if it matches one that the heap has and hasn't released. A
-  heap numbers them, and its `Ref`s, upward from a random number that was drawn for it, and never
-  goes back.
+- A `Root` or a `Watch` is accepted only if it matches one that the heap has and hasn't released. To
+  tell them apart, a heap numbers them and its `Ref`s upward from a random number of its own, and
+  never goes back.
 - A snapshot is the same as its original in everything but that number, which it draws afresh. So
   both have the same `Root`s and `Watch`es, which find objects at the same addresses, and the same
   waiting notices.
-- Given a window's survival, the tuner sets the width as NOTES.md says. It's from one block to a
-  quarter of the heap (or is one block, in a heap of fewer than four).
-- Given a lap's windows, the lap is found poor exactly when they kept more than twice what they
-  freed.
+- Given how much of a window survived, the tuner sets the next width as NOTES.md says. That's from
+  one block to a quarter of the heap (or is one block, in a heap of fewer than four).
+- Given what the windows did in one pass from the old end to the young end, the pass is found to
+  need a full collection exactly when they kept more than twice what they freed.
 
 The compiler sees to it that a heap can't be copied, that taking a snapshot changes nothing in it,
 and that two heaps share no memory. So nothing that you do to one changes another (rule 8).
