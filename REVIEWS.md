@@ -54,3 +54,34 @@ original avoids both.
 4. A queue needs about two blocks to spare, and the README's advice on sizing doesn't say so. With
    each parcel referring to the next, 64 blocks copy 0.02 bytes per byte freed when 90% is live, and
    23 when 97% is. Eight blocks copy 10 at 90%. A window of one block does no better there.
+
+## 2027-01-07: third independent review, of changing loads and of misuse
+**No bug found.**
+
+**Tried,** from a separate program that imports the package:
+- Nine loads, such as seasons, bursts, a queue that drains, and collections called on a timer. Each
+  ran with seven ways of linking parcels, in 64 and 1,024 blocks, at 40% and 80% live. No parcel was
+  lost, and the tuned window never copied more than 0.17 bytes per byte freed.
+- Twin heaps, of which one calls `duplicate` on held records and the other copies them by hand. Over
+  1.75 million duplicates, half of which collected, their addresses, slots, bytes, totals and
+  notices were always the same.
+- The bench, built before and after `duplicate` was added. It copies the same, and runs the same
+  number of instructions.
+- About 20 misuses, such as keeping lent bytes across a collection, writing through a read-only
+  heap, forging a `Root` and editing the totals. Each is refused by the compiler, or panics.
+- One heap behind a lock, shared by eight tasks on four cores, in a release build. All the records
+  that they read back were right.
+- A heap of 8 million blocks, blocks of 1 GiB with almost nothing in them, and repeated refusals in
+  a full heap of 64 MiB, which take about 35 ms each.
+
+**For the owner to decide.**
+1. A dead record behind a settled window may never be freed, so its notice never comes. In a tuned
+   heap of 64 blocks, hold and watch one record of 128 bytes. Stream parcels of that size with half
+   the heap live, and release the record after two heaps' worth. After 1,000 more there's no notice,
+   and `follow` still finds it. `collect_all()` then gives the notice. The rules allow this, but
+   the README's index goes on finding that parcel. Should the README say that the wait has no limit?
+2. A snapshot takes a heap's whole capacity, however little of it has been used. A program with one
+   record in a heap of 4 GiB uses 15 MiB. `snapshot()` then takes over 3 seconds, and brings that to
+   4.1 GiB. The README's "as much memory as the original" is true only of the capacity, so it could
+   mislead someone who makes a heap generously large. I didn't try one larger than the machine's
+   memory.
