@@ -1,7 +1,9 @@
 // Measures the memory that snapshots take, by what's resident.
 
+import exec
 import io
-import olderfirst { Options, WindowHeap }
+import olderfirst { Options, Root, WindowHeap }
+import random { Rng }
 import settings
 
 const mebibyte = 1024 * 1024
@@ -64,7 +66,52 @@ fn snapshot_a_chain() {
   }
 }
 
+// Makes a heap of 64 MiB to 4 GiB, in four to a million blocks, and streams from one parcel to
+// 192 MiB of them through it.
+fn random_heap(edit rng: Rng) -> WindowHeap {
+  block_size = 512 << rng.below(20)
+  capacity = ((64 * mebibyte) << rng.below(7)).clamp(4 * block_size, block_size << 20)
+  var heap = WindowHeap.new(Options { block_count: capacity / block_size, block_size })
+
+  // Objects of just over half a block leave nearly half of each block unused.
+  size = [128, block_size / 2 + 8, block_size][rng.below(3)]
+  count = max(1, [0, rng.below(64 * mebibyte), 192 * mebibyte][rng.below(3)] / size)
+  life = rng.between(1, max(1, min(count, capacity / size / 4)))
+  (has_weak_slots, has_watches) = (rng.chance(0.5), rng.chance(0.25))
+  var in_transit = Deque<Root>()
+  for number in 0..count {
+    parcel = heap.allocate(1, size - 16)
+    if has_weak_slots { heap.set_weak(parcel, 0, parcel) }
+    if has_watches { _ = heap.watch(parcel, number) }
+    in_transit.push_back(heap.hold(parcel))
+    if in_transit.size > life and in_transit.pop_front() is some(oldest) { heap.release(oldest) }
+  }
+
+  if rng.chance(0.3) { heap.collect_all() }
+  heap
+}
+
+// Takes a snapshot, and one of that. Each may add about as much as the original took. The margin is
+// for lists that get pages of 2 MiB.
+fn snapshot_a_random_heap(seed: Int) {
+  var rng = random.new(seed)
+  at_start = resident_bytes()
+  var heaps: List<WindowHeap> = [random_heap(edit rng)]
+  original = resident_bytes() - at_start
+  for parent in 0..2 {
+    before = resident_bytes()
+    heaps.push(heaps[parent].snapshot())
+    added = resident_bytes() - before
+    check(
+      added <= original * 5 / 4 + 8 * mebibyte,
+      "heap {seed} took {original / mebibyte} MiB, and a snapshot added {added / mebibyte}",
+    )
+  }
+}
+
 fn main() {
+  if Env.args().first()?.to_int() is some(seed) { return snapshot_a_random_heap(seed) }
+
   if not io.exists(memory_report) {
     skip_file = settings.path("SKIP_FILE") else panic("`stet test --scripts` sets it")
     io.save(skip_file, "this system doesn't report resident memory")
@@ -73,4 +120,10 @@ fn main() {
 
   snapshot_one_record()
   snapshot_a_chain()
+
+  // Each heap gets a process of its own, so that it can't use memory that another has left.
+  for seed in 0..100 {
+    child = exec.run("/proc/self/exe {seed}", exec.Start { error: :inherit })
+    check(child.code() == 0, "a snapshot takes about as much memory as its original")
+  }
 }
