@@ -31,6 +31,8 @@ makes a difference if you can reach the original.
 12. A duplicate starts with the same bytes and references as its original. If the call's own
     collections free a weak slot's target, that slot is empty in both (rules 9 and 10).
 13. After that, writing to either one's bytes or slots leaves the other's as they were.
+14. A snapshot is just like its original, and the same calls on both give the same results.
+15. A snapshot takes about as much memory as its original really does.
 
 ## Other rules that a user would notice
 - An object takes 8 bytes, 8 more for each slot, and its own bytes rounded up to a multiple of 8.

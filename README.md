@@ -86,7 +86,8 @@ and all that its ordinary slots lead to is kept for it.
 ```
 
 To try something two ways from the same start, take a snapshot. It's the only way to duplicate a
-heap, and it takes as much memory as the original.
+heap. It takes about as much memory as the original really does, which is far less than its capacity
+if most of that has never been used.
 
 ```stet
   parcel = heap.hold(heap.allocate(0, 8))
@@ -166,6 +167,11 @@ objects.
 | Ordinarily | 1.502, 1600 ns | 23 |
 | Weakly | 0.000, 420 ns | 0 |
 
+A new heap takes about 100 bytes for each block. It takes the blocks' own memory only as objects
+first reach it, and then keeps that. So one record in a heap of 4 GiB takes 13 MiB, and a snapshot
+adds about 15. A snapshot of a heap that has been full is one straight copy. One of a partly used
+heap is made block by block, which takes about three times as long for each byte.
+
 With blocks of 32 KiB, a heap's tables take about 3% more memory, and another 1.6% once you've used
 `set_weak`. It also takes about 20 bytes for each root, 45 for each watch, 55 for each waiting
 notice and 4 for each remembered reference, in lists that keep some spare room. A `duplicate` that
@@ -239,9 +245,10 @@ These are also proved:
 - A `Root` or a `Watch` is accepted only if it matches one that the heap has and hasn't released. To
   tell them apart, a heap numbers them and its `Ref`s upward from a random number of its own, and
   never goes back.
-- A snapshot is the same as its original in everything but that number, which it draws afresh. So
-  both have the same `Root`s and `Watch`es, which find objects at the same addresses, and the same
-  waiting notices.
+- A snapshot is the same as its original in everything but that number, which it draws afresh, the
+  memory that no object is in, and the collector's scratch space (rule 14). So both have the same
+  objects at the same addresses, with the same bytes and slots, the same `Root`s and `Watch`es, and
+  the same waiting notices.
 - Given how much of a window survived, the tuner sets the next width as NOTES.md says. That's from
   one block to a quarter of the heap (or is one block, in a heap of fewer than four).
 - Given what the windows did in one pass from the old end to the young end, the pass is found to
@@ -258,7 +265,9 @@ number, so it has about one chance in 2^62 of getting through. That goes for sna
 These are only tested:
 - Valid calls don't panic, and a stale or foreign `Ref`, `Root` or `Watch` does (rule 7). That's
   tested on random families of up to five snapshots too.
-- The same calls on a heap and its snapshot give the same results.
+- The same calls on a heap and its snapshot give the same results (rule 14).
+- A snapshot takes about as much memory as its original (rule 15). On 100 random heaps of up to
+  4 GiB, it adds at most a quarter more than the original took, plus 8 MiB. That test needs Linux.
 - Survivors are packed tightly, so an allocation is refused only if the reachable objects and the
   new one can't fit in age order. A duplicate also needs room for what its ordinary slots lead to.
 - Notices come in the order that NOTES.md gives.

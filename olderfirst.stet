@@ -162,19 +162,18 @@ pub fn WindowHeap.new(options: Options) -> WindowHeap fails InvalidOptions uses 
 pub fn WindowHeap.snapshot(self) -> WindowHeap uses Random {
   claim result.is_like(self)
   claim if @is_sound() { result.is_sound() }
+  claim if @is_sound() { result.space.has_same_objects(@space) }
   claim every root: Root { result.space.roots.find(root) == @space.roots.find(root) }
   claim every watch: Watch { result.watches.find(watch) == @watches.find(watch) }
   claim result.counts_from_a_new_origin()
 
   origin = random_id(origin_limit)
-  var space = copy @space
-  space.roots.next_generation = origin
   var forked = copy @watches
   forked.next_generation = origin
   WindowHeap {
-    space,
+    space: @space.snapshot(origin),
     watches: forked,
-    collector: @collector,
+    collector: Collector.new(@space.blocks.count(), @space.blocks.block_words()),
     width: @width,
     lap: @lap,
     stats: @stats,

@@ -544,6 +544,25 @@ test "a snapshot that's taken partway through a lap carries on just as its origi
   expect saved.remembered_count() == heap.remembered_count() and saved.layout() == heap.layout()
 }
 
+test "a snapshot has the objects of a block that's been used again, and its next object is blank" {
+  var heap = small_heap(4)
+  for name in 1..=17 {
+    record = heap.allocate(2, 104)
+    heap.bytes(record)[0] = u8(name)
+    if name >= 5 { _ = heap.hold(record) }
+  }
+
+  expect heap.stats.bytes_freed == 512
+  var saved = heap.snapshot()
+  expect saved.layout() == heap.layout()
+  expect saved.layout() == List.filled_by(13, at => ((512 + 128 * at) % 2048, u8(5 + at)))
+
+  edit either = if each(true, false) { heap } else { saved }
+  made = either.allocate(2, 104)
+  expect either.address(made) == 128 and either.bytes(made) == [u8(0); 104]
+  expect either.get(made, 0) is none and either.get(made, 1) is none
+}
+
 test "a tuned window stops short of the young end, rather than go over old data again" {
   var heap = WindowHeap.new(Options { block_count: 47, block_size: 512 })
   for _ in 0..42 { _ = heap.add('k', 512) }

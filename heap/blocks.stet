@@ -13,10 +13,15 @@ pub type BlockId = u32
 // ahead of it, and even for those that haven't been allocated yet.
 const next_lap = 1 << 62
 
+// The system provides memory as it's first written, at least 4 KiB at a time.
+const page_words = 512
+
 pub type Blocks {
   shift: Int where 0 <= it < 32,
   // The words that hold objects in each block. They start at its first word, oldest first.
   used: List<u32>,
+  // The most words that each block has held when it was collected.
+  peaks: List<u32>,
   // Blocks that are in use will be collected in the order of these numbers.
   turns: List<Int>,
   next_turn: Int where 0 <= it < next_lap = 0,
@@ -36,6 +41,7 @@ pub fn Blocks.new(count: Size, block_words: Int) -> Blocks {
   blocks = Blocks {
     shift: block_words.trailing_zeros(),
     used: List.filled(count, u32(0)),
+    peaks: List.filled(count, u32(0)),
     turns: List.filled(count, 0),
     ahead: Deque(),
     free: List.filled_by(count, i => u32(count - 1 - i)),
@@ -54,6 +60,9 @@ pub fn Blocks.block_words(self) -> Int {
   1 << @shift
 }
 
+// The number of blocks, in use or not.
+pub fn Blocks.count(self) -> Int { @used.size }
+
 pub fn Blocks.count_in_use(self) -> Int { @behind.size + @ahead.size }
 
 pub fn Blocks.containing(self, address: Address) -> BlockId {
@@ -71,6 +80,19 @@ pub fn Blocks.start(self, block: BlockId) -> Address {
 pub fn Blocks.end(self, block: BlockId) -> Int { @start(block) + @block_words() }
 
 pub fn Blocks.used_words(self, block: BlockId) -> Int { @used[block] }
+
+// The words at the start of a block that objects have ever taken.
+pub fn Blocks.written_words(self, block: BlockId) -> u32 { max(@used[block], @peaks[block]) }
+
+// Whether objects have ever been in at least seven eighths of the memory's pages.
+pub fn Blocks.are_nearly_all_written(self) -> Bool {
+  var written = 0
+  for block in 0..u32(@count()) {
+    written += min(Int(@written_words(block)).round_up(page_words), @block_words())
+  }
+
+  8 * written >= 7 * @count() * @block_words()
+}
 
 // The first word after a block's objects.
 pub fn Blocks.top(self, block: BlockId) -> Int { @start(block) + @used[block] }
@@ -176,6 +198,7 @@ pub fn Blocks.put_back(edit self, block: BlockId, words: Int) {
     @is_ordered() and (words == 0 or @is_last_behind(block))
   }
 
+  @peaks[block] = @written_words(block)
   @used[block] = u32(words)
   if words == 0 {
     @free.push(block)

@@ -36,8 +36,28 @@ pub inline fn Flags.set(edit self, word: Size, is_set: Bool) {
 fn Flags.flip(edit self, word: Size) {
   claim every at: Size { @has(at) == ((old self).has(at) != (at == word)) }
 
-  if @chunks.is_empty() { @chunks = List.filled(@words.ceil_div(chunk_words), u64(0)) }
+  @make_chunks()
   @chunks[word / chunk_words] ^= u64(1) << (word % chunk_words)
+}
+
+inline fn Flags.make_chunks(edit self) {
+  if @chunks.is_empty() { @chunks = List.filled(@words.ceil_div(chunk_words), u64(0)) }
+}
+
+// Copies the other's flags from `start` up to `end`, and may copy more of them.
+pub fn Flags.copy_from(edit self, other: Flags, start: Size, end: Size) {
+  claim every at: Size {
+    if start <= at < end or (old self).has(at) == other.has(at) { @has(at) == other.has(at) }
+  }
+
+  if other.chunks.is_empty() {
+    @chunks.clear()
+    return
+  }
+
+  @make_chunks()
+  (first, last) = (start / chunk_words, end.ceil_div(chunk_words))
+  @chunks[first..last].copy_from(other.chunks[first..last])
 }
 
 // The two places may overlap, if the flags move down.

@@ -101,6 +101,9 @@ pub fn Memory.new(words: Size) -> Memory {
   }
 }
 
+// In words.
+pub fn Memory.size(self) -> Size { @bytes.size / word_size }
+
 pub fn Memory.shape(self, object: Address) -> Shape {
   claim result.slot_count == @word(object).low and result.byte_count == @word(object).high
 
@@ -220,6 +223,19 @@ pub fn Memory.move(edit self, from: Address, to: Address, words: Int) {
       @offset(if to <= at < to + words { at - to + from } else { at })
     })
   )
+}
+
+// Copies the words from `start` up to `end` from the same addresses in another memory.
+pub fn Memory.copy_from(edit self, other: Memory, start: Size, end: Size) {
+  claim @size() == (old self).size()
+  claim every at: Address {
+    if start <= at < end or (old self).word(at) == other.word(at) { @word(at) == other.word(at) }
+  }
+
+  (first, last) = (start * word_size, end * word_size)
+  @bytes[first..last].copy_from(other.bytes[first..last])
+  @weak.copy_from(other.weak, start, end)
+  @offsets = other.offsets
 }
 
 // Two objects have the same bytes if they have the same header, and the same words after their

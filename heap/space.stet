@@ -22,6 +22,38 @@ pub fn Space.new(block_count: Size, block_words: Size, first_generation: Int) ->
   }
 }
 
+// Returns a space with the same objects and roots, whose new roots start from this generation.
+pub fn Space.snapshot(self, first_generation: Int) -> Space {
+  claim result.is_like(self) and result.roots.next_generation == first_generation
+  claim if @is_sound() { result.is_sound() and result.has_same_objects(self) }
+
+  var roots = copy @roots
+  roots.next_generation = first_generation
+  space = Space { memory: @copy_memory(), blocks: @blocks, roots, remembered: @remembered }
+  proof if @is_sound() { unused_words_mean_nothing(self, space) }
+  space
+}
+
+// Memory costs nothing until it's written, so this leaves out the words that no object has taken.
+fn Space.copy_memory(self) -> Memory {
+  claim @has_objects_in(result)
+
+  // A whole copy gets large pages from the runtime, which makes it about three times as fast.
+  if @blocks.are_nearly_all_written() { return @memory }
+
+  var memory = Memory.new(@memory.size())
+  for block in 0..u32(@blocks.count()) {
+    invariant memory.size() == @memory.size() and every at: Address {
+      if @blocks.is_used(at) and @blocks.block_of(at) < block { memory.word(at) == @word(at) }
+    }
+
+    start = @blocks.start(block)
+    memory.copy_from(@memory, start, start + @blocks.written_words(block))
+  }
+
+  memory
+}
+
 // Makes the youngest object, with empty slots and zeroed bytes, if there's room for it.
 pub inline fn Space.allocate(edit self, shape: Shape) -> Address? {
   spec was = old self

@@ -18,11 +18,18 @@ spec fn WindowHeap.has_same_options(self, was: WindowHeap) -> Bool {
     and (was.width is not :fixed(width) or (@width is :fixed(now) and now == width))
 }
 
-// Whether two heaps differ only in the numbers that they'll put in new Refs, Roots and Watches.
+// Whether two heaps differ only in the numbers that they'll put in new Refs, Roots and Watches, in
+// the words that no object takes, and in what past collections left in the scratch space.
 spec fn WindowHeap.is_like(self, other: WindowHeap) -> Bool {
-  identical(self, WindowHeap { ..other, space: @space, watches: @watches, stamp: @stamp })
-    and identical(@space, Space { ..other.space, roots: @space.roots })
-    and @space.roots.is_fork_of(other.space.roots)
+  identical(self, WindowHeap {
+    ..other,
+    space: @space,
+    watches: @watches,
+    collector: @collector,
+    stamp: @stamp,
+  })
+    and @space.is_like(other.space)
+    and @collector.is_idle()
     and @watches.is_fork_of(other.watches)
 }
 

@@ -44,9 +44,6 @@ pub proof fn blocks_are_aligned(width: Int, block: Int) {
 // The words in each block.
 pub spec fn Blocks.width(self) -> Int { width_of(@shift) }
 
-// The number of blocks, in use or not.
-pub spec fn Blocks.count(self) -> Int { @used.size }
-
 spec fn width_of(shift: Int) -> Int {
   opaque
 

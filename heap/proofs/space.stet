@@ -188,6 +188,21 @@ pub spec fn Space.has_grown_from(self, was: Space, object: Int) -> Bool {
   }
 }
 
+// Whether a memory is as large as this space's, and the same in each word that's part of an object.
+spec fn Space.has_objects_in(self, memory: Memory) -> Bool {
+  memory.size() == @memory.size() and every at: Address {
+    if @blocks.is_used(at) { memory.word(at) == @word(at) }
+  }
+}
+
+// Whether two spaces differ only in the words that no object takes, and in the generation that the
+// next root will get.
+pub spec fn Space.is_like(self, other: Space) -> Bool {
+  identical(self, Space { ..other, memory: @memory, roots: @roots })
+    and other.has_objects_in(@memory)
+    and @roots.is_fork_of(other.roots)
+}
+
 // Whether nothing that a program could read has changed, except in one word.
 pub spec fn Space.is_same_but_for(self, was: Space, changed: Int) -> Bool {
   every at: Address {
@@ -223,6 +238,36 @@ pub spec fn Space.has_same_contents(self, object: Int, was: Space, other: Int) -
     and every index in 0..was.word(other).low {
       @has_same_slot(object + 1 + index, was, other + 1 + index)
     }
+}
+
+// Whether two spaces have objects at the same addresses, with the same bytes and slots.
+pub spec fn Space.has_same_objects(self, other: Space) -> Bool {
+  every at: Address {
+    @is_object(at) == other.is_object(at)
+      and (not @is_object(at) or @has_same_contents(at, other, at))
+  }
+}
+
+proof fn unused_words_mean_nothing(was: Space, now: Space) {
+  require was.is_sound(), now.is_like(was)
+  claim now.is_sound() and now.has_same_objects(was)
+
+  prove every at: Address {
+    if was.is_object(at) { now.has_same_contents(at, was, at) }
+  } by {
+    if was.is_object(at) {
+      words_of(was, at)
+      same_words_same_bytes(was.memory, at, now.memory, at)
+    }
+  }
+
+  prove now.has_whole_objects()
+  prove every at: Address { now.is_slot(at) == was.is_slot(at) }
+  prove every block: BlockId {
+    every slot in was.remembered.list(block) { was.is_slot(slot) }
+  }
+
+  prove now.remembers_exactly()
 }
 
 pub proof fn another_object_is_untouched(was: Space, now: Space, changed: Int, object: Int) {
