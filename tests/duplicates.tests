@@ -188,3 +188,26 @@ test "a duplicate's slots are remembered, though its original's needn't be" {
   heap.collect_window()
   expect names(heap) == "BCA" and slots(heap, heap.object(d)) == "B, weak C"
 }
+
+// Makes and holds up to three records, and returns one more that refers to itself and isn't held.
+fn add_unheld_loop(edit heap: WindowHeap, held: Int, is_weak: Bool) -> Ref {
+  records = add_records(edit heap, "ABC"[..held] + "L")
+  for record in records[..held] { _ = heap.hold(record) }
+  last = records[held]
+  if is_weak { heap.set_weak(last, 0, last) } else { heap.set(last, 0, last) }
+  last
+}
+
+test "a refusal's reason is true of a duplicate that leaves room, and of an allocation" {
+  reason =
+    "the heap has no room for the object, beside what's alive and what the object would keep alive"
+  var heap = small_heap(1)
+  original = add_unheld_loop(edit heap, 3, is_weak: false)
+  expect (heap.duplicate(original) fails refusal) and "{refusal}" == reason
+  expect names(heap) == "ABC"
+
+  refused = heap.stats
+  _ = heap.hold(heap.allocate(2, 104))
+  expect heap.stats == Stats { ..refused, bytes_allocated: 640 }
+  expect (heap.allocate(2, 104) fails next_refusal) and "{next_refusal}" == reason
+}
