@@ -49,6 +49,10 @@ fn blocks_needed(sizes: [Int], block_size: Int) -> Int {
   count
 }
 
+// This test expects a refusal exactly when these words are true, so each has to give them.
+const reason =
+  "the heap has no room for the object, beside what's alive and what the object would keep alive"
+
 // The original may be dead. The duplicate needs room beside what's alive and what it will refer to.
 fn duplicate(edit heap: WindowHeap, edit graph: Graph, options: Options, id: Int, original: Ref) {
   needed = graph.reached(graph.objects[id].ordinary_targets())
@@ -57,7 +61,9 @@ fn duplicate(edit heap: WindowHeap, edit graph: Graph, options: Options, id: Int
     made = heap.duplicate(original)
     _ = graph.adopt_duplicate(edit heap, made, id)
   } else {
-    expect heap.duplicate(original) fails :out_of_memory
+    expect (heap.duplicate(original) fails refusal)
+      and refusal == :out_of_memory
+      and "{refusal}" == reason
     expect heap.objects().size == graph.reached().size
   }
 }
@@ -101,7 +107,9 @@ test "nothing is lost or reordered, and an allocation is refused only if it can'
       made = heap.allocate(object.slots.size, object.bytes.size)
       _ = graph.adopt(edit heap, made, object)
     } else {
-      expect heap.allocate(object.slots.size, object.bytes.size) fails :out_of_memory
+      expect (heap.allocate(object.slots.size, object.bytes.size) fails refusal)
+        and refusal == :out_of_memory
+        and "{refusal}" == reason
       expect heap.objects().size == ids.size
     }
   }
