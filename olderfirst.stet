@@ -66,7 +66,7 @@ Refusal is Shown {
   fn text(self) -> Text {
     match self {
       :too_large => "the object is larger than the heap's block_size"
-      :out_of_memory => "the heap has no room for the object, even with nothing dead left in it"
+      :out_of_memory => "the heap has no room for the object, beside what's alive and what the object would keep alive"
     }
   }
 }

@@ -414,7 +414,7 @@ test "a refusal's message doesn't speak of a full collection, since there may ha
   expect heap.allocate(0, 0) fails :out_of_memory
   expect heap.stats.full_collections == 0
   expect "{Refusal.out_of_memory}"
-    == "the heap has no room for the object, even with nothing dead left in it"
+    == "the heap has no room for the object, beside what's alive and what the object would keep alive"
 }
 
 // The windows and the full collections, and then the bytes survived, copied and freed.
