@@ -1,12 +1,5 @@
 # Notes
 
-## Open question
-Should duplicating a dead object keep it alive for the call? The ticket takes any good `Ref`, but
-none of its cases needs a collection while the original is dead. I decided that it doesn't, since
-the call is an allocation like any other, and keeping the original could have it refused while
-something dead was left (rule 5). The last three lines below say what happens instead. None of them
-makes a difference if you can reach the original.
-
 ## Rules that must always hold
 1. An object that I can reach, by a Root and ordinary references, is never lost. Its bytes and
    references stay as I left them, except that a weak slot is emptied when its target is freed. Any
@@ -74,7 +67,8 @@ makes a difference if you can reach the original.
 - Notices from earlier collections come first. Within one collection older objects come first, and
   one object's watches come in the order that I made them, even if a snapshot came between them.
 - Duplicating a dead object doesn't save it. The call's collections may free it and give its watches
-  their notices, and the duplicate is still made, perhaps in the room that it left.
+  their notices, and the duplicate is still made, perhaps in the room that it left. So a weak slot
+  to an unheld original may be empty in the duplicate.
 - Those collections do keep all that the original's ordinary slots lead to, since the duplicate will
   refer to it. That may include the original.
 - If the duplicate doesn't fit beside all that, it's refused. If any of that is dead, one more full

@@ -198,6 +198,14 @@ fn add_unheld_loop(edit heap: WindowHeap, held: Int, is_weak: Bool) -> Ref {
   last
 }
 
+test "a duplicate's weak slot finds an unheld original, unless the call had to free that" {
+  (held, left, expected) = each((2, "ABLL", "weak L, empty"), (3, "ABCL", "empty, empty"))
+  var heap = small_heap(1)
+  made = heap.duplicate(add_unheld_loop(edit heap, held, is_weak: true))
+  expect names(heap) == left and slots(heap, made) == expected
+  if held == 2 { expect heap.get(made, 0) == heap.objects()[2] }
+}
+
 test "a refusal's reason is true of a duplicate that leaves room, and of an allocation" {
   reason =
     "the heap has no room for the object, beside what's alive and what the object would keep alive"
