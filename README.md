@@ -51,6 +51,12 @@ To refer to an object without keeping it alive, store it in a slot with `set_wea
 and finds nothing after that. A watch then leaves a notice with the number that you gave it, so you
 can prune an index without searching it.
 
+**There's no limit to the wait for a notice.** It comes when a record is freed, and not when it
+dies. A window that has settled doesn't go back for a record that was still alive as it passed,
+such as one that outlives those around it. However much you go on to allocate, that record may give
+no notice, and its watches and weak slots may still find it, as this index would. A full collection
+brings all those notices, so call `collect_all()` when you need them.
+
 ```stet
 import local/olderfirst { Ref, Watch, WindowHeap }
 
@@ -270,7 +276,8 @@ These are only tested:
   4 GiB, it adds at most a quarter more than the original took, plus 8 MiB. That test needs Linux.
 - Survivors are packed tightly, so an allocation is refused only if the reachable objects and the
   new one can't fit in age order. A duplicate also needs room for what its ordinary slots lead to.
-- Notices come in the order that NOTES.md gives.
+- Notices come in the order that NOTES.md gives. One for a record behind a settled window hasn't
+  come after 200 lifetimes, and does with `collect_all()`.
 - A collection doesn't scan outside its window, or look for weak slots or watches that aren't in its
   lists. Those tests damage the rest of the heap.
 - The survival percentages are right, they reach the tuner, and so does a call of `collect_all()`.

@@ -398,7 +398,8 @@ pub fn WindowHeap.release(edit self, root: Root) {
 }
 
 // Keeps track of an object without keeping it alive. When it's freed, the watch leaves a notice
-// with this number.
+// with this number. If it dies behind a settled window, that may never happen without a full
+// collection.
 pub fn WindowHeap.watch(edit self, object: Ref, number: Int) -> Watch {
   spec was = old self
 

@@ -54,8 +54,26 @@ fn watch_a_full_heap(window_width: Int) {
   )
 }
 
+// The watched record lives four times as long as the rest, so the window has passed it by then.
+fn outlive_the_window() {
+  var heap = WindowHeap.new(Options { block_count: 64 }), in_transit = Deque<Root>()
+  late = heap.hold(heap.allocate(2, 104))
+  watch = heap.watch(heap.object(late), 7)
+  for made in 1..=32_768 + 1_638_400 {
+    in_transit.push_back(heap.hold(heap.allocate(2, 104)))
+    if in_transit.size > 8192 and in_transit.pop_front() is some(oldest) { heap.release(oldest) }
+    if made == 32_768 { heap.release(late) }
+  }
+
+  check(heap.take_notices().is_empty(), "a settled window doesn't go back for a dead record")
+  check(heap.follow(watch) == heap.objects()[0], "its watch still finds it")
+  heap.collect_all()
+  check(heap.take_notices() == [7] and heap.follow(watch) is none, "a full collection frees it")
+}
+
 fn main() {
   stream_scans()
+  outlive_the_window()
   watch_a_full_heap(1)
   watch_a_full_heap(1024)
 }
