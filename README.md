@@ -128,8 +128,11 @@ the same rules as a `Root`, and each heap takes its own notices.
 | `objects()`, `address(object)`, `window_width()`, `remembered_count()` | Look inside the heap. |
 
 To get the most from it:
-- **Make the heap larger than all that you allocate in one lifetime,** including what dies early.
-  Otherwise the window reaches records before they have died.
+- **Leave two blocks to spare beyond all that you allocate in one lifetime,** including what dies
+  early. Otherwise the window may reach records before they have died, and never settle. With less
+  than a block to spare, it can copy all that's alive each time that it frees the little that isn't.
+  In 64 blocks, a queue copies 0.03 bytes per byte freed when 96% is live, and 99 when 99% is. In
+  eight blocks, it copies nothing at 75%, and 9 at 90%.
 - **Refer from older objects to younger ones** where you can. A window takes everything outside it
   to be alive, so a dead young object keeps an older one for another lap. Make a reference back to
   an older object weak, if something else keeps that one alive for as long as you need it.

@@ -1,7 +1,7 @@
 // Runs the package at a real size: streams of parcels, and the largest structures that one heap of
 // that size can hold.
 
-import olderfirst { Options, WindowHeap }
+import olderfirst { Options, Root, WindowHeap }
 import ../bench/workload { workloads }
 
 const block_size = 32 * 1024
@@ -23,6 +23,30 @@ fn run_workloads() {
     limit = if workload.cyclic == 0.0 and workload.spread < 0.5 { 0.05 } else { 0.5 }
     check(cost < limit, "{workload.name} copied {cost} bytes per byte freed")
   }
+}
+
+// The bytes copied per byte freed by a queue that keeps this share of a tuned heap alive.
+fn cost_of_a_queue(blocks: Int, live_percent: Int) -> F64 {
+  var heap = WindowHeap.new(Options { block_count: blocks, block_size }), queue = Deque<Root>()
+  records = blocks * block_size / 128
+  for _ in 0..40 * records {
+    record = heap.allocate(2, 104)
+    if queue.last() is some(previous) { heap.set(heap.object(previous), 0, record) }
+    queue.push_back(heap.hold(record))
+    if 100 * queue.size > live_percent * records and queue.pop_front() is some(oldest) {
+      heap.release(oldest)
+    }
+  }
+
+  heap.stats.copied_per_freed() else panic("the heap has filled many times")
+}
+
+// These are the figures in the README's advice on sizing.
+fn compare_spare_room() {
+  check(cost_of_a_queue(64, 96).to_fixed(2) == "0.03", "64 blocks copy little with two to spare")
+  check(cost_of_a_queue(64, 99).round() == 99.0, "64 blocks copy a lot with under one to spare")
+  check(cost_of_a_queue(8, 75) == 0.0, "eight blocks copy nothing with two to spare")
+  check(cost_of_a_queue(8, 90).round() == 9.0, "eight blocks copy a lot with under one to spare")
 }
 
 // One cycle of two million objects, which fills the heap.
@@ -57,6 +81,7 @@ fn fill_with_a_cycle(window_width: Int?) {
 
 fn main() {
   run_workloads()
+  compare_spare_room()
   fill_with_a_cycle(none)
   fill_with_a_cycle(block_count)
 }
