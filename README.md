@@ -183,10 +183,20 @@ heap is made block by block, which takes about three times as long for each byte
 
 With blocks of 32 KiB, a heap's tables take about 3% more memory, and another 1.6% once you've used
 `set_weak`. It also takes about 20 bytes for each root, 45 for each watch, 55 for each waiting
-notice and 4 for each remembered reference, in lists that keep some spare room. A `duplicate` that
-has to collect also takes a copy of the original's bytes until it returns, with about 25 bytes for
-each slot and a root or a watch for each reference. If it's refused, it goes over the live objects
-once more, to see whether it kept any dead ones.
+notice and 4 for each remembered reference, in lists that keep some spare room. Releasing a root or
+a watch doesn't give its memory back, but leaves it for the next one.
+
+A `duplicate` that has to collect needs working memory, and gives only part of that back:
+- **It gives back** a copy of the original's bytes, and about 25 bytes for each slot, as it returns.
+- **The heap keeps** the memory of a root for each ordinary reference, and of a watch for each weak
+  one, even after a full collection. Later duplicates, roots and watches use it again, and a
+  snapshot copies it. If the call frees a weak slot's target, the heap also keeps the memory of a
+  notice for that slot, until the next `take_notices()`.
+
+What's kept matters only for objects with very many slots. After duplicating one of 8 million weak
+slots in two blocks of 64 MiB, and freeing everything, a program has about 500 MiB if the call had
+to collect, and 130 if it didn't. A duplicate that's refused also goes over the live objects once
+more, to see whether it kept any dead ones.
 
 ## What's proved, and what's tested
 
