@@ -178,8 +178,8 @@ objects.
 
 A new heap takes about 100 bytes for each block. It takes the blocks' own memory only as objects
 first reach it, and then keeps that. So one record in a heap of 4 GiB takes 13 MiB, and a snapshot
-adds about 15. A snapshot of a heap that has been full is one straight copy. One of a partly used
-heap is made block by block, which takes about three times as long for each byte.
+adds about 15. Once objects have reached seven eighths of the memory, a snapshot is one straight
+copy. Until then it's made block by block, which takes about three times as long for each byte.
 
 With blocks of 32 KiB, a heap's tables take about 3% more memory, and another 1.6% once you've used
 `set_weak`. It also takes about 20 bytes for each root, 45 for each watch, 55 for each waiting
