@@ -263,10 +263,6 @@ proof fn unused_words_mean_nothing(was: Space, now: Space) {
 
   prove now.has_whole_objects()
   prove every at: Address { now.is_slot(at) == was.is_slot(at) }
-  prove every block: BlockId {
-    every slot in was.remembered.list(block) { was.is_slot(slot) }
-  }
-
   prove now.remembers_exactly()
 }
 
