@@ -243,7 +243,7 @@ what the original's ordinary slots lead to. These are proved of it too:
   many slots, and an empty one stays empty. Each other slot finds the object that the original's
   did, and is weak just if that one was. A weak slot may be empty instead, but only if no root or
   watch leads to its object any more.
-- **Writing to one object's bytes or slots leaves any other's as they were** (rule 13), and a
+- **Writing to one object's bytes or slots leaves any other's as they were** (rule 12), and a
   duplicate is a new object.
 - No root, watch or slot refers to a new duplicate, and you have just the roots and watches that you
   had, whether or not it's refused.
@@ -265,7 +265,7 @@ These are also proved:
   tell them apart, a heap numbers them and its `Ref`s upward from a random number of its own, and
   never goes back.
 - A snapshot is the same as its original in everything but that number, which it draws afresh, the
-  memory that no object is in, and the collector's scratch space (rule 14). So both have the same
+  memory that no object is in, and the collector's scratch space (rule 13). So both have the same
   objects at the same addresses, with the same bytes and slots, the same `Root`s and `Watch`es, and
   the same waiting notices.
 - Given how much of a window survived, the tuner sets the next width as NOTES.md says. That's from
@@ -284,8 +284,8 @@ number, so it has about one chance in 2^62 of getting through. That goes for sna
 These are only tested:
 - Valid calls don't panic, and a stale or foreign `Ref`, `Root` or `Watch` does (rule 7). That's
   tested on random families of up to five snapshots too.
-- The same calls on a heap and its snapshot give the same results (rule 14).
-- A snapshot takes about as much memory as its original (rule 15). On 100 random heaps of up to
+- The same calls on a heap and its snapshot give the same results (rule 13).
+- A snapshot takes about as much memory as its original (rule 14). On 100 random heaps of up to
   4 GiB, it adds at most a quarter more than the original took, plus 8 MiB. That test needs Linux.
 - Survivors are packed tightly, so an allocation is refused only if the reachable objects and the
   new one can't fit in age order. A duplicate also needs room for what its ordinary slots lead to.

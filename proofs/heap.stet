@@ -181,8 +181,8 @@ fn WindowHeap.write_bytes(edit self, object: Ref, bytes: [u8]) {
 
 type Write = bytes(List<u8>) | set(Int) | set_weak(Int)
 
-// Rule 13. Whatever is written to one object's bytes and slots, any other keeps its own. Nothing
-// calls this either.
+// Rule 12, in part: whatever is written to one object's bytes and slots, any other keeps its own.
+// Nothing calls this either.
 fn WindowHeap.write_beside(edit self, other: Ref, object: Ref, write: Write, target: Ref?) {
   spec was = old self
   spec is_valid = was.is_sound()
