@@ -1,8 +1,8 @@
 import sim
 import tasks
-
-fn small_heap(block_count: Int, window_width: Int = 1) -> WindowHeap {
-  WindowHeap.new(Options { block_count, block_size: 512, window_width })
+import ./tests/helpers {
+  hold_blocks, hold_object, hold_records, link, link_weakly, names, out_of_memory_message, slots,
+  small_heap,
 }
 
 test "options that no heap could have are refused" {
@@ -190,7 +190,7 @@ fn WindowHeap.hold_parcel(edit self, label: Str) -> Root {
 fn WindowHeap.label(self, root: Root) -> Text { @bytes(@object(root)).utf8_lossy() }
 
 // Expects two panics.
-fn WindowHeap.expect_refusal_of(self, root: Root) {
+fn WindowHeap.expect_panics_with_root(self, root: Root) {
   expect tasks.isolated(() => @object(root)) fails tasks.StopReport { .. }
   expect tasks.isolated(() => {
     var twin = @twin()
@@ -198,15 +198,15 @@ fn WindowHeap.expect_refusal_of(self, root: Root) {
   }) fails tasks.StopReport { .. }
 }
 
-test "a heap and its snapshot each find their own new parcel, and refuse the other's" {
+test "a heap and its snapshot each find their own new parcel, and panic at the other's" {
   var original = WindowHeap.new(Options { block_count: 4, block_size: 512 })
   var saved = original.snapshot()
   a = original.hold_parcel("parcel A")
   b = saved.hold_parcel("parcel B")
 
   sim.allow_panics(6)
-  saved.expect_refusal_of(a)
-  original.expect_refusal_of(b)
+  saved.expect_panics_with_root(a)
+  original.expect_panics_with_root(b)
   (a_ref, b_ref) = (original.object(a), saved.object(b))
   expect tasks.isolated(() => saved.bytes(a_ref).size) fails tasks.StopReport { .. }
   expect tasks.isolated(() => original.bytes(b_ref).size) fails tasks.StopReport { .. }
@@ -244,34 +244,20 @@ test "several snapshots, and a snapshot of one, keep apart the Roots that reuse 
   sim.allow_panics(32)
   for at, heap in heaps {
     expect heap.label(later[at]) == "parcel {at}"
-    for root in [first] + later[..at] + later[at + 1..] { heap.expect_refusal_of(root) }
+    for root in [first] + later[..at] + later[at + 1..] { heap.expect_panics_with_root(root) }
   }
-}
-
-// Allocates an object with one slot and a name in its first byte, and holds it.
-fn WindowHeap.add(edit self, name: u8, size: Int = 24) -> Root {
-  object = @allocate(1, size - 16)
-  @bytes(object)[0] = name
-  @hold(object)
-}
-
-fn WindowHeap.link(edit self, source: Root, target: Root) {
-  @set(@object(source), 0, @object(target))
-}
-
-fn WindowHeap.names(self) -> Text {
-  @objects().map(object => @bytes(object)[0]).into_text_lossy()
 }
 
 test "a full collection keeps what can be reached, in age order and not the order that it's found" {
   var heap = small_heap(3)
-  [a, b, c, d, e] = "abcde".bytes.map(name => heap.add(name, 256)) else panic("there are five")
-  heap.link(e, d)
-  heap.link(d, b)
+  [a, b, c, d, e] =
+    "abcde".bytes.map(name => hold_object(edit heap, name, 256)) else panic("there are five")
+  link(edit heap, e, d)
+  link(edit heap, d, b)
   for root in [a, b, c, d] { heap.release(root) }
 
   collection = heap.collect_all()
-  expect heap.names() == "bde"
+  expect names(heap) == "bde"
   expect heap.get(try heap.get(heap.object(e), 0), 0) == heap.objects()[0]
 
   // e is at the start of its block already.
@@ -311,36 +297,31 @@ test "a Ref can't be used after a collection" {
   expect tasks.isolated(() => heap.get(stale, 0)) fails tasks.StopReport { .. }
 }
 
-// Gives each name an object that fills a block.
-fn WindowHeap.add_blocks(edit self, names: Str) -> List<Root> {
-  names.bytes.map(name => @add(name, 512))
-}
-
 test "the window moves toward the young end, and then starts over" {
   var heap = small_heap(5, 2)
-  held = heap.add_blocks("abcde")
+  held = hold_blocks(edit heap, "abcde")
   for at in [1, 2, 4] { heap.release(held[at]) }
-  expect not heap.collect_window().is_end_of_lap and heap.names() == "acde"
+  expect not heap.collect_window().is_end_of_lap and names(heap) == "acde"
 
   // The window has passed a, so it has to wait for the next lap.
   heap.release(held[0])
-  expect not heap.collect_window().is_end_of_lap and heap.names() == "ade"
-  expect heap.collect_window().is_end_of_lap and heap.names() == "ad"
-  expect heap.collect_window().is_end_of_lap and heap.names() == "d"
+  expect not heap.collect_window().is_end_of_lap and names(heap) == "ade"
+  expect heap.collect_window().is_end_of_lap and names(heap) == "ad"
+  expect heap.collect_window().is_end_of_lap and names(heap) == "d"
 }
 
 test "a reference is remembered only while its target will be collected first" {
   var heap = small_heap(4)
-  held = heap.add_blocks("abc")
-  heap.link(held[0], held[1])
-  heap.link(held[1], held[1])
+  held = hold_blocks(edit heap, "abc")
+  link(edit heap, held[0], held[1])
+  link(edit heap, held[1], held[1])
   expect heap.remembered_count() == 0
 
   // Once the window has passed a, all the rest will be collected before it, even a new object.
   heap.collect_window()
   expect heap.remembered_count() == 1
-  heap.link(held[0], heap.add('d', 512))
-  heap.link(held[2], held[0])
+  link(edit heap, held[0], hold_object(edit heap, 'd', 512))
+  link(edit heap, held[2], held[0])
   expect heap.remembered_count() == 1
 
   heap.set(heap.object(held[0]), 0, none)
@@ -349,28 +330,28 @@ test "a reference is remembered only while its target will be collected first" {
 
 test "a slot that's written again and again is remembered once" {
   var heap = small_heap(3)
-  held = heap.add_blocks("abc")
-  for round in 0..100 { heap.link(held[2], held[round % 2]) }
+  held = hold_blocks(edit heap, "abc")
+  for round in 0..100 { link(edit heap, held[2], held[round % 2]) }
   expect heap.remembered_count() == 1
 }
 
 test "an object that only a younger one refers to survives, and is found where it has moved" {
   var heap = small_heap(2)
-  dead = heap.add('a', 256)
-  target = heap.add('b', 256)
-  source = heap.add('c', 256)
-  heap.link(source, target)
+  dead = hold_object(edit heap, 'a', 256)
+  target = hold_object(edit heap, 'b', 256)
+  source = hold_object(edit heap, 'c', 256)
+  link(edit heap, source, target)
   for root in [dead, target] { heap.release(root) }
 
   heap.collect_window()
   found = try heap.get(heap.object(source), 0)
-  expect heap.names() == "bc" and heap.bytes(found)[0] == 'b' and heap.address(found) == 0
+  expect names(heap) == "bc" and heap.bytes(found)[0] == 'b' and heap.address(found) == 0
 }
 
 test "the few survivors of many windows share a block" {
   var heap = small_heap(4)
   for name in "abcd".bytes {
-    _ = heap.add(name)
+    _ = hold_object(edit heap, name)
     _ = heap.allocate(0, 480)
   }
 
@@ -380,41 +361,40 @@ test "the few survivors of many windows share a block" {
 
 test "an allocation collects only as far as it has to" {
   var heap = small_heap(4)
-  held = heap.add_blocks("abcd")
+  held = hold_blocks(edit heap, "abcd")
   for root in held[1..] { heap.release(root) }
-  _ = heap.add('e', 512)
-  expect heap.names() == "acde"
+  _ = hold_object(edit heap, 'e', 512)
+  expect names(heap) == "acde"
   expect heap.stats.window_collections == 2 and heap.stats.full_collections == 0
 }
 
 test "a dead cycle that spans windows outlasts them, but is cleared before an allocation is refused" {
   var heap = small_heap(4, each(1, 2, 3))
-  held = heap.add_blocks("abcd")
-  for at, root in held { heap.link(root, held[(at + 1) % 4]) }
+  held = hold_blocks(edit heap, "abcd")
+  for at, root in held { link(edit heap, root, held[(at + 1) % 4]) }
   for root in held { heap.release(root) }
   for _ in 0..12 { heap.collect_window() }
-  expect heap.names() == "abcd"
+  expect names(heap) == "abcd"
 
-  _ = heap.add('e', 512)
-  expect heap.names() == "e" and heap.stats.full_collections == 1
+  _ = hold_object(edit heap, 'e', 512)
+  expect names(heap) == "e" and heap.stats.full_collections == 1
 }
 
 test "a heap that's full of live objects refuses, and recovers once one is released" {
   var heap = small_heap(3)
-  held = heap.add_blocks("abc")
+  held = hold_blocks(edit heap, "abc")
   expect heap.allocate(0, 0) fails :out_of_memory
   heap.release(held[1])
-  _ = heap.add('d', 512)
-  expect heap.names() == "acd"
+  _ = hold_object(edit heap, 'd', 512)
+  expect names(heap) == "acd"
 }
 
-test "a refusal's message doesn't speak of a full collection, since there may have been none" {
+test "an allocation can be refused without a full collection, and is told that there's no room" {
   var heap = small_heap(1)
-  _ = heap.add_blocks("a")
+  _ = hold_blocks(edit heap, "a")
   expect heap.allocate(0, 0) fails :out_of_memory
   expect heap.stats.full_collections == 0
-  expect "{Refusal.out_of_memory}"
-    == "the heap has no room for the object, beside what's alive and what the object would keep alive"
+  expect "{Refusal.out_of_memory}" == out_of_memory_message
 }
 
 // The windows and the full collections, and then the bytes survived, copied and freed.
@@ -426,9 +406,9 @@ fn WindowHeap.totals(self) -> List<Int> {
 
 test "a tuned window that takes in the heap's only block is the allocation's last collection" {
   var heap = WindowHeap.new(Options { block_count: 1, block_size: 512 })
-  held = List.filled_by(4, _ => heap.add('a', 128))
+  held = List.filled_by(4, _ => hold_object(edit heap, 'a', 128))
   heap.release(held[0])
-  _ = heap.add('b', 128)
+  _ = hold_object(edit heap, 'b', 128)
   expect heap.totals() == [1, 0, 384, 384, 128]
 
   expect heap.allocate(1, 112) fails :out_of_memory
@@ -439,9 +419,9 @@ test "a tuned window that takes in the heap's only block is the allocation's las
 
 test "a fixed window that's as wide as the heap is the allocation's last collection" {
   var heap = small_heap(4, 4)
-  held = List.filled_by(16, _ => heap.add('a', 128))
+  held = List.filled_by(16, _ => hold_object(edit heap, 'a', 128))
   heap.release(held[0])
-  _ = heap.add('b', 128)
+  _ = hold_object(edit heap, 'b', 128)
   expect heap.totals() == [1, 0, 1920, 1920, 128]
 
   expect heap.allocate(1, 112) fails :out_of_memory
@@ -451,20 +431,20 @@ test "a fixed window that's as wide as the heap is the allocation's last collect
 test "a dead cycle needs a full collection only if no window takes in the whole heap" {
   (width, totals) = each((4, [1, 0, 1792, 1792, 256]), (3, [2, 1, 3840, 1792, 256]))
   var heap = small_heap(4, width)
-  held = List.filled_by(16, _ => heap.add('a', 128))
-  heap.link(held[0], held[15])
-  heap.link(held[15], held[0])
+  held = List.filled_by(16, _ => hold_object(edit heap, 'a', 128))
+  link(edit heap, held[0], held[15])
+  link(edit heap, held[15], held[0])
   for at in [0, 15] { heap.release(held[at]) }
 
-  _ = heap.add('b', 128)
+  _ = hold_object(edit heap, 'b', 128)
   expect heap.totals() == totals
 }
 
 test "the totals cover both kinds of collection, and give the bytes copied per byte freed" {
   var heap = small_heap(2)
-  dead = heap.add('a', 256)
-  short_lived = heap.add('b', 128)
-  _ = heap.add('c', 64)
+  dead = hold_object(edit heap, 'a', 256)
+  short_lived = hold_object(edit heap, 'b', 128)
+  _ = hold_object(edit heap, 'c', 64)
   heap.collect_window()
   expect heap.stats.copied_per_freed() is none
 
@@ -488,7 +468,7 @@ test "a tuned window finds the edge of the live data, and then copies nothing" {
   var heap = WindowHeap.new(Options { block_count: 100, block_size: 512 })
   var queue = Deque<Root>(), widest = 0, copied_at_half_time = 0
   for arrival in 0..8000 {
-    queue.push_back(heap.add('p', 128))
+    queue.push_back(hold_object(edit heap, 'p', 128))
     if queue.size > 340 { heap.release(try queue.pop_front()) }
     widest = max(widest, heap.window_width())
     if arrival == 4000 { copied_at_half_time = heap.stats.bytes_copied }
@@ -509,8 +489,8 @@ test "a tuned window settles when each parcel refers to the next" {
   var heap = WindowHeap.new(Options { block_count: 64, block_size: 512 })
   var queue = Deque<Root>(), copied_at_half_time = 0
   for arrival in 0..4000 {
-    parcel = heap.add('p', 128)
-    if queue.last() is some(previous) { heap.link(previous, parcel) }
+    parcel = hold_object(edit heap, 'p', 128)
+    if queue.last() is some(previous) { link(edit heap, previous, parcel) }
     queue.push_back(parcel)
     if queue.size > 230 { heap.release(try queue.pop_front()) }
     if arrival == 2000 { copied_at_half_time = heap.stats.bytes_copied }
@@ -522,7 +502,7 @@ test "a tuned window settles when each parcel refers to the next" {
 // Adds parcels to a queue that holds 160, and releases the oldest.
 fn WindowHeap.stream(edit self, edit queue: Deque<Root>, arrivals: Int) {
   for arrival in 0..arrivals {
-    queue.push_back(@add(u8.wrap(arrival), 128))
+    queue.push_back(hold_object(edit self, u8.wrap(arrival), 128))
     if queue.size > 160 and queue.pop_front() is some(oldest) { @release(oldest) }
   }
 }
@@ -533,7 +513,7 @@ fn WindowHeap.layout(self) -> List<(Int, u8)> {
 
 test "a snapshot that's taken partway through a lap carries on just as its original does" {
   var heap = WindowHeap.new(Options { block_count: 64, block_size: 512 }), queue = Deque<Root>()
-  _ = heap.add_blocks("k")
+  _ = hold_blocks(edit heap, "k")
   heap.stream(edit queue, 300)
   expect heap.window_width() > 1 and not heap.space.blocks.behind.is_empty()
 
@@ -565,28 +545,28 @@ test "a snapshot has the objects of a block that's been used again, and its next
 
 test "a tuned window stops short of the young end, rather than go over old data again" {
   var heap = WindowHeap.new(Options { block_count: 47, block_size: 512 })
-  for _ in 0..42 { _ = heap.add('k', 512) }
-  for _ in 0..2000 { heap.release(heap.add('p')) }
+  for _ in 0..42 { _ = hold_object(edit heap, 'k', 512) }
+  for _ in 0..2000 { heap.release(hold_object(edit heap, 'p')) }
   settled = heap.stats
-  for _ in 0..2000 { heap.release(heap.add('p')) }
+  for _ in 0..2000 { heap.release(hold_object(edit heap, 'p')) }
   expect heap.stats.bytes_survived == settled.bytes_survived
 }
 
 test "a large dead cycle is cleared without waiting for the heap to run out" {
   var heap = small_heap(8)
-  held = heap.add_blocks("abcdefg")
-  for at, root in held { heap.link(root, held[(at + 1) % 7]) }
+  held = hold_blocks(edit heap, "abcdefg")
+  for at, root in held { link(edit heap, root, held[(at + 1) % 7]) }
   for root in held { heap.release(root) }
 
   // Windows alone could go on for ever, going over seven blocks to free the eighth.
-  for _ in 0..2 { heap.release(heap.add('x', 512)) }
-  expect heap.names() == "x" and heap.stats.full_collections == 1
+  for _ in 0..2 { heap.release(hold_object(edit heap, 'x', 512)) }
+  expect names(heap) == "x" and heap.stats.full_collections == 1
 }
 
 test "laps that free plenty need no full collection" {
   var heap = small_heap(8, 6)
-  _ = heap.add_blocks("ab")
-  for _ in 0..100 { heap.release(heap.add('x', 512)) }
+  _ = hold_blocks(edit heap, "ab")
+  for _ in 0..100 { heap.release(hold_object(edit heap, 'x', 512)) }
 
   // Each of the ten laps frees ten blocks, and keeps a and b.
   expect heap.stats.bytes_survived == 10 * 1024 and heap.stats.full_collections == 0
@@ -595,21 +575,21 @@ test "laps that free plenty need no full collection" {
 test "a lap is poor only if it keeps more than twice what it frees" {
   var heap = small_heap(3)
   (freed, full_collections) = each((512, 0), (504, 1))
-  _ = heap.add_blocks("ab")
+  _ = hold_blocks(edit heap, "ab")
 
   // The lap keeps 1024 bytes, and frees just this object.
-  heap.release(heap.add('c', freed))
-  _ = heap.add('d', 512)
-  expect heap.names() == "abd" and heap.stats.full_collections == full_collections
+  heap.release(hold_object(edit heap, 'c', freed))
+  _ = hold_object(edit heap, 'd', 512)
+  expect names(heap) == "abd" and heap.stats.full_collections == full_collections
 }
 
 test "what a lap kept isn't held against the next, however it ended" {
   var heap = small_heap(7)
-  held = heap.add_blocks("abcdefg")
+  held = hold_blocks(edit heap, "abcdefg")
   heap.release(held[5])
 
   // This allocation's windows keep five blocks and free one, and the program then ends the lap.
-  last = heap.add('h', 512)
+  last = hold_object(edit heap, 'h', 512)
   if each(true, false) {
     heap.collect_all()
   } else {
@@ -620,28 +600,8 @@ test "what a lap kept isn't held against the next, however it ended" {
   for _ in 0..6 { heap.collect_window() }
   heap.release(last)
   full_collections = heap.stats.full_collections
-  _ = heap.add('i', 512)
-  expect heap.names() == "abcdegi" and heap.stats.full_collections == full_collections
-}
-
-// Gives each name a record of 128 bytes. Each is held, so that the next allocation leaves it.
-fn WindowHeap.add_records(edit self, names: Str) -> List<Root> {
-  names.bytes.map(name => @add(name, 128))
-}
-
-fn WindowHeap.link_weakly(edit self, source: Root, target: Root) {
-  @set_weak(@object(source), 0, @object(target))
-}
-
-// Describes a record's slot.
-fn WindowHeap.slot_text(self, record: Root) -> Text {
-  name = if @get(@object(record), 0) is some(target) {
-    "{Char(@bytes(target)[0])}"
-  } else {
-    "empty"
-  }
-
-  if @is_weak(@object(record), 0) { "weak {name}" } else { name }
+  _ = hold_object(edit heap, 'i', 512)
+  expect names(heap) == "abcdegi" and heap.stats.full_collections == full_collections
 }
 
 test "a slot is weak until it's stored in the usual way, or emptied" {
@@ -661,21 +621,22 @@ test "a slot is weak until it's stored in the usual way, or emptied" {
 
 test "a full collection empties a weak slot if it frees the target, and otherwise leaves it weak" {
   var heap = small_heap(4)
-  [a, b, c] = heap.add_records("ABC") else panic("there are three")
-  heap.link_weakly(c, a)
-  heap.link_weakly(b, c)
+  [a, b, c] = hold_records(edit heap, "ABC") else panic("there are three")
+  link_weakly(edit heap, c, a)
+  link_weakly(edit heap, b, c)
   heap.release(a)
 
   collection = heap.collect_all()
   expect collection.bytes_freed == 128 and collection.bytes_copied == 256
-  expect heap.slot_text(c) == "empty" and heap.slot_text(b) == "weak C"
+  expect slots(heap, heap.object(c)) == "empty, empty"
+  expect slots(heap, heap.object(b)) == "weak C, empty"
 }
 
 test "a weak slot outside the window is remembered, and keeps its target only if it's made ordinary" {
   var heap = small_heap(4)
-  held = heap.add_records("12345678")
-  heap.link_weakly(held[7], held[0])
-  heap.link_weakly(held[6], held[1])
+  held = hold_records(edit heap, "12345678")
+  link_weakly(edit heap, held[7], held[0])
+  link_weakly(edit heap, held[6], held[1])
   heap.release(held[0])
   expect heap.remembered_count() == 2
 
@@ -688,16 +649,17 @@ test "a weak slot outside the window is remembered, and keeps its target only if
 
   window = heap.collect_window()
   expect window.bytes_freed == freed and window.bytes_copied == copied
-  expect heap.slot_text(held[7]) == slot and heap.slot_text(held[6]) == "weak 2"
+  expect slots(heap, heap.object(held[7])) == "{slot}, empty"
+  expect slots(heap, heap.object(held[6])) == "weak 2, empty"
   expect heap.remembered_count() == 0
 }
 
 test "windows free a cycle that spans them if its reference to the older object is weak" {
   var heap = small_heap(4)
-  held = heap.add_records("12345678")
+  held = hold_records(edit heap, "12345678")
   is_weak = each(true, false)
-  heap.link(held[0], held[7])
-  if is_weak { heap.link_weakly(held[7], held[0]) } else { heap.link(held[7], held[0]) }
+  link(edit heap, held[0], held[7])
+  if is_weak { link_weakly(edit heap, held[7], held[0]) } else { link(edit heap, held[7], held[0]) }
   for root in held { heap.release(root) }
 
   for _ in 0..2 { heap.collect_window() }
@@ -706,7 +668,7 @@ test "windows free a cycle that spans them if its reference to the older object 
 }
 
 // Expects two panics.
-fn WindowHeap.expect_refusal_of_watch(self, watch: Watch) {
+fn WindowHeap.expect_panics_with_watch(self, watch: Watch) {
   expect tasks.isolated(() => @follow(watch)) fails tasks.StopReport { .. }
   expect tasks.isolated(() => {
     var twin = @twin()
@@ -716,8 +678,8 @@ fn WindowHeap.expect_refusal_of_watch(self, watch: Watch) {
 
 test "a watch finds a dead object, which can be saved, and finds nothing once that's freed" {
   var heap = small_heap(4)
-  [a, b] = heap.add_records("AB") else panic("there are two")
-  heap.link(a, b)
+  [a, b] = hold_records(edit heap, "AB") else panic("there are two")
+  link(edit heap, a, b)
   watch = heap.watch(heap.object(a), 5)
   for root in [a, b] { heap.release(root) }
 
@@ -727,12 +689,12 @@ test "a watch finds a dead object, which can be saved, and finds nothing once th
   expect heap.collect_all().bytes_freed == 256 and heap.take_notices() == [5]
   expect heap.take_notices().is_empty()
 
-  _ = heap.add_records("CD")
+  _ = hold_records(edit heap, "CD")
   expect heap.follow(watch) is none
 
   heap.release_watch(watch)
   sim.allow_panics(2)
-  heap.expect_refusal_of_watch(watch)
+  heap.expect_panics_with_watch(watch)
 }
 
 test "a Watch can't be used with another heap, even one that has had the same calls" {
@@ -740,12 +702,12 @@ test "a Watch can't be used with another heap, even one that has had the same ca
   foreign = first.watch(first.allocate(0, 0), 1)
   expect second.watch(second.allocate(0, 0), 1) != foreign
   sim.allow_panics(2)
-  second.expect_refusal_of_watch(foreign)
+  second.expect_panics_with_watch(foreign)
 }
 
 test "notices go by collection, then by age, then by watch, and releasing a watch withdraws its own" {
   var heap = small_heap(4), by_number = Map<Int, Watch>()
-  held = heap.add_records("12345678")
+  held = hold_records(edit heap, "12345678")
   for (number, at) in [(80, 7), (30, 2), (29, 1), (10, 0), (21, 1), (40, 3)] {
     by_number[number] = heap.watch(heap.object(held[at]), number)
   }
@@ -760,20 +722,20 @@ test "notices go by collection, then by age, then by watch, and releasing a watc
 
 test "an allocation that's refused has still emptied weak slots, and left notices" {
   var heap = small_heap(1)
-  held = heap.add_records("1234")
-  heap.link_weakly(held[3], held[0])
+  held = hold_records(edit heap, "1234")
+  link_weakly(edit heap, held[3], held[0])
   _ = heap.watch(heap.object(held[0]), 7)
   heap.release(held[0])
 
   expect heap.allocate(0, 248) fails :out_of_memory
-  expect heap.stats.bytes_freed == 128 and heap.slot_text(held[3]) == "empty"
+  expect heap.stats.bytes_freed == 128 and slots(heap, heap.object(held[3])) == "empty, empty"
   expect heap.take_notices() == [7]
   expect heap.allocate(1, 112) succeeds
 }
 
 test "a snapshot has the same watches and waiting notices, and each heap takes its own" {
   var original = small_heap(4)
-  [a, b] = original.add_records("AB") else panic("there are two")
+  [a, b] = hold_records(edit original, "AB") else panic("there are two")
   first = original.watch(original.object(a), 1)
   second = original.watch(original.object(b), 2)
   original.release(a)
@@ -790,12 +752,12 @@ test "a snapshot has the same watches and waiting notices, and each heap takes i
 
   later = saved.watch(saved.object(b), 3)
   sim.allow_panics(2)
-  original.expect_refusal_of_watch(later)
+  original.expect_panics_with_watch(later)
 }
 
 test "one object's notices keep their order when its watches were made in a line of snapshots" {
   var heap = small_heap(1)
-  root = heap.add('a')
+  root = hold_object(edit heap, 'a')
   numbers = [7, Int.max_value(), 7, Int.min_value(), 0, -1, 3, 2, 1, 7]
   for number in numbers {
     _ = heap.watch(heap.object(root), number)

@@ -4,6 +4,7 @@
 import olderfirst { Options, Ref, WindowHeap }
 import random
 import ./graph { Graph, random_object, random_options }
+import ./helpers { out_of_memory_message }
 
 // Follows the same references in the graph and in the heap, from the roots and the watches. Only a
 // weak one to a dead object may have been emptied.
@@ -49,10 +50,6 @@ fn blocks_needed(sizes: [Int], block_size: Int) -> Int {
   count
 }
 
-// This test expects a refusal exactly when these words are true, so each has to give them.
-const reason =
-  "the heap has no room for the object, beside what's alive and what the object would keep alive"
-
 // The original may be dead. The duplicate needs room beside what's alive and what it will refer to.
 fn duplicate(edit heap: WindowHeap, edit graph: Graph, options: Options, id: Int, original: Ref) {
   needed = graph.reached(graph.objects[id].ordinary_targets())
@@ -63,7 +60,7 @@ fn duplicate(edit heap: WindowHeap, edit graph: Graph, options: Options, id: Int
   } else {
     expect (heap.duplicate(original) fails refusal)
       and refusal == :out_of_memory
-      and "{refusal}" == reason
+      and "{refusal}" == out_of_memory_message
     expect heap.objects().size == graph.reached().size
   }
 }
@@ -109,7 +106,7 @@ test "nothing is lost or reordered, and an allocation is refused only if it can'
     } else {
       expect (heap.allocate(object.slots.size, object.bytes.size) fails refusal)
         and refusal == :out_of_memory
-        and "{refusal}" == reason
+        and "{refusal}" == out_of_memory_message
       expect heap.objects().size == ids.size
     }
   }

@@ -1,34 +1,15 @@
 // Duplicates records, in heaps that have room and in heaps that have to collect.
 
-import olderfirst { Options, Ref, Stats, WindowHeap }
+import olderfirst { Ref, Stats, WindowHeap }
+import ./helpers { make_records, names, out_of_memory_message, slots, small_heap }
 
-fn small_heap(block_count: Int) -> WindowHeap {
-  WindowHeap.new(Options { block_count, block_size: 512, window_width: 1 })
-}
-
-// Makes a record of 128 bytes for each name, and holds none. The heap has to be empty.
-fn add_records(edit heap: WindowHeap, names: Str) -> List<Ref> {
-  for name in names.bytes { heap.bytes(heap.allocate(2, 104)).fill(name) }
-  heap.objects()
-}
-
-fn name_of(heap: WindowHeap, record: Ref) -> u8 {
-  bytes = heap.bytes(record)
-  expect bytes.size == 104 and bytes.all(byte => byte == bytes[0])
-  bytes[0]
-}
-
-fn names(heap: WindowHeap) -> Text {
-  heap.objects().map(record => name_of(heap, record)).into_text_lossy()
-}
-
-fn slots(heap: WindowHeap, record: Ref) -> Text {
-  List
-    .filled_by(heap.slot_count(record), slot => {
-      name = heap.get(record, slot).map(target => "{Char(name_of(heap, target))}") else "empty"
-      if heap.is_weak(record, slot) { "weak {name}" } else { name }
-    })
-    .join(", ")
+// Makes and holds up to three records, and returns one more that refers to itself and isn't held.
+fn make_unheld_loop(edit heap: WindowHeap, held: Int, is_weak: Bool) -> Ref {
+  records = make_records(edit heap, "ABC"[..held] + "L")
+  for record in records[..held] { _ = heap.hold(record) }
+  last = records[held]
+  if is_weak { heap.set_weak(last, 0, last) } else { heap.set(last, 0, last) }
+  last
 }
 
 test "a duplicate is the youngest object, and has bytes of its own" {
@@ -49,7 +30,7 @@ test "a duplicate is the youngest object, and has bytes of its own" {
 
 test "a duplicate's slots are ordinary or weak as its original's are" {
   var heap = small_heap(4)
-  [a, b, c] = add_records(edit heap, "ABC") else panic("there are three")
+  [a, b, c] = make_records(edit heap, "ABC") else panic("there are three")
   heap.set(a, 0, b)
   heap.set_weak(a, 1, c)
   d = heap.hold(heap.duplicate(a))
@@ -100,7 +81,7 @@ test "an object with no slots can be duplicated, from an empty one to one that f
 
 test "a heap that's full of live records refuses a duplicate, and leaves them as they were" {
   var heap = small_heap(1)
-  records = add_records(edit heap, "ABCD")
+  records = make_records(edit heap, "ABCD")
   held = records.map(record => heap.hold(record))
   expect heap.duplicate(records[0]) fails :out_of_memory
   expect heap.stats == Stats { window_collections: 1, bytes_allocated: 512, bytes_survived: 512 }
@@ -109,7 +90,7 @@ test "a heap that's full of live records refuses a duplicate, and leaves them as
 
 test "a duplicate's own collection may move its original and its targets, and free a weak one" {
   var heap = small_heap(1)
-  [_, a, b, c] = add_records(edit heap, "XABC") else panic("there are four")
+  [_, a, b, c] = make_records(edit heap, "XABC") else panic("there are four")
   heap.set(a, 0, b)
   heap.set_weak(a, 1, c)
   root = heap.hold(a)
@@ -123,7 +104,7 @@ test "a duplicate's own collection may move its original and its targets, and fr
 
 test "a dead original makes room for its duplicate, which keeps its ordinary targets" {
   var heap = small_heap(1)
-  [a, b, c, d] = add_records(edit heap, "ABCD") else panic("there are four")
+  [a, b, c, d] = make_records(edit heap, "ABCD") else panic("there are four")
   heap.set(a, 0, b)
   heap.set_weak(a, 1, a)
   heap.set(b, 0, c)
@@ -141,7 +122,7 @@ test "a dead original makes room for its duplicate, which keeps its ordinary tar
 
 test "a dead original outlasts the collection if its ordinary slots lead back to it" {
   var heap = small_heap(1)
-  [_, a, b, _] = add_records(edit heap, "XABY") else panic("there are four")
+  [_, a, b, _] = make_records(edit heap, "XABY") else panic("there are four")
   heap.set(a, 0, b)
   heap.set_weak(a, 1, a)
   heap.set(b, 0, a)
@@ -153,7 +134,7 @@ test "a dead original outlasts the collection if its ordinary slots lead back to
 
 test "a refused duplicate leaves nothing dead, not even what it would have referred to" {
   var heap = small_heap(1)
-  [a, b, c, d] = add_records(edit heap, "ABCD") else panic("there are four")
+  [a, b, c, d] = make_records(edit heap, "ABCD") else panic("there are four")
   heap.set(a, 0, b)
   heap.set(b, 0, a)
   heap.set_weak(c, 0, b)
@@ -167,7 +148,7 @@ test "a refused duplicate leaves nothing dead, not even what it would have refer
 
 test "a refused duplicate collects no more than an allocation, if its targets are alive" {
   var heap = small_heap(1)
-  [a, b, c, d] = add_records(edit heap, "ABCD") else panic("there are four")
+  [a, b, c, d] = make_records(edit heap, "ABCD") else panic("there are four")
   for (source, target) in [(d, c), (c, a), (a, b), (b, a)] { heap.set(source, 0, target) }
   _ = heap.hold(d)
 
@@ -177,7 +158,7 @@ test "a refused duplicate collects no more than an allocation, if its targets ar
 
 test "a duplicate's slots are remembered, though its original's needn't be" {
   var heap = small_heap(4)
-  [_, a, b, c] = add_records(edit heap, "XABC") else panic("there are four")
+  [_, a, b, c] = make_records(edit heap, "XABC") else panic("there are four")
   heap.set(a, 0, b)
   heap.set_weak(a, 1, c)
   _ = heap.hold(c)
@@ -189,33 +170,22 @@ test "a duplicate's slots are remembered, though its original's needn't be" {
   expect names(heap) == "BCA" and slots(heap, heap.object(d)) == "B, weak C"
 }
 
-// Makes and holds up to three records, and returns one more that refers to itself and isn't held.
-fn add_unheld_loop(edit heap: WindowHeap, held: Int, is_weak: Bool) -> Ref {
-  records = add_records(edit heap, "ABC"[..held] + "L")
-  for record in records[..held] { _ = heap.hold(record) }
-  last = records[held]
-  if is_weak { heap.set_weak(last, 0, last) } else { heap.set(last, 0, last) }
-  last
-}
-
 test "a duplicate's weak slot finds an unheld original, unless the call had to free that" {
   (held, left, expected) = each((2, "ABLL", "weak L, empty"), (3, "ABCL", "empty, empty"))
   var heap = small_heap(1)
-  made = heap.duplicate(add_unheld_loop(edit heap, held, is_weak: true))
+  made = heap.duplicate(make_unheld_loop(edit heap, held, is_weak: true))
   expect names(heap) == left and slots(heap, made) == expected
   if held == 2 { expect heap.get(made, 0) == heap.objects()[2] }
 }
 
 test "a refusal's reason is true of a duplicate that leaves room, and of an allocation" {
-  reason =
-    "the heap has no room for the object, beside what's alive and what the object would keep alive"
   var heap = small_heap(1)
-  original = add_unheld_loop(edit heap, 3, is_weak: false)
-  expect (heap.duplicate(original) fails refusal) and "{refusal}" == reason
+  original = make_unheld_loop(edit heap, 3, is_weak: false)
+  expect (heap.duplicate(original) fails refusal) and "{refusal}" == out_of_memory_message
   expect names(heap) == "ABC"
 
   refused = heap.stats
   _ = heap.hold(heap.allocate(2, 104))
   expect heap.stats == Stats { ..refused, bytes_allocated: 640 }
-  expect (heap.allocate(2, 104) fails next_refusal) and "{next_refusal}" == reason
+  expect (heap.allocate(2, 104) fails next_refusal) and "{next_refusal}" == out_of_memory_message
 }
