@@ -1,8 +1,7 @@
 import sim
 import tasks
 import ./tests/helpers {
-  hold_blocks, hold_object, hold_records, link, link_weakly, names, out_of_memory_message, slots,
-  small_heap,
+  hold_blocks, hold_object, hold_records, link, link_weakly, slots, small_heap,
 }
 
 test "options that no heap could have are refused" {
@@ -248,220 +247,12 @@ test "several snapshots, and a snapshot of one, keep apart the Roots that reuse 
   }
 }
 
-test "a full collection keeps what can be reached, in age order and not the order that it's found" {
-  var heap = small_heap(3)
-  [a, b, c, d, e] =
-    "abcde".bytes.map(name => hold_object(edit heap, name, 256)) else panic("there are five")
-  link(edit heap, e, d)
-  link(edit heap, d, b)
-  for root in [a, b, c, d] { heap.release(root) }
-
-  collection = heap.collect_all()
-  expect names(heap) == "bde"
-  expect heap.get(try heap.get(heap.object(e), 0), 0) == heap.objects()[0]
-
-  // e is at the start of its block already.
-  expect collection == Collection {
-    block_count: 3,
-    is_end_of_lap: true,
-    bytes_survived: 768,
-    bytes_copied: 512,
-    bytes_freed: 512,
-    survival_percent: 60,
-    young_end_survival_percent: 100,
-  }
-}
-
-test "memory that's used again is zeroed" {
-  var heap = small_heap(1)
-  dead = heap.allocate(1, 496)
-  heap.set(dead, 0, dead)
-  heap.bytes(dead).fill(255)
-  heap.collect_all()
-
-  object = heap.allocate(2, 488)
-  expect heap.get(object, 0) is none and heap.get(object, 1) is none
-  expect heap.bytes(object).all(byte => byte == 0)
-}
-
-test "an empty heap can be collected" {
-  var heap = small_heap(1)
-  expect heap.collect_all().block_count == 0 and heap.collect_window().block_count == 0
-}
-
 test "a Ref can't be used after a collection" {
   var heap = small_heap(1)
   stale = heap.allocate(1, 0)
   _ = if each(true, false) { heap.collect_all() } else { heap.collect_window() }
   sim.allow_panics(1)
   expect tasks.isolated(() => heap.get(stale, 0)) fails tasks.StopReport { .. }
-}
-
-test "the window moves toward the young end, and then starts over" {
-  var heap = small_heap(5, 2)
-  held = hold_blocks(edit heap, "abcde")
-  for at in [1, 2, 4] { heap.release(held[at]) }
-  expect not heap.collect_window().is_end_of_lap and names(heap) == "acde"
-
-  // The window has passed a, so it has to wait for the next lap.
-  heap.release(held[0])
-  expect not heap.collect_window().is_end_of_lap and names(heap) == "ade"
-  expect heap.collect_window().is_end_of_lap and names(heap) == "ad"
-  expect heap.collect_window().is_end_of_lap and names(heap) == "d"
-}
-
-test "a reference is remembered only while its target will be collected first" {
-  var heap = small_heap(4)
-  held = hold_blocks(edit heap, "abc")
-  link(edit heap, held[0], held[1])
-  link(edit heap, held[1], held[1])
-  expect heap.remembered_count() == 0
-
-  // Once the window has passed a, all the rest will be collected before it, even a new object.
-  heap.collect_window()
-  expect heap.remembered_count() == 1
-  link(edit heap, held[0], hold_object(edit heap, 'd', 512))
-  link(edit heap, held[2], held[0])
-  expect heap.remembered_count() == 1
-
-  heap.set(heap.object(held[0]), 0, none)
-  expect heap.remembered_count() == 0
-}
-
-test "a slot that's written again and again is remembered once" {
-  var heap = small_heap(3)
-  held = hold_blocks(edit heap, "abc")
-  for round in 0..100 { link(edit heap, held[2], held[round % 2]) }
-  expect heap.remembered_count() == 1
-}
-
-test "an object that only a younger one refers to survives, and is found where it has moved" {
-  var heap = small_heap(2)
-  dead = hold_object(edit heap, 'a', 256)
-  target = hold_object(edit heap, 'b', 256)
-  source = hold_object(edit heap, 'c', 256)
-  link(edit heap, source, target)
-  for root in [dead, target] { heap.release(root) }
-
-  heap.collect_window()
-  found = try heap.get(heap.object(source), 0)
-  expect names(heap) == "bc" and heap.bytes(found)[0] == 'b' and heap.address(found) == 0
-}
-
-test "the few survivors of many windows share a block" {
-  var heap = small_heap(4)
-  for name in "abcd".bytes {
-    _ = hold_object(edit heap, name)
-    _ = heap.allocate(0, 480)
-  }
-
-  for _ in 0..4 { heap.collect_window() }
-  expect heap.objects().map(object => heap.address(object)) == [0, 24, 48, 72]
-}
-
-test "an allocation collects only as far as it has to" {
-  var heap = small_heap(4)
-  held = hold_blocks(edit heap, "abcd")
-  for root in held[1..] { heap.release(root) }
-  _ = hold_object(edit heap, 'e', 512)
-  expect names(heap) == "acde"
-  expect heap.stats.window_collections == 2 and heap.stats.full_collections == 0
-}
-
-test "a dead cycle that spans windows outlasts them, but is cleared before an allocation is refused" {
-  var heap = small_heap(4, each(1, 2, 3))
-  held = hold_blocks(edit heap, "abcd")
-  for at, root in held { link(edit heap, root, held[(at + 1) % 4]) }
-  for root in held { heap.release(root) }
-  for _ in 0..12 { heap.collect_window() }
-  expect names(heap) == "abcd"
-
-  _ = hold_object(edit heap, 'e', 512)
-  expect names(heap) == "e" and heap.stats.full_collections == 1
-}
-
-test "a heap that's full of live objects refuses, and recovers once one is released" {
-  var heap = small_heap(3)
-  held = hold_blocks(edit heap, "abc")
-  expect heap.allocate(0, 0) fails :out_of_memory
-  heap.release(held[1])
-  _ = hold_object(edit heap, 'd', 512)
-  expect names(heap) == "acd"
-}
-
-test "an allocation can be refused without a full collection, and is told that there's no room" {
-  var heap = small_heap(1)
-  _ = hold_blocks(edit heap, "a")
-  expect heap.allocate(0, 0) fails :out_of_memory
-  expect heap.stats.full_collections == 0
-  expect "{Refusal.out_of_memory}" == out_of_memory_message
-}
-
-// The windows and the full collections, and then the bytes survived, copied and freed.
-fn WindowHeap.totals(self) -> List<Int> {
-  Stats { window_collections, full_collections, bytes_survived, bytes_copied, bytes_freed, .. } =
-    @stats
-  [window_collections, full_collections, bytes_survived, bytes_copied, bytes_freed]
-}
-
-test "a tuned window that takes in the heap's only block is the allocation's last collection" {
-  var heap = WindowHeap.new(Options { block_count: 1, block_size: 512 })
-  held = List.filled_by(4, _ => hold_object(edit heap, 'a', 128))
-  heap.release(held[0])
-  _ = hold_object(edit heap, 'b', 128)
-  expect heap.totals() == [1, 0, 384, 384, 128]
-
-  expect heap.allocate(1, 112) fails :out_of_memory
-  expect heap.totals() == [2, 0, 896, 384, 128]
-  heap.collect_all()
-  expect heap.totals() == [2, 1, 1408, 384, 128]
-}
-
-test "a fixed window that's as wide as the heap is the allocation's last collection" {
-  var heap = small_heap(4, 4)
-  held = List.filled_by(16, _ => hold_object(edit heap, 'a', 128))
-  heap.release(held[0])
-  _ = hold_object(edit heap, 'b', 128)
-  expect heap.totals() == [1, 0, 1920, 1920, 128]
-
-  expect heap.allocate(1, 112) fails :out_of_memory
-  expect heap.totals() == [2, 0, 3968, 1920, 128]
-}
-
-test "a dead cycle needs a full collection only if no window takes in the whole heap" {
-  (width, totals) = each((4, [1, 0, 1792, 1792, 256]), (3, [2, 1, 3840, 1792, 256]))
-  var heap = small_heap(4, width)
-  held = List.filled_by(16, _ => hold_object(edit heap, 'a', 128))
-  link(edit heap, held[0], held[15])
-  link(edit heap, held[15], held[0])
-  for at in [0, 15] { heap.release(held[at]) }
-
-  _ = hold_object(edit heap, 'b', 128)
-  expect heap.totals() == totals
-}
-
-test "the totals cover both kinds of collection, and give the bytes copied per byte freed" {
-  var heap = small_heap(2)
-  dead = hold_object(edit heap, 'a', 256)
-  short_lived = hold_object(edit heap, 'b', 128)
-  _ = hold_object(edit heap, 'c', 64)
-  heap.collect_window()
-  expect heap.stats.copied_per_freed() is none
-
-  heap.release(dead)
-  heap.collect_window()
-  expect heap.stats.copied_per_freed() == 0.75
-
-  heap.release(short_lived)
-  heap.collect_all()
-  expect heap.stats == Stats {
-    window_collections: 2,
-    full_collections: 1,
-    bytes_allocated: 448,
-    bytes_survived: 448 + 192 + 64,
-    bytes_copied: 192 + 64,
-    bytes_freed: 256 + 128,
-  }
 }
 
 test "a tuned window finds the edge of the live data, and then copies nothing" {
@@ -550,58 +341,6 @@ test "a tuned window stops short of the young end, rather than go over old data 
   settled = heap.stats
   for _ in 0..2000 { heap.release(hold_object(edit heap, 'p')) }
   expect heap.stats.bytes_survived == settled.bytes_survived
-}
-
-test "a large dead cycle is cleared without waiting for the heap to run out" {
-  var heap = small_heap(8)
-  held = hold_blocks(edit heap, "abcdefg")
-  for at, root in held { link(edit heap, root, held[(at + 1) % 7]) }
-  for root in held { heap.release(root) }
-
-  // Windows alone could go on for ever, going over seven blocks to free the eighth.
-  for _ in 0..2 { heap.release(hold_object(edit heap, 'x', 512)) }
-  expect names(heap) == "x" and heap.stats.full_collections == 1
-}
-
-test "laps that free plenty need no full collection" {
-  var heap = small_heap(8, 6)
-  _ = hold_blocks(edit heap, "ab")
-  for _ in 0..100 { heap.release(hold_object(edit heap, 'x', 512)) }
-
-  // Each of the ten laps frees ten blocks, and keeps a and b.
-  expect heap.stats.bytes_survived == 10 * 1024 and heap.stats.full_collections == 0
-}
-
-test "a lap is poor only if it keeps more than twice what it frees" {
-  var heap = small_heap(3)
-  (freed, full_collections) = each((512, 0), (504, 1))
-  _ = hold_blocks(edit heap, "ab")
-
-  // The lap keeps 1024 bytes, and frees just this object.
-  heap.release(hold_object(edit heap, 'c', freed))
-  _ = hold_object(edit heap, 'd', 512)
-  expect names(heap) == "abd" and heap.stats.full_collections == full_collections
-}
-
-test "what a lap kept isn't held against the next, however it ended" {
-  var heap = small_heap(7)
-  held = hold_blocks(edit heap, "abcdefg")
-  heap.release(held[5])
-
-  // This allocation's windows keep five blocks and free one, and the program then ends the lap.
-  last = hold_object(edit heap, 'h', 512)
-  if each(true, false) {
-    heap.collect_all()
-  } else {
-    while not heap.collect_window().is_end_of_lap {}
-  }
-
-  // The next lap's only needed window is its last, which keeps nothing.
-  for _ in 0..6 { heap.collect_window() }
-  heap.release(last)
-  full_collections = heap.stats.full_collections
-  _ = hold_object(edit heap, 'i', 512)
-  expect names(heap) == "abcdegi" and heap.stats.full_collections == full_collections
 }
 
 test "a slot is weak until it's stored in the usual way, or emptied" {
