@@ -3,6 +3,15 @@ import tasks
 import ./tests/helpers {
   hold_blocks, hold_object, hold_records, link, link_weakly, slots, small_heap,
 }
+import ./tests/misuse { Use, expect_panics_with_root, expect_panics_with_watch, expect_panic_at }
+
+// An isolated call can't change what it captures, so it works on one of these. It takes just the
+// Refs and Roots that the heap does, and only a test can make it.
+pub fn twin_of(heap: WindowHeap) -> WindowHeap {
+  var twin = heap.snapshot()
+  twin.stamp = heap.stamp
+  twin
+}
 
 test "options that no heap could have are refused" {
   block_size = each(-512, 0, 256, 513, 1 << 33, Int.max_value())
@@ -45,108 +54,11 @@ test "an object can fill a block, but can't be larger" {
   expect heap.allocate(1 << 56, 1 << 56) fails :too_large
 }
 
-// An isolated call can't change what it captures, so it works on one of these. It takes just the
-// Refs and Roots that the heap does, and only a test can make it.
-fn WindowHeap.twin(self) -> WindowHeap {
-  var twin = @snapshot()
-  twin.stamp = @stamp
-  twin
-}
-
-fn set_in_twin(heap: WindowHeap, object: Ref, slot: Int, target: Ref) {
-  var twin = heap.twin()
-  twin.set(object, slot, target)
-}
-
-test "a Ref can't be used after an allocation" {
-  var heap = small_heap(1)
-  stale = heap.allocate(1, 0)
-  fresh = heap.allocate(1, 0)
-  sim.allow_panics(2)
-  expect tasks.isolated(() => heap.get(stale, 0)) fails tasks.StopReport { .. }
-  expect tasks.isolated(() => set_in_twin(heap, fresh, 0, stale)) fails tasks.StopReport { .. }
-}
-
-test "a slot that the object doesn't have can't be used" {
-  var heap = small_heap(1)
-  object = heap.allocate(1, 8)
-  slot = each(-1, 1)
-  sim.allow_panics(3)
-  expect tasks.isolated(() => set_in_twin(heap, object, slot, object)) fails tasks.StopReport { .. }
-  expect tasks.isolated(() => heap.is_weak(object, slot)) fails tasks.StopReport { .. }
-  expect tasks.isolated(() => {
-    var twin = heap.twin()
-    twin.set_weak(object, slot, object)
-  }) fails tasks.StopReport { .. }
-}
-
 test "a root finds its object after an allocation, and after other roots are released" {
   var heap = small_heap(2), held = List<Root>()
   for n in 0..3 { held.push(heap.hold(heap.allocate(n, 0))) }
   heap.release(held.remove(0))
   expect held.map(root => heap.slot_count(heap.object(root))) == [1, 2]
-}
-
-test "a released root can't be used, even once its entry has been reused" {
-  var heap = small_heap(1)
-  released = heap.hold(heap.allocate(0, 0))
-  heap.release(released)
-  _ = heap.hold(heap.allocate(0, 0))
-  sim.allow_panics(1)
-  expect tasks.isolated(() => heap.object(released)) fails tasks.StopReport { .. }
-}
-
-// Each of these uses a Ref or a Root that may not be the heap's own.
-type Use =
-  | object
-  | release
-  | hold
-  | slot_count
-  | get
-  | set
-  | set_target
-  | set_weak
-  | set_weak_target
-  | is_weak
-  | watch
-  | bytes
-  | address
-  | duplicate
-
-fn use_in_twin(heap: WindowHeap, use: Use, own: Ref, object: Ref, root: Root) {
-  var twin = heap.twin()
-  match use {
-    :object => _ = twin.object(root)
-    :release => twin.release(root)
-    :hold => _ = twin.hold(object)
-    :slot_count => _ = twin.slot_count(object)
-    :get => _ = twin.get(object, 0)
-    :set => twin.set(object, 0, own)
-    :set_target => twin.set(own, 0, object)
-    :set_weak => twin.set_weak(object, 0, own)
-    :set_weak_target => twin.set_weak(own, 0, object)
-    :is_weak => _ = twin.is_weak(object, 0)
-    :watch => _ = twin.watch(object, 1)
-    :bytes => _ = twin.bytes(object)
-    :address => _ = twin.address(object)
-    :duplicate => _ = twin.duplicate(object)
-  }
-}
-
-test "a Ref or a Root can't be used with another heap, even one that has had the same calls" {
-  var first = small_heap(1), second = small_heap(1)
-  foreign = first.allocate(1, 0)
-  foreign_root = first.hold(foreign)
-  own = second.allocate(1, 0)
-  own_root = second.hold(own)
-  expect foreign != own and foreign_root != own_root
-
-  use = each(Use.all)
-  expect tasks.isolated(() => use_in_twin(second, use, own, own, own_root)) succeeds
-  sim.allow_panics(1)
-  expect tasks.isolated(
-    () => use_in_twin(second, use, own, foreign, foreign_root)
-  ) fails tasks.StopReport { .. }
 }
 
 test "a Root that was made after a snapshot can't be used where its entry is vacant" {
@@ -160,9 +72,7 @@ test "a Root that was made after a snapshot can't be used where its entry is vac
   later = heap.hold(own)
   use = each(Use.release, Use.object)
   sim.allow_panics(1)
-  expect tasks.isolated(() => use_in_twin(saved, use, own, own, later)) fails tasks.StopReport {
-    ..,
-  }
+  expect_panic_at(saved, use, own, own, later)
 }
 
 test "a Ref or a Root that's made after a snapshot can't be used with it" {
@@ -175,9 +85,7 @@ test "a Ref or a Root that's made after a snapshot can't be used with it" {
 
   use = each(Use.all)
   sim.allow_panics(1)
-  expect tasks.isolated(
-    () => use_in_twin(saved, use, own, foreign, foreign_root)
-  ) fails tasks.StopReport { .. }
+  expect_panic_at(saved, use, own, foreign, foreign_root)
 }
 
 fn WindowHeap.hold_parcel(edit self, label: Str) -> Root {
@@ -188,15 +96,6 @@ fn WindowHeap.hold_parcel(edit self, label: Str) -> Root {
 
 fn WindowHeap.label(self, root: Root) -> Text { @bytes(@object(root)).utf8_lossy() }
 
-// Expects two panics.
-fn WindowHeap.expect_panics_with_root(self, root: Root) {
-  expect tasks.isolated(() => @object(root)) fails tasks.StopReport { .. }
-  expect tasks.isolated(() => {
-    var twin = @twin()
-    twin.release(root)
-  }) fails tasks.StopReport { .. }
-}
-
 test "a heap and its snapshot each find their own new parcel, and panic at the other's" {
   var original = WindowHeap.new(Options { block_count: 4, block_size: 512 })
   var saved = original.snapshot()
@@ -204,8 +103,8 @@ test "a heap and its snapshot each find their own new parcel, and panic at the o
   b = saved.hold_parcel("parcel B")
 
   sim.allow_panics(6)
-  saved.expect_panics_with_root(a)
-  original.expect_panics_with_root(b)
+  expect_panics_with_root(saved, a)
+  expect_panics_with_root(original, b)
   (a_ref, b_ref) = (original.object(a), saved.object(b))
   expect tasks.isolated(() => saved.bytes(a_ref).size) fails tasks.StopReport { .. }
   expect tasks.isolated(() => original.bytes(b_ref).size) fails tasks.StopReport { .. }
@@ -243,16 +142,8 @@ test "several snapshots, and a snapshot of one, keep apart the Roots that reuse 
   sim.allow_panics(32)
   for at, heap in heaps {
     expect heap.label(later[at]) == "parcel {at}"
-    for root in [first] + later[..at] + later[at + 1..] { heap.expect_panics_with_root(root) }
+    for root in [first] + later[..at] + later[at + 1..] { expect_panics_with_root(heap, root) }
   }
-}
-
-test "a Ref can't be used after a collection" {
-  var heap = small_heap(1)
-  stale = heap.allocate(1, 0)
-  _ = if each(true, false) { heap.collect_all() } else { heap.collect_window() }
-  sim.allow_panics(1)
-  expect tasks.isolated(() => heap.get(stale, 0)) fails tasks.StopReport { .. }
 }
 
 test "a tuned window finds the edge of the live data, and then copies nothing" {
@@ -406,15 +297,6 @@ test "windows free a cycle that spans them if its reference to the older object 
   if is_weak { expect heap.stats.bytes_copied == 0 }
 }
 
-// Expects two panics.
-fn WindowHeap.expect_panics_with_watch(self, watch: Watch) {
-  expect tasks.isolated(() => @follow(watch)) fails tasks.StopReport { .. }
-  expect tasks.isolated(() => {
-    var twin = @twin()
-    twin.release_watch(watch)
-  }) fails tasks.StopReport { .. }
-}
-
 test "a watch finds a dead object, which can be saved, and finds nothing once that's freed" {
   var heap = small_heap(4)
   [a, b] = hold_records(edit heap, "AB") else panic("there are two")
@@ -433,15 +315,7 @@ test "a watch finds a dead object, which can be saved, and finds nothing once th
 
   heap.release_watch(watch)
   sim.allow_panics(2)
-  heap.expect_panics_with_watch(watch)
-}
-
-test "a Watch can't be used with another heap, even one that has had the same calls" {
-  var first = small_heap(1), second = small_heap(1)
-  foreign = first.watch(first.allocate(0, 0), 1)
-  expect second.watch(second.allocate(0, 0), 1) != foreign
-  sim.allow_panics(2)
-  second.expect_panics_with_watch(foreign)
+  expect_panics_with_watch(heap, watch)
 }
 
 test "notices go by collection, then by age, then by watch, and releasing a watch withdraws its own" {
@@ -491,7 +365,7 @@ test "a snapshot has the same watches and waiting notices, and each heap takes i
 
   later = saved.watch(saved.object(b), 3)
   sim.allow_panics(2)
-  original.expect_panics_with_watch(later)
+  expect_panics_with_watch(original, later)
 }
 
 test "one object's notices keep their order when its watches were made in a line of snapshots" {
@@ -519,31 +393,12 @@ test "no call on weak slots, watches or notices collects, or ends a Ref's life" 
   expect heap.get(object, 0) == object and heap.stats == Stats { bytes_allocated: 512 }
 }
 
-test "a Ref that has been duplicated can't be used again, even if that was refused" {
-  var heap = small_heap(1)
-  (byte_count, is_refused) = each((104, false), (488, true))
-  given = heap.allocate(2, byte_count)
-  root = heap.hold(given)
-  expect (heap.duplicate(given) fails :out_of_memory) == is_refused
-
-  use = each(Use.get, Use.bytes, Use.duplicate)
-  own = heap.object(root)
-  sim.allow_panics(1)
-  expect tasks.isolated(() => use_in_twin(heap, use, own, given, root)) fails tasks.StopReport {
-    ..,
-  }
-}
-
 test "a Ref can't be duplicated in a snapshot of its heap, or the other way around" {
   var heap = small_heap(4)
   root = heap.hold(heap.allocate(2, 104))
   saved = heap.snapshot()
   (own, foreign) = (heap.object(root), saved.object(root))
   sim.allow_panics(2)
-  expect tasks.isolated(
-    () => use_in_twin(heap, :duplicate, own, foreign, root)
-  ) fails tasks.StopReport { .. }
-  expect tasks.isolated(
-    () => use_in_twin(saved, :duplicate, foreign, own, root)
-  ) fails tasks.StopReport { .. }
+  expect_panic_at(heap, :duplicate, own, foreign, root)
+  expect_panic_at(saved, :duplicate, foreign, own, root)
 }
