@@ -3,6 +3,7 @@
 
 import olderfirst { Options, Root, WindowHeap }
 import random
+import ./helpers { hold_object, link }
 
 const block_size = 512
 const slot_count = 2
@@ -49,4 +50,48 @@ test "once a tuned window has settled, it meets nothing that's alive" (seed: u32
   stream.run(edit heap, 10 * turnover)
   expect heap.stats.bytes_survived == settled.bytes_survived
   expect heap.stats.full_collections == settled.full_collections
+}
+
+test "a tuned window finds the edge of the live data, and then copies nothing" {
+  var heap = WindowHeap.new(Options { block_count: 100, block_size: 512 })
+  var queue = Deque<Root>(), widest = 0, copied_at_half_time = 0
+  for arrival in 0..8000 {
+    queue.push_back(hold_object(edit heap, 'p', 128))
+    if queue.size > 340 { heap.release(try queue.pop_front()) }
+    widest = max(widest, heap.window_width())
+    if arrival == 4000 { copied_at_half_time = heap.stats.bytes_copied }
+  }
+
+  // The live data takes 85 blocks, so the sixteenth block of a window is the first that's alive.
+  expect widest == 16 and heap.window_width() == 8
+  expect heap.stats.bytes_copied == copied_at_half_time and heap.stats.bytes_survived == 512
+
+  // A full collection starts a new lap, in which the window may widen again.
+  heap.collect_all()
+  for root in queue { heap.release(root) }
+  heap.collect_window()
+  expect heap.window_width() == 9
+}
+
+test "a tuned window settles when each parcel refers to the next" {
+  var heap = WindowHeap.new(Options { block_count: 64, block_size: 512 })
+  var queue = Deque<Root>(), copied_at_half_time = 0
+  for arrival in 0..4000 {
+    parcel = hold_object(edit heap, 'p', 128)
+    if queue.last() is some(previous) { link(edit heap, previous, parcel) }
+    queue.push_back(parcel)
+    if queue.size > 230 { heap.release(try queue.pop_front()) }
+    if arrival == 2000 { copied_at_half_time = heap.stats.bytes_copied }
+  }
+
+  expect heap.stats.bytes_copied == copied_at_half_time
+}
+
+test "a tuned window stops short of the young end, rather than go over old data again" {
+  var heap = WindowHeap.new(Options { block_count: 47, block_size: 512 })
+  for _ in 0..42 { _ = hold_object(edit heap, 'k', 512) }
+  for _ in 0..2000 { heap.release(hold_object(edit heap, 'p')) }
+  settled = heap.stats
+  for _ in 0..2000 { heap.release(hold_object(edit heap, 'p')) }
+  expect heap.stats.bytes_survived == settled.bytes_survived
 }
