@@ -23,6 +23,17 @@ test "options that no heap could have are refused" {
   expect WindowHeap.new(Options { block_count: 2, window_width: each(0, 3) }) fails :window_width
 }
 
+test "when several options are wrong, the message is for the first of them in a fixed order" {
+  (block_count, block_size, message) = each(
+    (0, 500, "block_size has to be a power of two from 512 bytes to 4 GiB"),
+    (0, 512, "block_count has to be at least 1"),
+    (67_108_864, 512, "block_count times block_size has to be less than 32 GiB"),
+    (4, 512, "window_width has to be from 1 to block_count"),
+  )
+  options = Options { block_count, block_size, window_width: 0 }
+  expect (WindowHeap.new(options) fails invalid) and "{invalid}" == message
+}
+
 test "a new object has empty slots and zeroed bytes" {
   var heap = small_heap(1)
   object = heap.allocate(2, 3)

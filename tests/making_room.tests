@@ -36,6 +36,14 @@ test "an allocation can be refused without a full collection, and is told that t
   expect "{Refusal.out_of_memory}" == out_of_memory_message
 }
 
+test "an object is refused rather than fill a gap before an older one" {
+  var heap = small_heap(2)
+  held = [256, 256, 240].map(byte_count => heap.hold(heap.allocate(0, byte_count)))
+  expect heap.allocate(0, 0) fails :out_of_memory
+  expect held.map(root => heap.address(heap.object(root))) == [0, 512, 776]
+  expect heap.totals() == [2, 1, 1552, 0, 0]
+}
+
 test "a tuned window that takes in the heap's only block is the allocation's last collection" {
   var heap = WindowHeap.new(Options { block_count: 1, block_size: 512 })
   held = List.filled_by(4, _ => hold_object(edit heap, 'a', 128))

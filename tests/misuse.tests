@@ -1,10 +1,10 @@
 // Uses a Ref, a Root or a Watch too late or with another heap, or a slot that isn't there, and
 // expects a panic.
 
-import olderfirst { Ref, Root, Watch, WindowHeap, twin_of }
+import olderfirst { Ref, Root, Stats, Watch, WindowHeap, twin_of }
 import sim
 import tasks
-import ./helpers { small_heap }
+import ./helpers { make_record, names, small_heap }
 
 // Each of these uses a Ref or a Root that may not be the heap's own.
 pub type Use =
@@ -92,6 +92,16 @@ test "a Ref can't be used after an allocation" {
   sim.allow_panics(2)
   expect tasks.isolated(() => heap.get(stale, 0)) fails tasks.StopReport { .. }
   expect tasks.isolated(() => set_in_twin(heap, fresh, 0, stale)) fails tasks.StopReport { .. }
+}
+
+test "an object that's too large is refused without collecting, and still ends a Ref's life" {
+  var heap = small_heap(1)
+  stale = make_record(edit heap, 'A')
+  expect (heap.allocate(0, 505) fails refusal)
+    and "{refusal}" == "the object is larger than the heap's block_size"
+  expect names(heap) == "A" and heap.stats == Stats { bytes_allocated: 128 }
+  sim.allow_panics(1)
+  expect tasks.isolated(() => heap.get(stale, 0)) fails tasks.StopReport { .. }
 }
 
 test "a Ref can't be used after a collection" {

@@ -1,10 +1,12 @@
 // Takes snapshots, and sees what they start with, and then which Refs, Roots and Watches they take.
 
-import olderfirst { Options, Root, WindowHeap, is_partway_through_a_lap }
+import olderfirst { Options, Ref, Root, Stats, WindowHeap, is_partway_through_a_lap }
 import sim
 import tasks
-import ./helpers { hold_blocks, hold_object, hold_records, small_heap }
-import ./misuse { Use, expect_panics_with_root, expect_panics_with_watch, expect_panic_at }
+import ./helpers {
+  hold_blocks, hold_object, hold_records, make_record, make_records, names, small_heap,
+}
+import ./misuse { Use, expect_panic_at, expect_panics_with_root, expect_panics_with_watch }
 
 fn WindowHeap.hold_parcel(edit self, label: Str) -> Root {
   parcel = @allocate(0, label.size)
@@ -16,6 +18,11 @@ fn WindowHeap.label(self, root: Root) -> Text { @bytes(@object(root)).utf8_lossy
 
 fn WindowHeap.layout(self) -> List<(Int, u8)> {
   @objects().map(object => (@address(object), @bytes(object)[0]))
+}
+
+// The address that each of an object's slots finds.
+fn WindowHeap.targets(self, object: Ref) -> List<Int?> {
+  List.filled_by(@slot_count(object), slot => @get(object, slot).map(target => @address(target)))
 }
 
 // Adds parcels to a queue that holds 160, and releases the oldest.
@@ -43,6 +50,59 @@ test "a snapshot has the objects of a block that's been used again, and its next
   made = either.allocate(2, 104)
   expect either.address(made) == 128 and either.bytes(made) == [u8(0); 104]
   expect either.get(made, 0) is none and either.get(made, 1) is none
+}
+
+test "a snapshot of a heap that's been emptied has its totals, and all of its room, blank" {
+  var heap = small_heap(4)
+  for _ in 0..16 { _ = make_record(edit heap, 255) }
+  heap.collect_all()
+  var saved = heap.snapshot()
+  totals = Stats { full_collections: 1, bytes_allocated: 2048, bytes_freed: 2048 }
+  expect saved.objects().is_empty() and saved.stats == totals
+
+  for _ in 0..4 {
+    made = saved.allocate(63, 0)
+    expect saved.targets(made).count(target => target is none) == 63
+  }
+
+  expect saved.stats == Stats { ..totals, bytes_allocated: 4096 }
+}
+
+test "a snapshot remembers the same slots, and collecting it leaves the original's alone" {
+  var original = small_heap(64)
+  records = make_records(edit original, "12345")
+  fifth = original.hold(records[4])
+  original.set_weak(records[4], 0, records[0])
+  original.set(records[4], 1, records[1])
+  var saved = original.snapshot()
+  expect saved.remembered_count() == 2
+
+  window = saved.collect_window()
+  expect window.bytes_freed == 384 and window.bytes_copied == 128
+  expect saved.targets(saved.object(fifth)) == [none, 0] and saved.remembered_count() == 0
+  expect original.targets(records[4]) == [0, 128] and original.is_weak(records[4], 0)
+  expect original.remembered_count() == 2
+}
+
+test "a duplicate that collects in a snapshot frees nothing in the original, and leaves it no notice" {
+  var original = small_heap(1)
+  [a, b, _, _] = make_records(edit original, "ABCD") else panic("there are four")
+  _ = original.watch(a, 9)
+  root = original.hold(b)
+  var saved = original.snapshot()
+
+  _ = saved.duplicate(saved.object(root))
+  expect saved.stats == Stats {
+    window_collections: 1,
+    bytes_allocated: 640,
+    bytes_survived: 128,
+    bytes_copied: 128,
+    bytes_freed: 384,
+  }
+
+  expect names(saved) == "BB" and saved.take_notices() == [9]
+  expect names(original) == "ABCD" and original.take_notices().is_empty()
+  expect original.stats == Stats { bytes_allocated: 512 }
 }
 
 test "a snapshot that's taken partway through a lap carries on just as its original does" {
