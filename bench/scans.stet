@@ -9,7 +9,7 @@ pub const parcel_count = 2_621_440
 // With their scans, this many parcels take 60% of the heap.
 const most_in_transit = 209_715
 const scans_per_parcel = 4
-const arrivals_between_scans = most_in_transit / (scans_per_parcel + 1)
+pub const arrivals_between_scans = most_in_transit / (scans_per_parcel + 1)
 
 // What a scan has in its slot.
 pub type BackReference = empty | ordinary | weak

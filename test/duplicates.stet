@@ -1,13 +1,7 @@
 // Duplicates objects at a real size.
 
 import olderfirst { Options, Ref, Root, WindowHeap }
-
-fn check(is_true: Bool, what: Str) {
-  if not is_true {
-    Log.line("failed: {what}")
-    panic("a check failed")
-  }
-}
+import ./support/checks { check }
 
 // Each record starts as a duplicate of the last, and adds one to the number in its bytes.
 fn stream_duplicates() {

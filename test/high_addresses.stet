@@ -2,15 +2,9 @@
 // that's narrower than it should be.
 
 import olderfirst { Options, Ref, Root, WindowHeap }
+import ./support/checks { check }
 
 const mebibyte = 1024 * 1024
-
-fn check(is_true: Bool, what: Str) {
-  if not is_true {
-    Log.line("failed: {what}")
-    panic("a check failed")
-  }
-}
 
 // A link has its number at both ends of its bytes, and its references in its last two slots.
 fn number_of(heap: WindowHeap, link: Ref) -> Int {

@@ -3,17 +3,11 @@
 
 import olderfirst { Options, Root, WindowHeap }
 import ../bench/workload { workloads }
+import ./support/checks { check }
 
 const block_size = 32 * 1024
 const block_count = 1024
 const capacity = block_count * block_size
-
-fn check(is_true: Bool, what: Str) {
-  if not is_true {
-    Log.line("failed: {what}")
-    panic("a check failed")
-  }
-}
 
 fn run_workloads() {
   for workload in workloads {

@@ -5,18 +5,12 @@ import io
 import olderfirst { Options, Root, WindowHeap }
 import random { Rng }
 import settings
+import ./support/checks { check }
 
 const mebibyte = 1024 * 1024
 
 // Only Linux has this.
 const memory_report = "/proc/self/smaps_rollup"
-
-fn check(is_true: Bool, what: Str) {
-  if not is_true {
-    Log.line("failed: {what}")
-    panic("a check failed")
-  }
-}
 
 fn resident_bytes() -> Int {
   report = io.read(memory_report).utf8_lossy()

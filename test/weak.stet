@@ -2,13 +2,7 @@
 
 import olderfirst { Options, Root, WindowHeap }
 import ../bench/scans
-
-fn check(is_true: Bool, what: Str) {
-  if not is_true {
-    Log.line("failed: {what}")
-    panic("a check failed")
-  }
-}
+import ./support/checks { check }
 
 fn stream_scans() {
   var unlinked = WindowHeap.new(scans.options), heap = WindowHeap.new(scans.options)
@@ -20,7 +14,7 @@ fn stream_scans() {
   check(cost < 0.001 and heap.stats.full_collections == 0, "windows free parcels and their scans")
   for at, root in in_transit {
     parcel = heap.object(root)
-    for slot in 0..(in_transit.size - 1 - at) / 41_943 {
+    for slot in 0..(in_transit.size - 1 - at) / scans.arrivals_between_scans {
       scan = heap.get(parcel, slot) else panic("a parcel has lost a scan")
       check(heap.get(scan, 0) == parcel and heap.is_weak(scan, 0), "a scan finds its parcel")
     }
