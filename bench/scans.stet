@@ -2,6 +2,7 @@
 // are much younger, and they may refer back to it.
 
 import olderfirst { Options, Root, WindowHeap }
+import ./queue { Queue }
 
 pub const options = Options { block_count: 2048 }
 pub const parcel_count = 2_621_440
@@ -16,20 +17,17 @@ pub type BackReference = empty | ordinary | weak
 
 // Returns the parcels that are still in transit, oldest first.
 pub fn stream(edit heap: WindowHeap, back: BackReference) -> Deque<Root> {
-  var in_transit = Deque<Root>()
+  var parcels = Queue { life: most_in_transit }
   for _ in 0..parcel_count {
-    in_transit.push_back(heap.hold(heap.allocate(scans_per_parcel, 88)))
-    if in_transit.size > most_in_transit and in_transit.pop_front() is some(delivered) {
-      heap.release(delivered)
-    }
-
+    parcels.add(edit heap, heap.allocate(scans_per_parcel, 88))
+    youngest = parcels.in_transit.size - 1
     for slot in 0..scans_per_parcel {
-      parcel = in_transit.get(in_transit.size - 1 - (slot + 1) * arrivals_between_scans) else break
+      parcel = parcels.in_transit.get(youngest - (slot + 1) * arrivals_between_scans) else break
       add_scan(edit heap, parcel, slot, back)
     }
   }
 
-  in_transit
+  parcels.in_transit
 }
 
 fn add_scan(edit heap: WindowHeap, root: Root, slot: Int, back: BackReference) {

@@ -1,26 +1,25 @@
 // Duplicates objects at a real size.
 
-import olderfirst { Options, Ref, Root, WindowHeap }
+import olderfirst { Options, Ref, WindowHeap }
+import ../bench/queue { Queue }
 import ./support/checks { check }
 
 // Each record starts as a duplicate of the last, and adds one to the number in its bytes.
 fn stream_duplicates() {
-  var heap = WindowHeap.new(Options { block_count: 1024 }), in_transit = Deque<Root>()
+  var heap = WindowHeap.new(Options { block_count: 1024 }), records = Queue { life: 200_000 }
   depot = heap.hold(heap.allocate(0, 0))
   var record = heap.allocate(2, 104)
   heap.set(record, 0, heap.object(depot))
   heap.set_weak(record, 1, heap.object(depot))
   for number in 0..3_000_000 {
     heap.bytes(record).store_le64(96, heap.bytes(record).load_le64(96) + 1)
-    in_transit.push_back(heap.hold(record))
-    if in_transit.size > 200_000 and in_transit.pop_front() is some(delivered) {
-      oldest = heap.object(delivered)
+    if records.is_full() and records.oldest(heap) is some(oldest) {
       check(heap.bytes(oldest).load_le64(96) == u64(number - 199_999), "a record has its own bytes")
       check([0, 1].all(slot => heap.get(oldest, slot) == heap.object(depot)), "it finds the depot")
       check(not heap.is_weak(oldest, 0) and heap.is_weak(oldest, 1), "just one slot is weak")
-      heap.release(delivered)
     }
 
+    records.add(edit heap, record)
     record = heap.duplicate(record)
   }
 }

@@ -2,9 +2,10 @@
 
 import exec
 import io
-import olderfirst { Options, Root, WindowHeap }
+import olderfirst { Options, WindowHeap }
 import random { Rng }
 import settings
+import ../bench/queue { Queue }
 import ./support/checks { check }
 
 const mebibyte = 1024 * 1024
@@ -72,13 +73,12 @@ fn random_heap(edit rng: Rng) -> WindowHeap {
   count = max(1, [0, rng.below(64 * mebibyte), 192 * mebibyte][rng.below(3)] / size)
   life = rng.between(1, max(1, min(count, capacity / size / 4)))
   (has_weak_slots, has_watches) = (rng.chance(0.5), rng.chance(0.25))
-  var in_transit = Deque<Root>()
+  var parcels = Queue { life }
   for number in 0..count {
     parcel = heap.allocate(1, size - 16)
     if has_weak_slots { heap.set_weak(parcel, 0, parcel) }
     if has_watches { _ = heap.watch(parcel, number) }
-    in_transit.push_back(heap.hold(parcel))
-    if in_transit.size > life and in_transit.pop_front() is some(oldest) { heap.release(oldest) }
+    parcels.add(edit heap, parcel)
   }
 
   if rng.chance(0.3) { heap.collect_all() }

@@ -1,21 +1,20 @@
 // Checks the figures in the README's advice to leave two blocks to spare.
 
-import olderfirst { Options, Root, WindowHeap }
+import olderfirst { Options, WindowHeap }
+import ../bench/queue { Queue }
 import ./support/checks { check }
 
 const block_size = 32 * 1024
 
 // The bytes copied per byte freed by a queue that keeps this share of a tuned heap alive.
 fn cost_of_a_queue(blocks: Int, live_percent: Int) -> F64 {
-  var heap = WindowHeap.new(Options { block_count: blocks, block_size }), queue = Deque<Root>()
+  var heap = WindowHeap.new(Options { block_count: blocks, block_size })
   records = blocks * block_size / 128
+  var parcels = Queue { life: records * live_percent / 100 }
   for _ in 0..40 * records {
     record = heap.allocate(2, 104)
-    if queue.last() is some(previous) { heap.set(heap.object(previous), 0, record) }
-    queue.push_back(heap.hold(record))
-    if 100 * queue.size > live_percent * records and queue.pop_front() is some(oldest) {
-      heap.release(oldest)
-    }
+    if parcels.youngest(heap) is some(previous) { heap.set(previous, 0, record) }
+    parcels.add(edit heap, record)
   }
 
   heap.stats.copied_per_freed() else panic("the heap has filled many times")

@@ -1,6 +1,7 @@
 // Uses weak slots and watches at a real size.
 
 import olderfirst { Options, Root, WindowHeap }
+import ../bench/queue { Queue }
 import ../bench/scans
 import ./support/checks { check }
 
@@ -50,12 +51,11 @@ fn watch_a_full_heap(window_width: Int) {
 
 // The watched record lives four times as long as the rest, so the window has passed it by then.
 fn outlive_the_window() {
-  var heap = WindowHeap.new(Options { block_count: 64 }), in_transit = Deque<Root>()
+  var heap = WindowHeap.new(Options { block_count: 64 }), parcels = Queue { life: 8192 }
   late = heap.hold(heap.allocate(2, 104))
   watch = heap.watch(heap.object(late), 7)
   for made in 1..=32_768 + 1_638_400 {
-    in_transit.push_back(heap.hold(heap.allocate(2, 104)))
-    if in_transit.size > 8192 and in_transit.pop_front() is some(oldest) { heap.release(oldest) }
+    parcels.add(edit heap, heap.allocate(2, 104))
     if made == 32_768 { heap.release(late) }
   }
 

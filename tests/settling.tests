@@ -1,9 +1,10 @@
 // Looks for the waste that this collector is there to avoid, without looking at the tuner's rule:
 // going over young objects again and again, when data dies in the order that it arrived.
 
-import olderfirst { Options, Root, WindowHeap }
+import olderfirst { Options, WindowHeap }
 import random
-import ./helpers { hold_object, link }
+import ../bench/queue { Queue }
+import ./helpers { hold_object, make_object }
 
 const block_size = 512
 const slot_count = 2
@@ -11,21 +12,19 @@ const slot_count = 2
 // How each parcel is joined to the one before it. A parcel that dies is unlinked from the next.
 type Links = unlinked | to_younger | to_older | both_ways
 
-data Stream { size: Int, life: Int, links: Links, in_transit: Deque<Root> = Deque() }
+data Stream { size: Int, links: Links, parcels: Queue }
 
 fn Stream.run(edit self, edit heap: WindowHeap, arrivals: Int) {
   for _ in 0..arrivals {
     parcel = heap.allocate(slot_count, @size - 8 - 8 * slot_count)
-    if @in_transit.last() is some(previous) {
-      if @links is :to_younger | :both_ways { heap.set(heap.object(previous), 0, parcel) }
-      if @links is :to_older | :both_ways { heap.set(parcel, 1, heap.object(previous)) }
+    if @parcels.youngest(heap) is some(previous) {
+      if @links is :to_younger | :both_ways { heap.set(previous, 0, parcel) }
+      if @links is :to_older | :both_ways { heap.set(parcel, 1, previous) }
     }
 
-    @in_transit.push_back(heap.hold(parcel))
-    if @in_transit.size > @life and @in_transit.pop_front() is some(delivered) {
-      heap.release(delivered)
-      heap.set(heap.object(@in_transit[0]), 1, none)
-    }
+    releases_one = @parcels.is_full()
+    @parcels.add(edit heap, parcel)
+    if releases_one and @parcels.oldest(heap) is some(oldest) { heap.set(oldest, 1, none) }
   }
 }
 
@@ -42,7 +41,7 @@ test "once a tuned window has settled, it meets nothing that's alive" (seed: u32
   size = 8 * rng.between(3, 32)
   per_block = block_size / size
   life = (block_count - spare_blocks - kept_blocks) * per_block - rng.below(per_block)
-  var stream = Stream { size, life, links: each(Links.all) }
+  var stream = Stream { size, links: each(Links.all), parcels: Queue { life } }
 
   turnover = block_count * per_block
   stream.run(edit heap, 20 * turnover)
@@ -54,10 +53,9 @@ test "once a tuned window has settled, it meets nothing that's alive" (seed: u32
 
 test "a tuned window finds the edge of the live data, and then copies nothing" {
   var heap = WindowHeap.new(Options { block_count: 100, block_size: 512 })
-  var queue = Deque<Root>(), widest = 0, copied_at_half_time = 0
+  var parcels = Queue { life: 340 }, widest = 0, copied_at_half_time = 0
   for arrival in 0..8000 {
-    queue.push_back(hold_object(edit heap, 'p', 128))
-    if queue.size > 340 { heap.release(try queue.pop_front()) }
+    parcels.add(edit heap, make_object(edit heap, 'p', 128))
     widest = max(widest, heap.window_width())
     if arrival == 4000 { copied_at_half_time = heap.stats.bytes_copied }
   }
@@ -68,19 +66,18 @@ test "a tuned window finds the edge of the live data, and then copies nothing" {
 
   // A full collection starts a new lap, in which the window may widen again.
   heap.collect_all()
-  for root in queue { heap.release(root) }
+  for root in parcels.in_transit { heap.release(root) }
   heap.collect_window()
   expect heap.window_width() == 9
 }
 
 test "a tuned window settles when each parcel refers to the next" {
   var heap = WindowHeap.new(Options { block_count: 64, block_size: 512 })
-  var queue = Deque<Root>(), copied_at_half_time = 0
+  var parcels = Queue { life: 230 }, copied_at_half_time = 0
   for arrival in 0..4000 {
-    parcel = hold_object(edit heap, 'p', 128)
-    if queue.last() is some(previous) { link(edit heap, previous, parcel) }
-    queue.push_back(parcel)
-    if queue.size > 230 { heap.release(try queue.pop_front()) }
+    parcel = make_object(edit heap, 'p', 128)
+    if parcels.youngest(heap) is some(previous) { heap.set(previous, 0, parcel) }
+    parcels.add(edit heap, parcel)
     if arrival == 2000 { copied_at_half_time = heap.stats.bytes_copied }
   }
 

@@ -3,8 +3,9 @@
 import olderfirst { Options, Ref, Root, Stats, WindowHeap, is_partway_through_a_lap }
 import sim
 import tasks
+import ../bench/queue { Queue }
 import ./helpers {
-  hold_blocks, hold_object, hold_records, make_record, make_records, names, small_heap,
+  hold_blocks, hold_object, hold_records, make_object, make_record, make_records, names, small_heap,
 }
 import ./misuse { Use, expect_panic_at, expect_panics_with_root, expect_panics_with_watch }
 
@@ -25,11 +26,9 @@ fn WindowHeap.targets(self, object: Ref) -> List<Int?> {
   List.filled_by(@slot_count(object), slot => @get(object, slot).map(target => @address(target)))
 }
 
-// Adds parcels to a queue that holds 160, and releases the oldest.
-fn WindowHeap.stream(edit self, edit queue: Deque<Root>, arrivals: Int) {
+fn stream(edit heap: WindowHeap, edit parcels: Queue, arrivals: Int) {
   for arrival in 0..arrivals {
-    queue.push_back(hold_object(edit self, u8.wrap(arrival), 128))
-    if queue.size > 160 and queue.pop_front() is some(oldest) { @release(oldest) }
+    parcels.add(edit heap, make_object(edit heap, u8.wrap(arrival), 128))
   }
 }
 
@@ -106,14 +105,15 @@ test "a duplicate that collects in a snapshot frees nothing in the original, and
 }
 
 test "a snapshot that's taken partway through a lap carries on just as its original does" {
-  var heap = WindowHeap.new(Options { block_count: 64, block_size: 512 }), queue = Deque<Root>()
+  var heap = WindowHeap.new(Options { block_count: 64, block_size: 512 })
+  var parcels = Queue { life: 160 }
   _ = hold_blocks(edit heap, "k")
-  heap.stream(edit queue, 300)
+  stream(edit heap, edit parcels, 300)
   expect heap.window_width() > 1 and is_partway_through_a_lap(heap)
 
-  var saved = heap.snapshot(), saved_queue = copy queue
-  heap.stream(edit queue, 10_000)
-  saved.stream(edit saved_queue, 10_000)
+  var saved = heap.snapshot(), saved_parcels = copy parcels
+  stream(edit heap, edit parcels, 10_000)
+  stream(edit saved, edit saved_parcels, 10_000)
   expect saved.stats == heap.stats and saved.window_width() == heap.window_width()
   expect saved.remembered_count() == heap.remembered_count() and saved.layout() == heap.layout()
 }
