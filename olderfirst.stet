@@ -16,7 +16,10 @@ import ./heap/marks { chunk_words }
 import ./heap/memory {
   Address, Shape, max_block_size, max_words, object_words, slot_address, word_size,
 }
-import ./heap/moves { Moves, a_collection_does_no_harm, are_watching, weak_references_keep_nothing }
+import ./heap/proofs/moves { Moves, a_collection_does_no_harm, weak_references_keep_nothing }
+import ./heap/proofs/views {
+  Stages, View, a_collection_carries_on, a_copy_is_a_duplicate, growing_carries_on,
+}
 import ./heap/reach { are_reachable }
 import ./heap/roots
 import ./heap/space {
@@ -25,9 +28,6 @@ import ./heap/space {
 }
 import ./heap/stats as totals
 import ./heap/tuning { Tuner }
-import ./heap/views {
-  Stages, View, a_collection_carries_on, a_copy_is_a_duplicate, growing_carries_on,
-}
 import ./heap/watches { Status, Watches }
 
 const min_block_size = chunk_words * word_size

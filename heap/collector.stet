@@ -10,10 +10,10 @@ import ./marks {
   Marks, all_marked, is_marked, marks_add_up, marks_between, marks_grow, none_marked, nth_mark,
 }
 import ./memory { Address, Memory, Word, max_words, slot_address, word_size }
-import ./moves {
-  Moves, are_watching, is_settled, moved_objects_are_sound, sources_are_unique,
-  starting_over_keeps_all,
+import ./proofs/moves {
+  Moves, is_settled, moved_objects_are_sound, sources_are_unique, starting_over_keeps_all,
 }
+import ./proofs/views { are_watching }
 import ./remembered { must_remember }
 import ./roots { Roots }
 import ./space {

@@ -6,12 +6,12 @@
 part proofs/draft
 
 import ./memory { Address, Word, slot_address }
-import ./roots { Root }
-import ./space { Space, a_root_reaches, only_bytes_changed, words_of }
-import ./views {
+import ./proofs/views {
   Stages, Trail, View, a_call_does_no_harm, a_filled_object_is_new, a_handle_carries_a_reference,
   nothing_has_died,
 }
+import ./roots { Root }
+import ./space { Space, a_root_reaches, only_bytes_changed, words_of }
 import ./watches { Watch, Watches }
 
 // Stands in for a slot.

@@ -4,8 +4,7 @@ part of olderfirst
 
 // What holds between calls.
 spec fn WindowHeap.is_sound(self) -> Bool {
-  @space.is_sound()
-    and are_watching(@watches, @space)
+  @view().is_sound()
     and @collector.is_idle()
     and @stats.bytes_allocated - @stats.bytes_freed == 8 * @space.blocks.words_in_use()
 }

@@ -1,17 +1,24 @@
 // What a program sees of its weak references, across any number of collections and allocations.
 // This is only for claims, and none of it runs.
 
-part proofs/duplicates
+part duplicates
 
-import ./blocks { BlockId }
-import ./memory { Address, max_words, same_words_same_bytes }
-import ./moves { Moves, a_survivor_keeps_its_bytes, are_watching, sources_are_unique }
-import ./space {
+import ../blocks { BlockId }
+import ../memory { Address, max_words, same_words_same_bytes }
+import ../space {
   Route, Space, a_route_ends_at_an_object, a_slot_reaches, another_object_is_untouched, words_of,
 }
-import ./watches { Watches }
+import ../watches { Watches }
+import ./moves { Moves, a_survivor_keeps_its_bytes, sources_are_unique }
 
 pub spec data View { space: Space, watches: Watches }
+
+// Whether the watches are listed properly, and each that isn't empty has one of these objects.
+pub spec fn are_watching(watches: Watches, space: Space) -> Bool {
+  watches.is_sound(space.blocks.width()) and every index: u32 {
+    if watches.target_of(index) >= 0 { space.is_object(watches.target_of(index)) }
+  }
+}
 
 pub spec fn View.is_sound(self) -> Bool { @space.is_sound() and are_watching(@watches, @space) }
 
@@ -101,7 +108,7 @@ pub proof fn carries_on_in_turn(first: View, second: View, third: View) {
 proof fn a_trail_ends_at_an_object(view: View, trail: Trail) {
   spec object = view.follow(trail)
 
-  require view.space.is_sound(), are_watching(view.watches, view.space)
+  require view.is_sound()
 
   claim object == -1 or (object < max_words and view.space.is_object(object))
 
@@ -109,8 +116,7 @@ proof fn a_trail_ends_at_an_object(view: View, trail: Trail) {
 }
 
 spec fn has_grown(was: View, now: View, object: Int) -> Bool {
-  was.space.is_sound()
-    and are_watching(was.watches, was.space)
+  was.is_sound()
     and now.space.has_grown_from(was.space, object)
     and identical(now.space.roots, was.space.roots)
     and identical(now.watches, was.watches)
@@ -146,8 +152,7 @@ pub proof fn growing_carries_on(was: View, now: View, object: Address) {
 }
 
 spec fn has_moved(was: View, now: View, moves: Moves, window: [BlockId]) -> Bool {
-  was.space.is_sound()
-    and are_watching(was.watches, was.space)
+  was.is_sound()
     and moves.starts_from(was.space, window)
     and moves.was.has_sound_contents()
     and moves.explains(now.space)

@@ -1,9 +1,9 @@
 // Says what a collection has to do, word by word. This is only for claims, and none of it runs.
 
-import ./blocks { BlockId, Blocks }
-import ./memory { Address, max_words, same_words_same_bytes }
-import ./space { Reason, Route, Space, a_route_ends_at_an_object, words_of }
-import ./watches { Watches }
+import ../blocks { BlockId, Blocks }
+import ../memory { Address, max_words, same_words_same_bytes }
+import ../space { Reason, Route, Space, a_route_ends_at_an_object, words_of }
+import ../watches { Watches }
 
 // The space as a collection found it, with the window taken, and where each of its words goes.
 pub spec data Moves { was: Space, destinations: List<Int> }
@@ -150,13 +150,6 @@ pub spec fn Moves.keeps_just_what_it_must(self) -> Bool {
 // Whether these moves keep the rules, and lead to this space.
 pub spec fn Moves.explains(self, space: Space) -> Bool {
   @is_good(space.blocks) and @is_carried_out(space) and @is_thorough() and @keeps_nothing_extra()
-}
-
-// Whether the watches are listed properly, and each that isn't empty has one of these objects.
-pub spec fn are_watching(watches: Watches, space: Space) -> Bool {
-  watches.is_sound(space.blocks.width()) and every index: u32 {
-    if watches.target_of(index) >= 0 { space.is_object(watches.target_of(index)) }
-  }
 }
 
 // Rules 9 and 11: each watch follows its object, or is emptied and gives notice if that isn't kept.
