@@ -160,7 +160,7 @@ pub fn WindowHeap.new(options: Options) -> WindowHeap fails InvalidOptions uses 
 // Returns a second heap that's just like this one, and independent of it. The Roots and Watches
 // that it has now work in both. Any other, and any Ref, works only in the heap that gave it.
 pub fn WindowHeap.snapshot(self) -> WindowHeap uses Random {
-  claim result.is_like(self)
+  claim result.is_snapshot_of(self)
   claim if @is_sound() { result.is_sound() }
   claim if @is_sound() { result.space.has_same_objects(@space) }
   claim every root: Root { result.space.roots.find(root) == @space.roots.find(root) }

@@ -164,7 +164,7 @@ pub fn Blocks.oldest_first(self) -> List<BlockId> {
 
 // Takes the next blocks out of the age order, to be collected. It stops at the young end.
 pub fn Blocks.take_window(edit self, width: Int) -> List<BlockId> {
-  claim @has_same_objects(old self) and @behind == old @behind
+  claim @has_same_layout(old self) and @behind == old @behind
   claim result + @ahead.items() == (old @ahead).items()
   claim result.size == min(max(width, 0), old @ahead.size)
   claim if (old self).is_sound() { @is_window(result) }
@@ -179,7 +179,7 @@ pub fn Blocks.take_window(edit self, width: Int) -> List<BlockId> {
 
 // Takes all the blocks out of the age order, to be collected.
 pub fn Blocks.take_all(edit self) -> List<BlockId> {
-  claim @has_same_objects(old self) and result == old @behind + (old @ahead).items()
+  claim @has_same_layout(old self) and result == old @behind + (old @ahead).items()
   claim if (old self).is_sound() { @is_window(result) and @are_all_taken() }
 
   all = @oldest_first()

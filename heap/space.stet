@@ -24,7 +24,7 @@ pub fn Space.new(block_count: Size, block_words: Size, first_generation: Int) ->
 
 // Returns a space with the same objects and roots, whose new roots start from this generation.
 pub fn Space.snapshot(self, first_generation: Int) -> Space {
-  claim result.is_like(self) and result.roots.next_generation == first_generation
+  claim result.is_snapshot_of(self) and result.roots.next_generation == first_generation
   claim if @is_sound() { result.is_sound() and result.has_same_objects(self) }
 
   var roots = copy @roots

@@ -19,7 +19,7 @@ spec fn WindowHeap.has_same_options(self, was: WindowHeap) -> Bool {
 
 // Whether two heaps differ only in the numbers that they'll put in new Refs, Roots and Watches, in
 // the words that no object takes, and in what past collections left in the scratch space.
-spec fn WindowHeap.is_like(self, other: WindowHeap) -> Bool {
+spec fn WindowHeap.is_snapshot_of(self, other: WindowHeap) -> Bool {
   identical(self, WindowHeap {
     ..other,
     space: @space,
@@ -27,7 +27,7 @@ spec fn WindowHeap.is_like(self, other: WindowHeap) -> Bool {
     collector: @collector,
     stamp: @stamp,
   })
-    and @space.is_like(other.space)
+    and @space.is_snapshot_of(other.space)
     and @collector.is_idle()
     and @watches.is_fork_of(other.watches)
 }
@@ -102,7 +102,7 @@ spec fn has_collected_every_block() -> Bool {
 // Whether this is the heap `was`, with a window taken from it.
 spec fn WindowHeap.has_taken(self, was: WindowHeap, window: [BlockId]) -> Bool {
   identical(@space, Space { ..was.space, blocks: @space.blocks })
-    and @space.blocks.has_same_objects(was.space.blocks)
+    and @space.blocks.has_same_layout(was.space.blocks)
     and (not was.is_sound() or @space.blocks.is_window(window))
     and identical(@watches, was.watches)
     and identical(@collector, was.collector)

@@ -193,7 +193,9 @@ pub spec fn Blocks.is_last_behind(self, block: Int) -> Bool {
   }
 }
 
-pub spec fn Blocks.has_same_objects(self, was: Blocks) -> Bool {
+// Whether each block has as many words in use as it had, and the same turn, even if it has been
+// taken. This says nothing of what those words hold.
+pub spec fn Blocks.has_same_layout(self, was: Blocks) -> Bool {
   @shift == was.shift and @used == was.used and @turns == was.turns
 }
 
@@ -229,7 +231,7 @@ pub spec fn Blocks.has_grown_from(self, was: Blocks, start: Int, end: Int) -> Bo
 }
 
 proof fn window_is_taken(was: Blocks, now: Blocks, window: [BlockId]) {
-  require was.is_sound(), now.has_same_objects(was), now.next_turn == was.next_turn
+  require was.is_sound(), now.has_same_layout(was), now.next_turn == was.next_turn
   require now.behind == was.behind,
     now.free == was.free,
     window + now.ahead.items() == was.ahead.items()

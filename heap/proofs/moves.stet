@@ -247,7 +247,7 @@ pub proof fn starting_over_keeps_all(moves: Moves, before: Space, after: Space) 
 // Whether these moves start from this space, once this window has been taken from it.
 pub spec fn Moves.starts_from(self, space: Space, window: [BlockId]) -> Bool {
   identical(@was, Space { ..space, blocks: @was.blocks })
-    and @was.blocks.has_same_objects(space.blocks)
+    and @was.blocks.has_same_layout(space.blocks)
     and @was.blocks.is_window(window)
 }
 

@@ -197,7 +197,7 @@ spec fn Space.has_objects_in(self, memory: Memory) -> Bool {
 
 // Whether two spaces differ only in the words that no object takes, and in the generation that the
 // next root will get.
-pub spec fn Space.is_like(self, other: Space) -> Bool {
+pub spec fn Space.is_snapshot_of(self, other: Space) -> Bool {
   identical(self, Space { ..other, memory: @memory, roots: @roots })
     and other.has_objects_in(@memory)
     and @roots.is_fork_of(other.roots)
@@ -249,7 +249,7 @@ pub spec fn Space.has_same_objects(self, other: Space) -> Bool {
 }
 
 proof fn unused_words_mean_nothing(was: Space, now: Space) {
-  require was.is_sound(), now.is_like(was)
+  require was.is_sound(), now.is_snapshot_of(was)
   claim now.is_sound() and now.has_same_objects(was)
 
   prove every at: Address {
@@ -445,7 +445,7 @@ proof fn growing_looks_alike(was: Space, now: Space, object: Address) {
 pub proof fn taking_keeps_contents(before: Space, after: Space) {
   require before.has_sound_contents(),
     identical(after, Space { ..before, blocks: after.blocks }),
-    after.blocks.has_same_objects(before.blocks)
+    after.blocks.has_same_layout(before.blocks)
   claim after.has_sound_contents()
 }
 
