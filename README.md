@@ -307,5 +307,5 @@ a graph that's never collected. The scripts in test/ go up to 200,000 blocks, bl
 heap of 625 MiB, two million weak slots and watches, and duplicates of 64 MiB.
 
 To read the proofs, start with the claims in olderfirst.stet. Their terms are in proofs/heap.stet,
-heap/proofs/space.stet, heap/proofs/moves.stet, heap/watches.stet, heap/proofs/views.stet and
+heap/proofs/space.stet, heap/proofs/moves.stet, heap/proofs/watches.stet, heap/proofs/views.stet and
 heap/proofs/duplicates.stet. `stet doc FILE --code` prints a file without its proofs.

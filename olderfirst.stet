@@ -116,8 +116,8 @@ pub unique type WindowHeap {
   // It never goes back to a stamp or a generation that it has used.
   claim every pub method except [bytes] {
     @stamp >= old @stamp
-      and @space.roots.next_generation >= old @space.roots.next_generation
-      and @watches.next_generation >= old @watches.next_generation
+      and @space.roots.table.next_generation >= old @space.roots.table.next_generation
+      and @watches.table.next_generation >= old @watches.table.next_generation
   }
 
 pub fn WindowHeap.new(options: Options) -> WindowHeap fails InvalidOptions uses Random {
@@ -168,11 +168,9 @@ pub fn WindowHeap.snapshot(self) -> WindowHeap uses Random {
   claim result.counts_from_a_new_origin()
 
   origin = random_id(origin_limit)
-  var forked = copy @watches
-  forked.next_generation = origin
   WindowHeap {
     space: @space.snapshot(origin),
-    watches: forked,
+    watches: @watches.fork(origin),
     collector: Collector.new(@space.blocks.count(), @space.blocks.block_words()),
     width: @width,
     lap: @lap,
@@ -314,8 +312,8 @@ fn WindowHeap.collect_and_duplicate(edit self, original: Address) -> Ref fails R
   spec is_valid = was.is_sound() and was.space.is_object(original)
 
   claim @stamp > was.stamp and @has_same_options(was)
-  claim @space.roots.next_generation >= was.space.roots.next_generation
-    and @watches.next_generation >= was.watches.next_generation
+  claim @space.roots.table.next_generation >= was.space.roots.table.next_generation
+    and @watches.table.next_generation >= was.watches.table.next_generation
   claim @stats.bytes_allocated == was.stats.bytes_allocated + if succeeds { 8 * size } else { 0 }
   claim if is_valid { @is_sound() and @view().is_unharmed_since(was.view()) }
   claim if is_valid and succeeds { @has_duplicated(was, original, result) }
@@ -362,8 +360,8 @@ pub fn WindowHeap.hold(edit self, object: Ref) -> Root {
   spec was = old self
 
   claim identical(self, WindowHeap { ..was, space: Space { ..was.space, roots: @space.roots } })
-  claim roots.generation_of(result) == was.space.roots.next_generation
-    and @space.roots.next_generation > was.space.roots.next_generation
+  claim roots.generation_of(result) == was.space.roots.table.next_generation
+    and @space.roots.table.next_generation > was.space.roots.table.next_generation
   claim if was.is_sound() and was.has(object) {
     @is_sound() and was.space.roots.find(result) is none and every root: Root {
       @space.roots.find(root)
@@ -404,8 +402,8 @@ pub fn WindowHeap.watch(edit self, object: Ref, number: Int) -> Watch {
   spec was = old self
 
   claim identical(self, WindowHeap { ..was, watches: @watches })
-  claim watches.generation_of(result) == was.watches.next_generation
-    and @watches.next_generation > was.watches.next_generation
+  claim watches.generation_of(result) == was.watches.table.next_generation
+    and @watches.table.next_generation > was.watches.table.next_generation
   claim if was.is_sound() and was.has(object) {
     @is_sound()
       and was.watches.find(result) is none

@@ -211,10 +211,12 @@ fn Collector.reach_roots(edit self, space: Space, block: BlockId) {
   claim @is_in_window == was.is_in_window and @has_marks_of(was)
   claim if is_valid { @is_marking(space, -1) and @has_reached_roots(space, block) }
 
-  indexes = space.roots.into(block)
+  indexes = space.roots.table.into(block)
   for done, index in indexes {
     invariant if is_valid { @is_marking(space, -1) }
-    invariant every other in indexes[..done] { @has_mark(space.roots.target_of(other)) }
+    invariant if is_valid {
+      every other in indexes[..done] { @has_mark(space.roots.target_of(other)) }
+    }
 
     proof if is_valid { a_root_reaches(space, index) }
     @reach(space.roots.target_at(index))
@@ -586,10 +588,10 @@ fn Collector.forward_roots(
   indexes = roots.take_all(block)
   for done, index in indexes {
     invariant if is_valid {
-      roots.has_same_roots(was) and roots.is_consistent(width) and every other: u32 {
+      roots.has_same_roots(was) and roots.table.is_consistent(width) and every other: u32 {
         target = was.target_of(other)
         if was.is_held(other) {
-          roots.is_listed(width, other) != indexes[done..].has(other)
+          roots.table.is_listed(width, other) != indexes[done..].has(other)
             and roots.target_of(other)
               == if indexes[..done].has(other) { moves.of(target) } else { target }
         }
@@ -741,7 +743,7 @@ fn Collector.forward_all_watches(
     and moves.was.blocks.is_window(window)
     and are_watching(was, moves.was)
 
-  claim watches.next_generation == was.next_generation
+  claim watches.table.next_generation == was.table.next_generation
   claim if is_valid {
     watches.is_sound(blocks.width()) and moves.explains_watches(was, watches)
   }
@@ -769,7 +771,7 @@ fn Collector.forward_watches(
   spec is_valid =
     @is_sliding(moves, blocks) and moves.was.blocks.is_taken(block) and was.is_sound(width)
 
-  claim watches.next_generation == was.next_generation
+  claim watches.table.next_generation == was.table.next_generation
   claim if is_valid { has_swept(moves, was, watches, [block]) }
 
   indexes = watches.take_all(block)
@@ -780,7 +782,7 @@ fn Collector.forward_watches(
         watches.target_of(other)
             == (if indexes[..done].has(other) { moves.of(target) } else { target })
           and (watches.target_of(other) < 0
-            or watches.is_listed(width, other) != indexes[done..].has(other))
+            or watches.table.is_listed(width, other) != indexes[done..].has(other))
       }
     }
 

@@ -25,8 +25,8 @@ pub fn Draft.new(edit space: Space, edit watches: Watches, original: Address) ->
   spec is_valid = was.is_sound() and was.space.is_object(original)
 
   claim identical(space, Space { ..was.space, roots: space.roots })
-  claim space.roots.next_generation >= was.space.roots.next_generation
-    and watches.next_generation >= was.watches.next_generation
+  claim space.roots.table.next_generation >= was.space.roots.table.next_generation
+    and watches.table.next_generation >= was.watches.table.next_generation
   claim if is_valid {
     now = View { space, watches }
     now.is_sound() and result.is_added(was, now) and result.matches(now, original)
@@ -53,8 +53,8 @@ fn link_for(edit space: Space, edit watches: Watches, slot: Address) -> Link {
   spec was = View { space: old space, watches: old watches }
 
   claim identical(space, Space { ..was.space, roots: space.roots })
-  claim space.roots.next_generation >= was.space.roots.next_generation
-    and watches.next_generation >= was.watches.next_generation
+  claim space.roots.table.next_generation >= was.space.roots.table.next_generation
+    and watches.table.next_generation >= was.watches.table.next_generation
   claim if was.is_sound() and was.space.is_slot(slot) {
     now = View { space, watches }
     now.is_sound() and are_added([result], was, now) and result.matches(now, space.word(slot))
@@ -122,8 +122,8 @@ pub fn Draft.release(self, edit space: Space, edit watches: Watches) {
   spec was = View { space: old space, watches: old watches }
 
   claim identical(space, Space { ..was.space, roots: space.roots })
-  claim space.roots.next_generation == was.space.roots.next_generation
-    and watches.next_generation == was.watches.next_generation
+  claim space.roots.table.next_generation == was.space.roots.table.next_generation
+    and watches.table.next_generation == was.watches.table.next_generation
   claim if was.is_sound() {
     now = View { space, watches }
     now.is_sound() and @is_added(now, was)

@@ -15,7 +15,7 @@ pub fn are_reachable(space: Space, objects: [Address]) -> Bool {
   block_count = space.blocks.count_in_use() + space.blocks.free.size
   var search = Search { found: Flags.new(block_count * space.blocks.block_words()) }
   for block in space.blocks.oldest_first() {
-    for index in space.roots.into(block) {
+    for index in space.roots.table.into(block) {
       proof if space.is_sound() { a_root_reaches(space, index) }
       search.find(space.roots.target_at(index))
     }

@@ -3,13 +3,14 @@
 part proofs/space
 
 import ./blocks { BlockId, Blocks }
+import ./handles { Generation }
 import ./memory { Address, Memory, Shape, Word, max_words, same_words_same_bytes, slot_address }
 import ./remembered { Remembered, must_remember }
 import ./roots { Roots }
 
 pub data Space { memory: Memory, blocks: Blocks, roots: Roots, remembered: Remembered }
 
-pub fn Space.new(block_count: Size, block_words: Size, first_generation: Int) -> Space {
+pub fn Space.new(block_count: Size, block_words: Size, first_generation: Generation) -> Space {
   claim result.blocks.width() == block_words and result.blocks.count() == block_count
   claim result.blocks.words_in_use() == 0
   claim if block_words >= 64 and block_count * block_words <= max_words { result.is_sound() }
@@ -23,12 +24,11 @@ pub fn Space.new(block_count: Size, block_words: Size, first_generation: Int) ->
 }
 
 // Returns a space with the same objects and roots, whose new roots start from this generation.
-pub fn Space.snapshot(self, first_generation: Int) -> Space {
-  claim result.is_snapshot_of(self) and result.roots.next_generation == first_generation
+pub fn Space.snapshot(self, first_generation: Generation) -> Space {
+  claim result.is_snapshot_of(self) and result.roots.table.next_generation == first_generation
   claim if @is_sound() { result.is_sound() and result.has_same_objects(self) }
 
-  var roots = copy @roots
-  roots.next_generation = first_generation
+  roots = @roots.fork(first_generation)
   space = Space { memory: @copy_memory(), blocks: @blocks, roots, remembered: @remembered }
   proof if @is_sound() { unused_words_mean_nothing(self, space) }
   space

@@ -37,8 +37,8 @@ spec fn WindowHeap.counts_from_a_new_origin(self) -> Bool {
   any random_id(limit) returned drawn {
     limit == 1 << 62
       and @stamp == drawn
-      and @space.roots.next_generation == drawn
-      and @watches.next_generation == drawn
+      and @space.roots.table.next_generation == drawn
+      and @watches.table.next_generation == drawn
   }
 }
 
@@ -123,7 +123,7 @@ spec fn WindowHeap.has_collected(
   report: Collection,
 ) -> Bool {
   @stamp > was.stamp
-    and @watches.next_generation == was.watches.next_generation
+    and @watches.table.next_generation == was.watches.table.next_generation
     and @has_same_options(was)
     and @stats.bytes_allocated == was.stats.bytes_allocated
     and @stats.bytes_copied == was.stats.bytes_copied + report.bytes_copied

@@ -9,7 +9,7 @@ pub spec fn View.is_unharmed_since(self, was: View) -> Bool {
 
   @space.has_same_routes(was.space)
     and @has_same_trails(was)
-    and @space.roots.holds_same(was.space.roots)
+    and @space.roots.table.has_same_handles(was.space.roots.table)
     and @watches.follows_on_from(was.watches)
 }
 

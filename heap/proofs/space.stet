@@ -200,7 +200,7 @@ spec fn Space.has_objects_in(self, memory: Memory) -> Bool {
 pub spec fn Space.is_snapshot_of(self, other: Space) -> Bool {
   identical(self, Space { ..other, memory: @memory, roots: @roots })
     and other.has_objects_in(@memory)
-    and @roots.is_fork_of(other.roots)
+    and @roots.table.is_fork_of(other.roots.table)
 }
 
 // Whether nothing that a program could read has changed, except in one word.
@@ -321,7 +321,7 @@ proof fn a_write_keeps_objects(was: Space, now: Space, slot: Address) {
 }
 
 pub proof fn a_root_reaches(space: Space, index: u32) {
-  require space.roots.is_held(index)
+  require space.roots.is_held(index), space.has_no_dangling_references()
   claim space.is_reachable(space.roots.target_of(index))
   claim space.must_keep(space.roots.target_of(index))
 

@@ -24,7 +24,7 @@ pub spec fn View.is_sound(self) -> Bool { @space.is_sound() and are_watching(@wa
 
 // Whether each of its roots and watches is the same in the other, which may have more.
 pub spec fn View.has_some_handles_of(self, other: View) -> Bool {
-  @space.roots.is_part_of(other.space.roots) and @watches.is_part_of(other.watches)
+  @space.roots.table.is_part_of(other.space.roots.table) and @watches.is_part_of(other.watches)
 }
 
 // Whether no root, watch or slot refers to an object.
