@@ -16,15 +16,15 @@ import ./heap/marks { chunk_words }
 import ./heap/memory {
   Address, Shape, max_block_size, max_words, object_words, slot_address, word_size,
 }
-import ./heap/proofs/moves { Moves, a_collection_does_no_harm, weak_references_keep_nothing }
+import ./heap/proofs/moves { Moves, a_collection_keeps_routes, weak_references_keep_nothing }
 import ./heap/proofs/views {
-  Stages, View, a_collection_carries_on, a_copy_is_a_duplicate, growing_carries_on,
+  Stages, View, a_collection_does_no_harm, a_copy_is_a_duplicate, growing_does_no_harm,
 }
 import ./heap/reach { are_reachable }
 import ./heap/roots
 import ./heap/space {
-  Space, another_object_is_untouched, next_object, only_bytes_changed, taking_keeps_contents,
-  words_of,
+  Space, another_object_is_untouched, next_object, only_bytes_changed, only_roots_changed,
+  taking_keeps_contents, words_of,
 }
 import ./heap/stats as totals
 import ./heap/tuning { Tuner }
@@ -191,8 +191,8 @@ pub fn WindowHeap.allocate(edit self, slot_count: Size, byte_count: Size) -> Ref
   claim before WindowHeap.collect(_, _, _) { not has_collected_every_block() }
   claim @stats.bytes_allocated == old @stats.bytes_allocated + if succeeds { size } else { 0 }
   claim @stamp > old @stamp
-  claim if (old self).is_sound() { @space.looks_like(old @space) }
-  claim if (old self).is_sound() { @view().carries_on_from((old self).view()) }
+  claim @has_made_no_handle_since(old self)
+  claim if (old self).is_sound() { @view().is_unharmed_since((old self).view()) }
   claim if (old self).is_sound() and succeeds {
     @has(result) and @space.is_youngest(result.address) and @space.is_blank(result.address, Shape {
       slot_count: u32(slot_count),
@@ -218,11 +218,11 @@ inline fn WindowHeap.allocate_if_room(edit self, shape: Shape) -> Address? {
   claim if is_valid and result is some(made) {
     @space.has_grown_from(was.space, made)
       and @view().is_unreferenced(made)
-      and @view().carries_on_from(was.view())
+      and @view().is_unharmed_since(was.view())
   }
 
   address = try @space.allocate(shape)
-  proof if is_valid { growing_carries_on(was.view(), @view(), address) }
+  proof if is_valid { growing_does_no_harm(was.view(), @view(), address) }
   @stats.bytes_allocated += shape.words() * word_size
   address
 }
@@ -235,10 +235,9 @@ fn WindowHeap.collect_and_allocate(edit self, shape: Shape) -> Address fails Ref
 
   claim if fails { fails :out_of_memory and has_collected_every_block() }
 
-  claim @stamp >= was.stamp and @has_same_options(was)
+  claim @stamp >= was.stamp and @has_same_options(was) and @has_made_no_handle_since(was)
   claim @stats.bytes_allocated == was.stats.bytes_allocated + if succeeds { 8 * size } else { 0 }
-  claim if is_valid { @is_sound() and @space.looks_like(was.space) }
-  claim if is_valid { @view().carries_on_from(was.view()) }
+  claim if is_valid { @is_sound() and @view().is_unharmed_since(was.view()) }
   claim if is_valid and succeeds {
     @space.is_youngest(result)
       and @space.is_blank(result, shape)
@@ -250,8 +249,8 @@ fn WindowHeap.collect_and_allocate(edit self, shape: Shape) -> Address fails Ref
   var unvisited = @space.blocks.count_in_use()
   while unvisited > 0 {
     invariant @stamp >= was.stamp and @stats.bytes_allocated == was.stats.bytes_allocated
-    invariant if is_valid { @is_sound() and @space.looks_like(was.space) }
-    invariant if is_valid { @view().carries_on_from(was.view()) }
+    invariant @has_made_no_handle_since(was)
+    invariant if is_valid { @is_sound() and @view().is_unharmed_since(was.view()) }
 
     in_use = @space.blocks.count_in_use()
     window = @collect_next_window()
@@ -369,7 +368,9 @@ pub fn WindowHeap.hold(edit self, object: Ref) -> Root {
     }
   }
 
-  @space.roots.hold(@space.blocks, @address_of(object))
+  made = @space.roots.hold(@space.blocks, @address_of(object))
+  proof if was.is_sound() and was.has(object) { only_roots_changed(was.space, @space) }
+  made
 }
 
 // Returns the object that a root holds. It panics if the root has been released.
@@ -574,14 +575,13 @@ fn WindowHeap.collect(edit self, window: [BlockId], was: ProofOnly<WindowHeap>) 
         and identical(moves.was, taken)
         and moves.explains(@space)
         and moves.explains_watches(was.watches, @watches) {
-      @space.looks_like(was.space)
-        and @view().carries_on_from(was.view())
+      @view().is_unharmed_since(was.view())
         and moves.keeps_just_what_it_must()
         and (not taken.blocks.are_all_taken() or @space.has_nothing_dead())
     }
   } by {
-    a_collection_does_no_harm(moves, was.space, @space, window)
-    a_collection_carries_on(was.view(), @view(), moves, window)
+    a_collection_keeps_routes(moves, was.space, @space, window)
+    a_collection_does_no_harm(was.view(), @view(), moves, window)
     weak_references_keep_nothing(moves, @space)
   }
 

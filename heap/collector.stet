@@ -588,14 +588,16 @@ fn Collector.forward_roots(
   indexes = roots.take_all(block)
   for done, index in indexes {
     invariant if is_valid {
-      roots.has_same_roots(was) and roots.table.is_consistent(width) and every other: u32 {
-        target = was.target_of(other)
-        if was.is_held(other) {
-          roots.table.is_listed(width, other) != indexes[done..].has(other)
-            and roots.target_of(other)
-              == if indexes[..done].has(other) { moves.of(target) } else { target }
+      roots.table.has_same_handles(was.table)
+        and roots.table.is_consistent(width)
+        and every other: u32 {
+          target = was.target_of(other)
+          if was.is_held(other) {
+            roots.table.is_listed(width, other) != indexes[done..].has(other)
+              and roots.target_of(other)
+                == if indexes[..done].has(other) { moves.of(target) } else { target }
+          }
         }
-      }
     }
 
     roots.point(blocks, index, @destination(blocks, roots.target_at(index), moves))
@@ -743,7 +745,7 @@ fn Collector.forward_all_watches(
     and moves.was.blocks.is_window(window)
     and are_watching(was, moves.was)
 
-  claim watches.table.next_generation == was.table.next_generation
+  claim watches.table.has_made_none_since(was.table)
   claim if is_valid {
     watches.is_sound(blocks.width()) and moves.explains_watches(was, watches)
   }
@@ -771,7 +773,7 @@ fn Collector.forward_watches(
   spec is_valid =
     @is_sliding(moves, blocks) and moves.was.blocks.is_taken(block) and was.is_sound(width)
 
-  claim watches.table.next_generation == was.table.next_generation
+  claim watches.table.has_made_none_since(was.table)
   claim if is_valid { has_swept(moves, was, watches, [block]) }
 
   indexes = watches.take_all(block)

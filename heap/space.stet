@@ -68,7 +68,7 @@ pub inline fn Space.allocate(edit self, shape: Shape) -> Address? {
     @is_sound() and @is_blank(object, shape) and @has_grown_from(was, object)
   }
 
-  claim if is_valid and result is some(object) { @is_youngest(object) and @looks_like(was) }
+  claim if is_valid and result is some(object) { @is_youngest(object) and @has_same_routes(was) }
 
   words = shape.words()
   object = try @blocks.allocate(words)
@@ -76,7 +76,7 @@ pub inline fn Space.allocate(edit self, shape: Shape) -> Address? {
   @memory.set_shape(object, shape)
   proof if is_valid {
     new_object_is_sound(was, self, object, shape)
-    growing_looks_alike(was, self, object)
+    growing_keeps_routes(was, self, object)
   }
 
   object

@@ -1,4 +1,8 @@
-// The terms that a WindowHeap's claims use.
+// The terms that a WindowHeap's claims use. They're built on these files in heap/proofs:
+// - views.stet says what it is for a call to do no harm, and duplicates.stet what a duplicate is.
+// - moves.stet says what one collection has to do, word by word.
+// - space.stet has objects, and what can be reached. blocks.stet has the age order.
+// - roots.stet and watches.stet say what each finds, and handles.stet has the table that both use.
 
 part of olderfirst
 
@@ -40,6 +44,12 @@ spec fn WindowHeap.counts_from_a_new_origin(self) -> Bool {
       and @space.roots.table.next_generation == drawn
       and @watches.table.next_generation == drawn
   }
+}
+
+// Whether no Root or Watch has been made, even for a moment.
+spec fn WindowHeap.has_made_no_handle_since(self, was: WindowHeap) -> Bool {
+  @space.roots.table.has_made_none_since(was.space.roots.table)
+    and @watches.table.has_made_none_since(was.watches.table)
 }
 
 // Whether a Ref is current, and refers to one of the heap's objects.
@@ -123,7 +133,7 @@ spec fn WindowHeap.has_collected(
   report: Collection,
 ) -> Bool {
   @stamp > was.stamp
-    and @watches.table.next_generation == was.watches.table.next_generation
+    and @has_made_no_handle_since(was)
     and @has_same_options(was)
     and @stats.bytes_allocated == was.stats.bytes_allocated
     and @stats.bytes_copied == was.stats.bytes_copied + report.bytes_copied
@@ -131,8 +141,7 @@ spec fn WindowHeap.has_collected(
     and @stats.bytes_survived == was.stats.bytes_survived + report.bytes_survived
     and (not was.is_sound()
       or (@is_sound()
-        and @space.looks_like(was.space)
-        and @view().carries_on_from(was.view())
+        and @view().is_unharmed_since(was.view())
         and report.bytes_survived + report.bytes_freed
           == 8 * window.sum(block => was.space.blocks.used_in(block))
         and any moves: Moves {

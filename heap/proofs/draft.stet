@@ -68,15 +68,17 @@ spec fn Draft.has_waited(self, stages: Stages) -> Bool {
       ..stages.was.space,
       roots: stages.before.space.roots,
     })
+    and stages.was.is_sound()
     and stages.before.is_sound()
     and stages.after.is_sound()
-    and stages.after.space.looks_like(stages.before.space)
-    and stages.after.carries_on_from(stages.before)
+    and stages.after.is_unharmed_since(stages.before)
 }
 
 // Whether `now` is `linked` with the draft released.
 spec fn Draft.is_released(self, now: View, linked: View) -> Bool {
-  @is_added(now, linked) and identical(now.space, Space { ..linked.space, roots: now.space.roots })
+  now.is_sound()
+    and @is_added(now, linked)
+    and identical(now.space, Space { ..linked.space, roots: now.space.roots })
 }
 
 pub proof fn a_refused_draft_does_no_harm(draft: Draft, stages: Stages) {
@@ -101,7 +103,7 @@ pub proof fn a_draft_makes_a_duplicate(
   require after.space.word(made).shape() == was.space.word(original).shape()
   require identical(filled.space.roots, after.space.roots), identical(filled.watches, after.watches)
   require filled.space.is_same_but_for_object(after.space, made), draft.matches(filled, made)
-  require draft.is_released(now, filled), now.is_sound()
+  require draft.is_released(now, filled)
 
   claim now.is_unharmed_since(was) and now.is_new(made) and now.is_duplicate(made, was, original)
 

@@ -2,17 +2,6 @@
 
 part of views
 
-// Rules 1, 2, 9 and 11, as they are for any allocation. The call may have used roots and watches of
-// its own, but it has left none.
-pub spec fn View.is_unharmed_since(self, was: View) -> Bool {
-  opaque
-
-  @space.has_same_routes(was.space)
-    and @has_same_trails(was)
-    and @space.roots.table.has_same_handles(was.space.roots.table)
-    and @watches.follows_on_from(was.watches)
-}
-
 // Whether the object that's now at `after` is the one that was at `before`. It has the same header
 // and bytes, and just the references that found that one find it.
 pub spec fn View.is_same_object(self, after: Int, was: View, before: Int) -> Bool {
@@ -154,10 +143,11 @@ pub spec data Stages { was: View, before: View, after: View, now: View, made: In
 
 // Whether they fit together like that. `made` is -1 if the allocation was refused.
 pub spec fn Stages.is_true(self) -> Bool {
-  is_part_of(@was, @before, -1)
+  @was.watches.is_sound(@was.space.blocks.width())
+    and @now.watches.is_sound(@now.space.blocks.width())
+    and is_part_of(@was, @before, -1)
     and is_part_of(@now, @after, @made)
-    and @after.space.looks_like(@before.space)
-    and @after.carries_on_from(@before)
+    and @after.is_unharmed_since(@before)
     and every index: u32 {
       @now.space.roots.is_held(index) == @was.space.roots.is_held(index)
         and @now.watches.is_held(index) == @was.watches.is_held(index)
@@ -234,7 +224,7 @@ pub proof fn a_copy_is_a_duplicate(
     was.space.is_object(original),
     grown.is_sound(),
     grown.is_new(made)
-  require grown.space.looks_like(was.space), grown.carries_on_from(was)
+  require grown.is_unharmed_since(was)
   require identical(now.space.roots, was.space.roots), identical(now.watches, was.watches)
   require now.is_sound(), now.space.is_same_but_for_object(grown.space, made)
   require now.space.has_same_contents(made, grown.space, original)

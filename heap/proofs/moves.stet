@@ -103,7 +103,7 @@ pub spec fn Moves.is_good(self, blocks: Blocks) -> Bool {
 // Rule 1, in part: each word that's kept is as it was, except that references follow their targets.
 // Rule 9 too: a slot whose target isn't kept is emptied, since -1 stands for both.
 pub spec fn Moves.is_carried_out(self, space: Space) -> Bool {
-  space.roots.has_same_roots(@was.roots)
+  space.roots.table.has_same_handles(@was.roots.table)
     and (every index: u32 {
       if @was.roots.is_held(index) {
         space.roots.target_of(index) == @of(@was.roots.target_of(index))
@@ -324,8 +324,8 @@ pub proof fn a_survivor_keeps_its_bytes(moves: Moves, space: Space, object: Addr
   same_words_same_bytes(was.memory, object, space.memory, moves.of(object))
 }
 
-// No program can tell that a collection has happened, and a full one leaves nothing dead.
-pub proof fn a_collection_does_no_harm(
+// A full one also leaves nothing dead.
+pub proof fn a_collection_keeps_routes(
   moves: Moves,
   before: Space,
   after: Space,
@@ -338,7 +338,7 @@ pub proof fn a_collection_does_no_harm(
     after.is_sound(),
     moves.explains(after)
 
-  claim after.looks_like(before)
+  claim after.has_same_routes(before)
   claim if was.blocks.are_all_taken() { after.has_nothing_dead() }
 
   prove every route: Route {

@@ -21,8 +21,3 @@ pub spec fn Roots.is_sound(self, width: Int) -> Bool {
     if @is_held(index) { @target_of(index) >= 0 }
   }
 }
-
-// Whether the same roots are held, wherever they point, and none has been made.
-pub spec fn Roots.has_same_roots(self, was: Roots) -> Bool {
-  @table.has_same_handles(was.table) and @table.has_made_none_since(was.table)
-}

@@ -111,17 +111,19 @@ spec fn Progress.has_roots(self, moves: Moves, roots: Roots) -> Bool {
   opaque
 
   was = moves.was
-  roots.is_sound(was.blocks.width()) and roots.has_same_roots(was.roots) and every index: u32 {
-    target = was.roots.target_of(index)
-    if was.roots.is_held(index) {
-      roots.target_of(index)
-        == if @is_pending(was.blocks, was.blocks.block_of(target)) {
-          target
-        } else {
-          moves.of(target)
-        }
+  roots.is_sound(was.blocks.width())
+    and roots.table.has_same_handles(was.roots.table)
+    and every index: u32 {
+      target = was.roots.target_of(index)
+      if was.roots.is_held(index) {
+        roots.target_of(index)
+          == if @is_pending(was.blocks, was.blocks.block_of(target)) {
+            target
+          } else {
+            moves.of(target)
+          }
+      }
     }
-  }
 }
 
 spec fn Progress.is_reached(self, moves: Moves, space: Space) -> Bool {
@@ -316,13 +318,15 @@ spec fn can_forward(moves: Moves, roots: Roots, block: Int) -> Bool {
 
 // Whether just the roots into a block have been pointed at their objects' new addresses.
 spec fn has_forwarded(moves: Moves, before: Roots, after: Roots, block: Int) -> Bool {
-  after.has_same_roots(before) and after.is_sound(moves.was.blocks.width()) and every index: u32 {
-    target = before.target_of(index)
-    if before.is_held(index) {
-      after.target_of(index)
-        == if moves.was.blocks.block_of(target) == block { moves.of(target) } else { target }
+  after.table.has_same_handles(before.table)
+    and after.is_sound(moves.was.blocks.width())
+    and every index: u32 {
+      target = before.target_of(index)
+      if before.is_held(index) {
+        after.target_of(index)
+          == if moves.was.blocks.block_of(target) == block { moves.of(target) } else { target }
+      }
     }
-  }
 }
 
 proof fn takes_a_list(moves: Moves, before: Space, after: Space, block: BlockId) {

@@ -133,17 +133,12 @@ pub spec fn Space.has_nothing_dead(self) -> Bool {
   }
 }
 
-// Rules 1 and 2, as a program sees them.
-pub spec fn Space.looks_like(self, was: Space) -> Bool {
+// Rules 1 and 2: each route that led to an object still does, and no other. It finds the same
+// number of slots and the same bytes, and no two objects have changed places in the age order. So
+// two routes that led to one object still do.
+pub spec fn Space.has_same_routes(self, was: Space) -> Bool {
   opaque
 
-  @roots.has_same_roots(was.roots) and @has_same_routes(was)
-}
-
-// Each route that led to an object still does, and no other. It finds the same number of slots and
-// the same bytes, and no two objects have changed places in the age order. So two routes that led
-// to one object still do.
-pub spec fn Space.has_same_routes(self, was: Space) -> Bool {
   (every route: Route {
     before = was.follow(route)
     after = @follow(route)
@@ -403,11 +398,6 @@ pub proof fn words_of(space: Space, object: Int) {
   }
 }
 
-pub proof fn looks_alike_in_turn(first: Space, second: Space, third: Space) {
-  about second.looks_like(first), third.looks_like(second)
-  claim if second.looks_like(first) and third.looks_like(second) { third.looks_like(first) }
-}
-
 proof fn growing_keeps_a_route(was: Space, now: Space, object: Address, route: Route) {
   require was.is_sound(), now.has_grown_from(was, object), identical(now.roots, was.roots)
   claim now.follow(route) == was.follow(route)
@@ -418,12 +408,12 @@ proof fn growing_keeps_a_route(was: Space, now: Space, object: Address, route: R
   }
 }
 
-proof fn growing_looks_alike(was: Space, now: Space, object: Address) {
+proof fn growing_keeps_routes(was: Space, now: Space, object: Address) {
   require was.is_sound(),
     now.has_grown_from(was, object),
     identical(now.roots, was.roots),
     now.blocks.width() == was.blocks.width()
-  claim now.looks_like(was)
+  claim now.has_same_routes(was)
 
   prove every route: Route {
     at = was.follow(route)
@@ -447,6 +437,16 @@ pub proof fn taking_keeps_contents(before: Space, after: Space) {
     identical(after, Space { ..before, blocks: after.blocks }),
     after.blocks.has_same_layout(before.blocks)
   claim after.has_sound_contents()
+}
+
+pub proof fn only_roots_changed(was: Space, now: Space) {
+  require was.is_sound(), identical(now, Space { ..was, roots: now.roots })
+  require now.roots.is_sound(was.blocks.width())
+  require every index: u32 {
+    if now.roots.is_held(index) { was.is_object(now.roots.target_of(index)) }
+  }
+
+  claim now.is_sound()
 }
 
 // Objects follow one another with no gaps.

@@ -1,4 +1,4 @@
-// What a program sees of its weak references, across any number of collections and allocations.
+// What a program sees of a heap, across any number of collections and allocations.
 // This is only for claims, and none of it runs.
 
 part duplicates
@@ -80,15 +80,10 @@ pub spec fn View.finds_same_or_nothing(self, was: View, trail: Trail) -> Bool {
       and @ends_with_weak_slot(trail) == was.ends_with_weak_slot(trail))
 }
 
-// Rules 9 and 11, as a program sees them.
-pub spec fn View.carries_on_from(self, was: View) -> Bool {
+// Rule 9: while there's any trail to an object, just the references that found it before do now.
+pub spec fn View.has_same_trails(self, was: View) -> Bool {
   opaque
 
-  @watches.has_given_notice(was.watches) and @has_same_trails(was)
-}
-
-// While there's any trail to an object, just the references that found it before find it now.
-pub spec fn View.has_same_trails(self, was: View) -> Bool {
   (every trail: Trail { @finds_same_or_nothing(was, trail) }) and every first: Trail {
     every second: Trail {
       if @follow(first) >= 0 and @gets_to_last(second) {
@@ -98,10 +93,20 @@ pub spec fn View.has_same_trails(self, was: View) -> Bool {
   }
 }
 
-pub proof fn carries_on_in_turn(first: View, second: View, third: View) {
-  about second.carries_on_from(first), third.carries_on_from(second)
-  claim if second.carries_on_from(first) and third.carries_on_from(second) {
-    third.carries_on_from(first)
+// What each collection and allocation promises, whether or not it makes a duplicate or is refused.
+pub spec fn View.is_unharmed_since(self, was: View) -> Bool {
+  opaque
+
+  @space.has_same_routes(was.space)
+    and @has_same_trails(was)
+    and @space.roots.table.has_same_handles(was.space.roots.table)
+    and @watches.has_given_notice(was.watches)
+}
+
+pub proof fn unharmed_in_turn(first: View, second: View, third: View) {
+  about second.is_unharmed_since(first), third.is_unharmed_since(second)
+  claim if second.is_unharmed_since(first) and third.is_unharmed_since(second) {
+    third.is_unharmed_since(first)
   }
 }
 
@@ -140,9 +145,9 @@ proof fn growing_keeps_a_trail(was: View, now: View, object: Address, trail: Tra
   }
 }
 
-pub proof fn growing_carries_on(was: View, now: View, object: Address) {
-  require has_grown(was, now, object)
-  claim now.carries_on_from(was)
+pub proof fn growing_does_no_harm(was: View, now: View, object: Address) {
+  require has_grown(was, now, object), now.space.has_same_routes(was.space)
+  claim now.is_unharmed_since(was)
 
   prove every trail: Trail {
     now.follow(trail) == was.follow(trail) and now.finds_same_or_nothing(was, trail)
@@ -191,9 +196,10 @@ proof fn a_trail_follows_its_object(
   }
 }
 
-pub proof fn a_collection_carries_on(was: View, now: View, moves: Moves, window: [BlockId]) {
+pub proof fn a_collection_does_no_harm(was: View, now: View, moves: Moves, window: [BlockId]) {
   require has_moved(was, now, moves, window), now.space.is_sound()
-  claim now.carries_on_from(was)
+  require now.space.has_same_routes(was.space)
+  claim now.is_unharmed_since(was)
 
   sources_are_unique(moves, now.space.blocks)
   prove every trail: Trail { follows_moves(was, now, moves, trail) } by {

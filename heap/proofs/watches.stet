@@ -55,30 +55,14 @@ pub spec fn Watches.is_same_but_for(self, was: Watches, watch: Watch) -> Bool {
   }) and every other: Watch { other == watch or @find(other) == was.find(other) }
 }
 
-// Rule 11, for collections: an empty watch stays empty, no notice is lost, and just the watches
-// that have been emptied have new ones.
+// Rule 11: the same watches are held, an empty one stays empty, no notice is lost, and just the
+// watches that have been emptied have new ones.
 pub spec fn Watches.has_given_notice(self, was: Watches) -> Bool {
-  @table.has_same_handles(was.table)
-    and @table.has_made_none_since(was.table)
-    and every index: u32 {
-      if was.target_of(index) < 0 {
-        @target_of(index) < 0 and @is_waiting(index) == was.is_waiting(index)
-      } else {
-        @is_waiting(index) == (was.is_waiting(index) or @target_of(index) < 0)
-      }
-    }
-}
-
-// The same, though other watches may have come and gone.
-pub spec fn Watches.follows_on_from(self, was: Watches) -> Bool {
-  every watch: Watch {
-    if was.find(watch) is some(before) {
-      @find(watch) is some(after)
-        and after.number == before.number
-        and (before.target >= 0 or after.target < 0)
-        and after.is_waiting == (before.is_waiting or (before.target >= 0 and after.target < 0))
+  @table.has_same_handles(was.table) and every index: u32 {
+    if was.target_of(index) < 0 {
+      @target_of(index) < 0 and @is_waiting(index) == was.is_waiting(index)
     } else {
-      @find(watch) is none
+      @is_waiting(index) == (was.is_waiting(index) or @target_of(index) < 0)
     }
   }
 }
