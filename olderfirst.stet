@@ -217,7 +217,8 @@ inline fn WindowHeap.allocate_if_room(edit self, shape: Shape) -> Address? {
   claim if is_valid { @is_sound() }
   claim if is_valid and result is some(made) {
     @space.has_grown_from(was.space, made)
-      and @view().is_unreferenced(made)
+      and @space.is_blank(made, shape)
+      and @view().is_new(made)
       and @view().is_unharmed_since(was.view())
   }
 
@@ -238,11 +239,7 @@ fn WindowHeap.collect_and_allocate(edit self, shape: Shape) -> Address fails Ref
   claim @stamp >= was.stamp and @has_same_options(was) and @has_made_no_handle_since(was)
   claim @stats.bytes_allocated == was.stats.bytes_allocated + if succeeds { 8 * size } else { 0 }
   claim if is_valid { @is_sound() and @view().is_unharmed_since(was.view()) }
-  claim if is_valid and succeeds {
-    @space.is_youngest(result)
-      and @space.is_blank(result, shape)
-      and @view().is_unreferenced(result)
-  }
+  claim if is_valid and succeeds { @space.is_blank(result, shape) and @view().is_new(result) }
 
   claim if is_valid and fails { @is_too_full_for(size) }
 
@@ -286,31 +283,51 @@ pub fn WindowHeap.duplicate(edit self, object: Ref) -> Ref fails Refusal {
   }
 
   claim if is_valid { @is_sound() and @view().is_unharmed_since(was.view()) }
-  claim if is_valid and succeeds { @has_duplicated(was, object.address, result) }
+  claim if is_valid and succeeds {
+    @has(result) and @has_duplicated(was, object.address, result.address)
+  }
+
   claim if is_valid and fails {
     fails :out_of_memory and has_collected_every_block() and @space.has_nothing_dead()
   }
 
   original = @address_of(object)
-  shape = @space.memory.shape(original)
-  made = @allocate_if_room(shape) else return @collect_and_duplicate(original)
-  spec grown = @view()
   @stamp += 1
-  @space.copy_contents(original, made)
-  proof if is_valid {
-    a_copy_is_a_duplicate(was.view(), grown, @view(), original, made)
+  @ref_to(@duplicate_if_room(original) else @collect_and_duplicate(original))
+}
+
+inline fn WindowHeap.duplicate_if_room(edit self, original: Address) -> Address? {
+  spec was = old self
+  spec is_valid = was.is_sound() and was.space.is_object(original)
+
+  claim if result is none { identical(self, was) }
+  claim if is_valid and result is some(made) {
+    @is_sound() and @view().is_unharmed_since(was.view()) and @has_duplicated(was, original, made)
   }
 
-  @ref_to(made)
+  address = try @allocate_if_room(@space.memory.shape(original))
+  spec grown = @view()
+  prove if is_valid {
+    @space.is_object(original)
+      and original != address
+      and @space.word(original).shape() == @space.word(address).shape()
+  }
+
+  @space.copy_contents(original, address)
+  proof if is_valid {
+    a_copy_is_a_duplicate(was.view(), grown, @view(), original, address)
+  }
+
+  address
 }
 
 // Keeps a draft of the duplicate while it collects, since that may move the original or free it.
-fn WindowHeap.collect_and_duplicate(edit self, original: Address) -> Ref fails Refusal {
+fn WindowHeap.collect_and_duplicate(edit self, original: Address) -> Address fails Refusal {
   spec was = old self
   spec size = was.space.size_of(original)
   spec is_valid = was.is_sound() and was.space.is_object(original)
 
-  claim @stamp > was.stamp and @has_same_options(was)
+  claim @stamp >= was.stamp and @has_same_options(was)
   claim @space.roots.table.next_generation >= was.space.roots.table.next_generation
     and @watches.table.next_generation >= was.watches.table.next_generation
   claim @stats.bytes_allocated == was.stats.bytes_allocated + if succeeds { 8 * size } else { 0 }
@@ -323,35 +340,48 @@ fn WindowHeap.collect_and_duplicate(edit self, original: Address) -> Ref fails R
   shape = @space.memory.shape(original)
   draft = Draft.new(edit @space, edit @watches, original)
   spec before = @view()
-  made = @allocate(shape.slot_count, shape.byte_count) catch refusal {
-    spec refused = @view()
-    targets = draft.ordinary_targets(@space)
-    draft.release(edit @space, edit @watches)
-    proof if is_valid {
-      stages = Stages { was: was.view(), before, after: refused, now: @view(), made: -1 }
-      a_refused_draft_does_no_harm(draft, stages)
-    }
-
-    // The draft may have kept dead objects, and a refusal mustn't leave any.
-    if are_reachable(@space, targets) {
-      proof if is_valid { a_draft_kept_nothing_dead(draft, @view(), refused, targets) }
-    } else {
-      _ = @collect_all_blocks()
-    }
-
+  made = @collect_and_allocate(shape) catch refusal {
+    @abandon(draft, proof_only(was.view()), proof_only(before))
     fail refusal
   }
 
   spec after = @view()
-  draft.fill(edit @space, @watches, made.address)
+  draft.fill(edit @space, @watches, made)
   spec filled = @view()
   draft.release(edit @space, edit @watches)
   proof if is_valid {
-    stages = Stages { was: was.view(), before, after, now: @view(), made: made.address }
+    stages = Stages { was: was.view(), before, after, now: @view(), made }
     a_draft_makes_a_duplicate(draft, stages, filled, original)
   }
 
   made
+}
+
+// Releases the draft of a duplicate that has been refused. It may have kept dead objects, and a
+// refusal mustn't leave any (rule 5). Making the draft took the heap from `was` to `before`.
+fn WindowHeap.abandon(edit self, draft: Draft, was: ProofOnly<View>, before: ProofOnly<View>) {
+  spec refused = old self
+  spec after = refused.view()
+  spec is_valid =
+    refused.is_sound() and refused.space.has_nothing_dead() and draft.has_waited(was, before, after)
+
+  claim @stamp >= refused.stamp and @has_same_options(refused)
+  claim @stats.bytes_allocated == refused.stats.bytes_allocated
+  claim if is_valid {
+    @is_sound() and @view().is_unharmed_since(was) and @space.has_nothing_dead()
+  }
+
+  targets = draft.ordinary_targets(@space)
+  draft.release(edit @space, edit @watches)
+  proof if is_valid {
+    a_refused_draft_does_no_harm(draft, Stages { was, before, after, now: @view(), made: -1 })
+  }
+
+  if are_reachable(@space, targets) {
+    proof if is_valid { a_draft_kept_nothing_dead(draft, @view(), after, targets) }
+  } else {
+    _ = @collect_all_blocks()
+  }
 }
 
 // Keeps an object alive, with all that its ordinary slots lead to, until the root is released.

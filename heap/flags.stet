@@ -1,4 +1,5 @@
-// A flag for each word of memory, for what a word has no room to say itself.
+// A flag for each word of memory. A memory keeps one set of them for its weak slots, and a search
+// makes another for the objects that it has found.
 //
 // They take no memory, and almost no time, until the first one is set.
 

@@ -12,8 +12,7 @@ pub fn are_reachable(space: Space, objects: [Address]) -> Bool {
 
   if objects.is_empty() { return true }
 
-  block_count = space.blocks.count_in_use() + space.blocks.free.size
-  var search = Search { found: Flags.new(block_count * space.blocks.block_words()) }
+  var search = Search { found: Flags.new(space.blocks.count() * space.blocks.block_words()) }
   for block in space.blocks.oldest_first() {
     for index in space.roots.table.into(block) {
       proof if space.is_sound() { a_root_reaches(space, index) }

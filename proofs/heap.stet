@@ -68,11 +68,9 @@ spec fn WindowHeap.has_stored(self, was: WindowHeap, object: Ref, slot: Int, tar
     and (not is_valid or (@is_sound() and @space.is_same_but_for(was.space, changed)))
 }
 
-// Whether a Ref finds a new duplicate of an object that the heap `was` had.
-spec fn WindowHeap.has_duplicated(self, was: WindowHeap, original: Int, made: Ref) -> Bool {
-  @has(made)
-    and @view().is_new(made.address)
-    and @view().is_duplicate(made.address, was.view(), original)
+// Whether there's a new duplicate at `made`, of an object that the heap `was` had.
+spec fn WindowHeap.has_duplicated(self, was: WindowHeap, original: Int, made: Int) -> Bool {
+  @view().is_new(made) and @view().is_duplicate(made, was.view(), original)
 }
 
 spec fn WindowHeap.next_window(self) -> [BlockId] {

@@ -61,17 +61,14 @@ pub spec fn Draft.holds_only(self, space: Space, objects: [Address]) -> Bool {
   }
 }
 
-// Whether a draft was made, and then an allocation ran.
-spec fn Draft.has_waited(self, stages: Stages) -> Bool {
-  @is_added(stages.was, stages.before)
-    and identical(stages.before.space, Space {
-      ..stages.was.space,
-      roots: stages.before.space.roots,
-    })
-    and stages.was.is_sound()
-    and stages.before.is_sound()
-    and stages.after.is_sound()
-    and stages.after.is_unharmed_since(stages.before)
+// Whether a draft was made in `was`, and then an allocation went from `before` to `after`.
+pub spec fn Draft.has_waited(self, was: View, before: View, after: View) -> Bool {
+  @is_added(was, before)
+    and identical(before.space, Space { ..was.space, roots: before.space.roots })
+    and was.is_sound()
+    and before.is_sound()
+    and after.is_sound()
+    and after.is_unharmed_since(before)
 }
 
 // Whether `now` is `linked` with the draft released.
@@ -82,7 +79,9 @@ spec fn Draft.is_released(self, now: View, linked: View) -> Bool {
 }
 
 pub proof fn a_refused_draft_does_no_harm(draft: Draft, stages: Stages) {
-  require draft.has_waited(stages), draft.is_released(stages.now, stages.after), stages.made == -1
+  require draft.has_waited(stages.was, stages.before, stages.after),
+    draft.is_released(stages.now, stages.after),
+    stages.made == -1
   claim stages.now.is_unharmed_since(stages.was)
 
   a_call_does_no_harm(stages)
@@ -99,7 +98,9 @@ pub proof fn a_draft_makes_a_duplicate(
   spec now = stages.now
   spec made = stages.made
 
-  require draft.has_waited(stages), draft.matches(stages.before, original), after.is_new(made)
+  require draft.has_waited(stages.was, stages.before, stages.after),
+    draft.matches(stages.before, original),
+    after.is_new(made)
   require after.space.word(made).shape() == was.space.word(original).shape()
   require identical(filled.space.roots, after.space.roots), identical(filled.watches, after.watches)
   require filled.space.is_same_but_for_object(after.space, made), draft.matches(filled, made)

@@ -226,9 +226,12 @@ pub proof fn a_copy_is_a_duplicate(
     grown.is_new(made)
   require grown.is_unharmed_since(was)
   require identical(now.space.roots, was.space.roots), identical(now.watches, was.watches)
-  require now.is_sound(), now.space.is_same_but_for_object(grown.space, made)
+  require now.space.is_sound(), now.space.is_same_but_for_object(grown.space, made)
   require now.space.has_same_contents(made, grown.space, original)
-  claim now.is_unharmed_since(was) and now.is_new(made) and now.is_duplicate(made, was, original)
+  claim now.is_sound() and now.is_unharmed_since(was)
+  claim now.is_new(made) and now.is_duplicate(made, was, original)
+
+  prove now.is_sound()
 
   a_call_does_no_harm(Stages { was, before: was, after: grown, now, made })
   words_of(was.space, original)
