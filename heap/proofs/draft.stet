@@ -108,7 +108,6 @@ pub proof fn a_draft_makes_a_duplicate(
 
   claim now.is_unharmed_since(was) and now.is_new(made) and now.is_duplicate(made, was, original)
 
-  prove stages.is_true()
   a_call_does_no_harm(stages)
   prove every index in 0..was.space.word(original).low {
     now.has_same_reference(made + 1 + index, was, original + 1 + index)

@@ -104,7 +104,6 @@ proof fn a_part_has_a_trail(plain: View, linked: View, made: Int, trail: Trail) 
     }
   }
 
-  a_trail_ends_at_an_object(linked, trail)
   if linked.follow(trail) >= 0 {
     another_object_is_untouched(linked.space, plain.space, made, linked.follow(trail))
   }
@@ -230,8 +229,6 @@ pub proof fn a_copy_is_a_duplicate(
   require now.space.has_same_contents(made, grown.space, original)
   claim now.is_sound() and now.is_unharmed_since(was)
   claim now.is_new(made) and now.is_duplicate(made, was, original)
-
-  prove now.is_sound()
 
   a_call_does_no_harm(Stages { was, before: was, after: grown, now, made })
   words_of(was.space, original)

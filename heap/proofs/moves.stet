@@ -366,9 +366,5 @@ pub proof fn a_collection_keeps_routes(
 
   prove every object: Address {
     if was.blocks.are_all_taken() and after.is_object(object) { after.is_reachable(object) }
-  } by {
-    // Each object that's left came from one that could be reached.
-    source = moves.source(object)
-    prove moves.of(source) == object and was.is_object(source) and was.is_reachable(source)
   }
 }

@@ -240,7 +240,6 @@ proof fn survivors_land_in_new_words(
     }
   } by {
     marks_grow(chunks, was.start_of(block), at, was.end_of(block))
-    cases rank(chunks, was, at) < plan.spilled
   }
 }
 
@@ -442,7 +441,5 @@ proof fn cut_between_objects(chunks: [u64], space: Space, block: BlockId, from: 
     if is_marked(chunks, at) and space.blocks.block_of(at) == block {
       (rank(chunks, space.blocks, at) < words) == (at < from)
     }
-  } by {
-    if at < from { marks_grow(chunks, start, at, from) }
   }
 }

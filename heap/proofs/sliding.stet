@@ -215,16 +215,6 @@ proof fn sliding_starts(moves: Moves, space: Space, window: [BlockId]) {
   }
 
   prove start.has_lists(moves, space)
-  none_are_copied(moves, start, max_words)
-}
-
-proof fn none_are_copied(moves: Moves, progress: Progress, end: Int) {
-  require end <= max_words,
-    every at: Address { not (moves.copies(at) and progress.has_moved(moves, at)) }
-  decreases end
-  claim progress.copied_below(moves, end) == 0
-
-  if end > 0 { none_are_copied(moves, progress, end - 1) }
 }
 
 // Moving the words from `start` up to `stop` adds them to the count, if they go somewhere else.
@@ -357,8 +347,6 @@ proof fn takes_a_list(moves: Moves, before: Space, after: Space, block: BlockId)
       was.block_of(moves.of(at)) != block
     }
   }
-
-  prove open.has_roots(moves, after.roots)
 }
 
 // The roots into a block that's next are just the ones that were there at the start.
@@ -684,7 +672,6 @@ proof fn corrects_a_slot(
 
   claim later.is_reached(moves, after) and later.copied(moves) == earlier.copied(moves)
 
-  moved_slot_is_intact(moves, before, block, moved, slot)
   positions_differ(moves, before.blocks, earlier)
   prove every at: Address {
     later.has_corrected(moves, at) == (at == slot or earlier.has_corrected(moves, at))
@@ -737,7 +724,6 @@ proof fn sliding_is_done(moves: Moves, space: Space, window: [BlockId]) {
   claim space.is_sound()
 
   prove every block: Int { moves.was.blocks.place(block) < end.place }
-  prove moves.is_carried_out(space)
   moved_objects_are_sound(moves, space)
   sources_are_unique(moves, space.blocks)
   prove every at: Address {
