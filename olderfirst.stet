@@ -424,6 +424,9 @@ pub fn WindowHeap.release(edit self, root: Root) {
   }
 
   @space.roots.release(@space.blocks, root)
+
+  // Without this, the search takes many times as long.
+  proof if was.is_sound() { only_roots_changed(was.space, @space) }
 }
 
 // Keeps track of an object without keeping it alive. When it's freed, the watch leaves a notice

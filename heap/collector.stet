@@ -778,8 +778,9 @@ fn Collector.forward_watches(
 
   indexes = watches.take_all(block)
   for done, index in indexes {
+    invariant if is_valid { watches.has_given_notice(was) and watches.has_true_notices() }
     invariant if is_valid {
-      watches.has_given_notice(was) and watches.is_consistent(width) and every other: u32 {
+      watches.table.is_consistent(width) and every other: u32 {
         target = was.target_of(other)
         watches.target_of(other)
             == (if indexes[..done].has(other) { moves.of(target) } else { target })

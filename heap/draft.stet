@@ -11,7 +11,7 @@ import ./proofs/views {
   nothing_has_died,
 }
 import ./roots { Root }
-import ./space { Space, a_root_reaches, only_bytes_changed, words_of }
+import ./space { Space, a_root_reaches, only_bytes_changed, only_roots_changed, words_of }
 import ./watches { Watch, Watches }
 
 // Stands in for a slot.
@@ -65,7 +65,11 @@ fn link_for(edit space: Space, edit watches: Watches, slot: Address) -> Link {
     // Releasing this withdraws any notice, so nobody sees its number.
     :weak(watches.add(space.blocks, target, 0))
   } else {
-    :ordinary(space.roots.hold(space.blocks, target))
+    root = space.roots.hold(space.blocks, target)
+
+    // Without this, the search takes many times as long.
+    proof if was.is_sound() and was.space.is_slot(slot) { only_roots_changed(was.space, space) }
+    :ordinary(root)
   }
 }
 

@@ -132,13 +132,17 @@ pub fn Watches.target_at(self, index: u32) -> Address {
 
 pub fn Watches.take_all(edit self, block: BlockId) -> List<u32> {
   claim @has_given_notice(old self)
+  claim if (old self).has_true_notices() { @has_true_notices() }
 
   @sweep += 1
   @table.take_all(block)
 }
 
 pub fn Watches.point(edit self, blocks: Blocks, index: u32, target: Address) {
-  claim if (old self).target_of(index) >= 0 { @has_given_notice(old self) }
+  spec was = old self
+
+  claim if was.target_of(index) >= 0 { @has_given_notice(was) }
+  claim if was.target_of(index) >= 0 and was.has_true_notices() { @has_true_notices() }
 
   @table.point(blocks, index, target)
 }
@@ -148,19 +152,7 @@ pub fn Watches.empty(edit self, index: u32) {
   spec was = old self
 
   claim if was.target_of(index) >= 0 { @has_given_notice(was) }
-  claim every other: u32 {
-    @target_of(other) == if other == index { -1 } else { was.target_of(other) }
-  }
-
-  claim every width: Int {
-    if was.is_consistent(width)
-        and was.target_of(index) >= 0
-        and not was.table.is_listed(width, index) {
-      @is_consistent(width) and every other: u32 {
-        @table.is_listed(width, other) == was.table.is_listed(width, other)
-      }
-    }
-  }
+  claim if was.target_of(index) >= 0 and was.has_true_notices() { @has_true_notices() }
 
   Numbers { number, serial } = @table.label_at(index)
   address = u32(@target_at(index))

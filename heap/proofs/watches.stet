@@ -30,11 +30,11 @@ pub spec fn Watches.find(self, watch: Watch) -> Status? {
   }
 }
 
-// Whether the table is consistent, and each notice is that of an emptied watch.
-pub spec fn Watches.is_consistent(self, width: Int) -> Bool {
+// Whether each notice is that of an emptied watch, and has its number.
+pub spec fn Watches.has_true_notices(self) -> Bool {
   opaque
 
-  @table.is_consistent(width) and every index: u32 {
+  every index: u32 {
     if @notices.get(index) is some(notice) {
       @is_held(index) and @target_of(index) < 0 and notice.number == @number_of(index)
     }
@@ -45,7 +45,7 @@ pub spec fn Watches.is_consistent(self, width: Int) -> Bool {
 pub spec fn Watches.is_sound(self, width: Int) -> Bool {
   opaque
 
-  @is_consistent(width) and @table.is_sound(width)
+  @has_true_notices() and @table.is_sound(width)
 }
 
 // Whether these are the watches `was`, apart from one.
