@@ -307,6 +307,8 @@ inline fn WindowHeap.duplicate_if_room(edit self, original: Address) -> Address?
 
   address = try @allocate_if_room(@space.memory.shape(original))
   spec grown = @view()
+
+  // This step only speeds up the search.
   prove if is_valid {
     @space.is_object(original)
       and original != address

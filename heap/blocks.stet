@@ -47,6 +47,7 @@ pub fn Blocks.new(count: Size, block_words: Int) -> Blocks {
     free: List.filled_by(count, i => u32(count - 1 - i)),
   }
 
+  // This step only speeds up the search.
   prove every block in 0..count {
     blocks.free[count - 1 - block] == block and not blocks.is_taken(block)
   }

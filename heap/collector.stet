@@ -114,6 +114,8 @@ pub fn Collector.collect(
   }
 
   copied = @slide_all(edit space, window, moves)
+
+  // This step only speeds up the search.
   prove if is_valid { moves.explains(space) }
   @forward_all_watches(edit watches, space.blocks, window, moves)
   @clear(space.blocks, window)
@@ -337,6 +339,8 @@ fn Collector.plan_all(
     }
 
     held = blocks.used_words(block)
+
+    // This step only speeds up the search.
     prove if is_valid {
       is_next(space.blocks, blocks, block) and blocks.used_in(block) == space.blocks.used_in(block)
     }
@@ -383,6 +387,7 @@ fn Collector.plan(
   claim if is_valid { is_planned(moves, chunks, blocks) }
   claim if is_valid { @has_plans_for(moves, blocks) }
 
+  // This step only speeds up the search.
   prove if is_valid { keeps_other_blocks(space.blocks, blocks) }
   proof if is_valid {
     ranks_rise(chunks, space, block)
@@ -673,6 +678,7 @@ inline fn Collector.slide_object(
       and end.copied(moves) == start.copied(moves) + if result.1 { result.0 } else { 0 }
   }
 
+  // This step only speeds up the search.
   prove if is_valid { space.word(object) == was.word(object) }
   shape = space.memory.shape(object)
   moved = @destination(space.blocks, object, moves)
@@ -688,6 +694,7 @@ inline fn Collector.slide_object(
     spec before = space
     spec slot = object + 1 + index
     proof if is_valid {
+      // This step only speeds up the search.
       prove slot < max_words
         and was.owner(slot) == object
         and is_moved_slot(moves, block, stop, slot)

@@ -203,6 +203,8 @@ proof fn ones_are_marks(chunks: [u64], start: Int, chunk: Int) {
 
   bits = chunks.get(chunk) else 0
   low_ones_are_marks(chunks, chunk, 63)
+
+  // This step only speeds up the search.
   prove bits.count_ones()
     == (bits & ((u64(1) << 63) - 1)).count_ones() + Int(has_bit(bits, 63)) by bits
   if start <= 64 * chunk { marks_add_up(chunks, start, 64 * chunk, 64 * chunk + 63) }
