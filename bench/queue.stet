@@ -6,7 +6,7 @@ import olderfirst { Ref, Root, WindowHeap }
 pub data Queue { life: Int, in_transit: Deque<Root> = Deque() }
 
 // Holds a new parcel, and releases the oldest if its life is over.
-pub fn Queue.add(edit self, edit heap: WindowHeap, parcel: Ref) {
+pub inline fn Queue.add(edit self, edit heap: WindowHeap, parcel: Ref) {
   @in_transit.push_back(heap.hold(parcel))
   if @in_transit.size > @life and @in_transit.pop_front() is some(oldest) { heap.release(oldest) }
 }
