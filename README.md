@@ -190,10 +190,10 @@ comment says where the rest are.
 demo/main.stet tracks three months of parcels, a few of which are kept for good. It copies 0.001
 bytes per byte freed, where collecting the whole heap each time copies 1.158.
 
-bench/main.stet streams parcels through a heap of 16 MiB, until it has allocated 40 times that. These
-are its bytes copied per byte freed, and its rough times for a parcel's whole life, which is two
-objects and a root. A fixed window can beat the tuned one, and on these workloads a window of one
-block copies no more than it does.
+bench/main.stet streams parcels through a heap of 16 MiB, until it has allocated 40 times that.
+These are its bytes copied per byte freed, and its rough times for a parcel's whole life, which is
+two objects and a root. A fixed window can beat the tuned one, and on these workloads a window of
+one block copies no more than it does.
 
 | Parcels | Tuned window | One block | Whole heap each time |
 |-|-|-|-|

@@ -29,7 +29,7 @@ pub spec fn View.has_same_reference(self, slot: Int, was: View, other: Int) -> B
   }
 }
 
-// Rule 12. Slots that met at one object still do, and no others, even if it's dead.
+// Rule 12, in part. Slots that met at one object still do, and no others, even if it's dead.
 pub spec fn View.is_duplicate(self, made: Int, was: View, original: Int) -> Bool {
   opaque
 
