@@ -49,7 +49,7 @@ pub fn Handles.fork(self, first_generation: Generation) -> Handles<Label> {
     if @is_sound(width) { result.is_sound(width) }
   }
 
-  Handles { ..self, next_generation: first_generation }
+  Handles { ..copy self, next_generation: first_generation }
 }
 
 pub fn Handles.add(edit self, blocks: Blocks, target: Address, label: Label) -> (u32, Generation) {

@@ -48,7 +48,7 @@ pub fn Watches.fork(self, first_generation: Generation) -> Watches {
     if @is_sound(width) { result.is_sound(width) }
   }
 
-  Watches { ..self, table: @table.fork(first_generation) }
+  Watches { ..self, table: @table.fork(first_generation), notices: copy @notices }
 }
 
 pub fn Watches.add(edit self, blocks: Blocks, target: Address, number: Int) -> Watch {
